@@ -1,0 +1,50 @@
+// What a frame is called, and how it's cut into pieces.
+
+import xxh
+
+// These limits come from the widths of a line's fields.
+pub const max_size = 8 * 1024 * 1024
+pub const max_pieces = 65_535
+
+pub type FrameSize = Int where 0 <= it <= max_size
+pub type PieceCount = Int where 1 <= it <= max_pieces
+
+// The checksum is part of a frame's name, so two senders who use the same id don't mix their
+// frames.
+pub data Name { id: u16, checksum: u32 }
+
+// What every line of a frame says about it. Only an empty frame has an empty piece.
+pub data Header { name: Name, size: FrameSize, count: PieceCount } where count <= max(size, 1)
+
+pub data Piece { header: Header, index: Int, bytes: [u8] }
+  where 0 <= index < header.count, bytes.size == header.start(index + 1) - header.start(index)
+
+// This isn't a CRC, because many frames end with a CRC of their own. All such frames of one size
+// have the same CRC as a whole, so they'd be taken for duplicates of each other.
+pub fn checksum(bytes: [u8]) -> u32 { xxh.xxh32(bytes) }
+
+pub fn Name.text(self) -> Text { "{@id.zero_pad(5)}-{@checksum.hex(8)}" }
+
+// Where a piece starts in its frame. The pieces are as even as they can be, so any one of them can
+// be put in its place without seeing another.
+pub fn Header.start(self, index: Int) -> Int {
+  require 0 <= index <= @count
+
+  index * @size / @count
+}
+
+pub fn Header.piece(self, frame: [u8], index: Int) -> Piece {
+  require frame.size == @size, 0 <= index < @count
+  from frame
+
+  Piece { header: self, index, bytes: frame[@start(index)..@start(index + 1)] }
+}
+
+test "a frame's pieces are even, and cover it in order" {
+  header = Header { name: Name { id: 0, checksum: 0 }, size: 10, count: 4 }
+  for index, expected in ["01", "234", "56", "789"] {
+    expect header.piece("0123456789", index).bytes == expected.bytes
+  }
+}
+
+expect Name { id: 7, checksum: checksum("") }.text() == "00007-02cc5d05"

@@ -1,0 +1,80 @@
+// A line is the base64 of one record, whose numbers are big-endian:
+//
+//   3 bytes   the frame's size
+//   2 bytes   the frame's id
+//   2 bytes   the piece's index, from 0
+//   2 bytes   how many pieces the frame has
+//   4 bytes   the frame's checksum
+//   the rest  the piece's bytes
+//   4 bytes   the CRC-32C of all the above
+//
+// The size comes first because its limit makes every line start with a letter. A chat relay would
+// take a line that starts with a slash for a command.
+
+import crc
+import ./base64
+import ./frame { Header, Name, Piece }
+
+const header_size = 13
+const crc_size = 4
+
+// The bytes of a record that aren't the piece's.
+pub const overhead = header_size + crc_size
+
+// A line's length counts its line feed. The shortest has room for one byte of a piece.
+pub const min_length = 25
+pub const max_length = 65_536
+pub type Length = Int where min_length <= it <= max_length
+
+// The size of the largest record that fits in a line of this length.
+pub fn max_record_size(length: Length) -> Size { (length - 1) * 3 / 4 }
+
+// The length of the line for a piece of this size.
+pub fn length_for(piece_size: frame.FrameSize) -> Int {
+  base64.text_size(overhead + piece_size) + 1
+}
+
+// Fills `out` with the piece's line, and its line feed.
+pub fn write(piece: Piece, edit scratch: [u8], edit out: [u8]) {
+  require overhead + piece.bytes.size <= scratch.size, out.size == length_for(piece.bytes.size)
+
+  size = overhead + piece.bytes.size
+  pack(piece, edit scratch[..size])
+  base64.encode(scratch[..size], edit out[..out.size - 1])
+  out[out.size - 1] = '\n'
+}
+
+fn pack(piece: Piece, edit record: [u8]) {
+  require record.size == overhead + piece.bytes.size
+
+  header = piece.header
+  end = record.size - crc_size
+  record[0] = u8(header.size / 65_536)
+  record.store_be16(1, u16(header.size % 65_536))
+  record.store_be16(3, header.name.id)
+  record.store_be16(5, u16(piece.index))
+  record.store_be16(7, u16(header.count))
+  record.store_be32(9, header.name.checksum)
+  record[header_size..end].copy_from(piece.bytes)
+  record.store_be32(end, crc.crc32c(0, record[..end]))
+}
+
+// Reads the record that a line's base64 decodes to. Returns none if it's damaged, or isn't one of
+// ours.
+pub fn unpack(record: [u8]) -> Piece? {
+  if record.size < overhead { return none }
+  end = record.size - crc_size
+  if record.load_be32(end) != crc.crc32c(0, record[..end]) { return none }
+
+  // Anyone can make a CRC match, so the fields still have to agree with each other.
+  size = Int(record[0]) * 65_536 + record.load_be16(1)
+  index = Int(record.load_be16(5))
+  count = Int(record.load_be16(7))
+  if size > frame.max_size or index >= count or count > max(size, 1) { return none }
+
+  name = Name { id: record.load_be16(3), checksum: record.load_be32(9) }
+  header = Header { name, size, count }
+  bytes = record[header_size..end]
+  if bytes.size != header.start(index + 1) - header.start(index) { return none }
+  Piece { header, index, bytes }
+}
