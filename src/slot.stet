@@ -7,6 +7,7 @@ pub type Capacity = Int where 1 <= it <= frame.max_size
 pub type Slot {
   pub readonly header: Header,
   pub readonly missing_count: Size,
+  pub last_used: Size = 0,  // The assembler keeps this, to choose which frame to give up.
   bytes: List<u8>,
   present: List<u64>,  // One bit for each piece.
 }
