@@ -1,0 +1,58 @@
+// Takes the channel's bytes as they come, and gives the piece of each good line to the assembler.
+
+import ./assembler { Assembler, Outcome }
+import ./base64
+import ./line
+import ./slot
+
+// A serial console may end its lines with CR, LF or both.
+const line_endings = ascii_set("\r\n")
+
+pub type Decoder {
+  pub readonly assembler: Assembler,
+  pub readonly damaged_count: Size = 0,
+  text: List<u8>,        // The line that's arriving.
+  text_size: Size? = 0,  // This is none once that line has outgrown `text`.
+  record: List<u8>,      // Scratch space, so that a line is checked before it gets near a slot.
+}
+
+// Takes all the memory that decoding will ever need.
+pub fn Decoder.new(slot_count: assembler.SlotCount, capacity: slot.Capacity) -> Decoder {
+  Decoder {
+    assembler: Assembler(slot_count, capacity),
+    text: List.filled(line.max_length, u8(0)),
+    record: List.filled(line.max_record_size(line.max_length), u8(0)),
+  }
+}
+
+// Reads up to the end of the first line in the input, or all of it if no line ends there. Returns
+// how many bytes that was, and the outcome if a good line ended.
+pub fn Decoder.feed(edit self, input: [u8]) -> (Size, Outcome?) {
+  end = input.find_in_or_end(line_endings)
+  if @text_size is some(size) and size + end <= @text.size {
+    @text[size..size + end].copy_from(input[..end])
+    @text_size = size + end
+  } else {
+    @text_size = none
+  }
+
+  if end == input.size { (end, none) } else { (end + 1, @end_line()) }
+}
+
+// Call this at the end of the input too, since the last line may have no ending.
+pub fn Decoder.end_line(edit self) -> Outcome? {
+  if replace(edit @text_size, 0) is some(size) {
+    text = @text[..size].trim()
+    if text.is_empty() { return none }
+    if accept(text, edit @record, edit @assembler) is some(outcome) { return outcome }
+  }
+
+  @damaged_count += 1
+  none
+}
+
+// Returns none if the line is damaged.
+fn accept(text: [u8], edit record: [u8], edit assembler: Assembler) -> Outcome? {
+  size = try base64.decode(text, edit record)
+  assembler.add(try line.unpack(record[..size]))
+}
