@@ -39,8 +39,7 @@ pub fn Decoder.feed(edit self, input: [u8]) -> (Size, Outcome?) {
   if end == input.size { (end, none) } else { (end + 1, @end_line()) }
 }
 
-// Call this at the end of the input too, since the last line may have no ending.
-pub fn Decoder.end_line(edit self) -> Outcome? {
+fn Decoder.end_line(edit self) -> Outcome? {
   if replace(edit @text_size, 0) is some(size) {
     text = @text[..size].trim()
     if text.is_empty() { return none }

@@ -1,12 +1,15 @@
 // The command line. Each command has a module of its own.
 
 import cli
+import ./decode_command
 import ./encode_command
 
 // Moves binary frames over a channel that carries only short lines of text.
 type Command =
   // print each file, or standard input, as the lines of one frame
   | encode(files: List<cli.File>, encode_command.Options)
+  // read lines from standard input, and save each frame that they complete
+  | decode(decode_command.Options)
 
 Command is cli.Cli
 
@@ -14,5 +17,6 @@ fn main() -> u8 {
   command = cli.read<Command>("chunker") catch e { return cli.report(e) }
   match command {
     :encode(files, options) => encode_command.run(files, options)
+    :decode(options) => decode_command.run(options)
   }
 }

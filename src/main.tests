@@ -1,7 +1,10 @@
 // These tests run the real main on a simulated machine.
-import server/scenarios { CommandResult, run_command, start_command, write_file }
+import server/scenarios { CommandResult, read_file, run_command, start_command, write_file }
+import ./frame { Header, Name, Piece }
+import ./line
 
 const greeting = "Hello from the pump house, valve 3 is open."
+const greeting_name = "00000-18062fbd"
 
 fn with_tool(scene: fn()) {
   scenarios.run(main, autostart: false, files: [("greeting", greeting), ("empty", "")], scene)
@@ -40,5 +43,95 @@ test "a reader that goes away ends the tool with 141" with scenarios {
     process = start_command("encode greeting")
     process.close_output()
     expect process.wait_for_exit(1m) == 141
+  })
+}
+
+// The greeting's lines, of which there are six.
+fn greeting_lines(id: Int = 0) -> List<Text> {
+  run_command("encode -l 35 --first-id {id} greeting").stdout.lines().map(text => "{text}\n")
+}
+
+test "decode saves each frame once, from lines that are reversed, repeated and unended"
+    with scenarios {
+  with_tool(() => {
+    lines = run_command("encode -l 35 greeting empty").stdout.lines()
+    expect run_command("decode -o out", input: (lines.reversed() + lines).join("\n"))
+      == CommandResult { stdout: "00001-02cc5d05.bin\n{greeting_name}.bin\n" }
+    expect read_file("out/{greeting_name}.bin") == greeting
+    expect read_file("out/00001-02cc5d05.bin") == ""
+
+    expect run_command("decode -o again", input: lines.join("\n")).stdout.lines().size == 2
+  })
+}
+
+test "decode reports missing pieces and damaged lines, and saves no part of the frame"
+    with scenarios {
+  with_tool(() => {
+    lines = greeting_lines()
+    expect run_command("decode -o out", input: lines[0] + lines[1][1..] + lines[2] + lines[3])
+      == CommandResult {
+        exit_code: 1,
+        stderr: "chunker: frame {greeting_name} is missing 3 of 6 pieces: 2, 5-6\n"
+          + "chunker: dropped 1 damaged line\n",
+      }
+
+    expect read_file("out/{greeting_name}.bin") is none
+  })
+}
+
+test "a frame that's pushed out is reported, and counts as lost unless it comes again"
+    with scenarios {
+  with_tool(() => {
+    input = greeting_lines()[0] + greeting_lines(id: 1).join("")
+    warning =
+      "chunker: frame {greeting_name} was dropped to free a slot, missing 5 of 6 pieces: 2-6\n"
+    first = run_command("decode -o out --slots 1", input: input)
+    expect first.exit_code == 1 and first.stderr == warning and first.stdout.lines().size == 1
+    expect run_command("decode -o out --slots 1", input: input + greeting_lines().join(""))
+      == CommandResult { stdout: "{first.stdout}{greeting_name}.bin\n", stderr: warning }
+  })
+}
+
+test "a frame that's too large for a slot is reported once" with scenarios {
+  with_tool(() => {
+    input = greeting_lines().join("")
+    expect run_command("decode -o out --slot-size 42", input: input) == CommandResult {
+      exit_code: 1,
+      stderr: "chunker: frame {greeting_name} was dropped, because it needs --slot-size 43\n",
+    }
+
+    expect run_command("decode -o out --slot-size 43", input: input).exit_code == 0
+  })
+}
+
+test "a frame whose checksum is wrong is reported, and isn't saved" with scenarios {
+  header = Header { name: Name { id: 9, checksum: 0xbad }, size: 1, count: 1 }
+  var scratch = [u8(0); 18], text = [u8(0); 25]
+  line.write(Piece { header, index: 0, bytes: "x" }, edit scratch, edit text)
+  with_tool(() => {
+    expect run_command("decode -o out", input: text) == CommandResult {
+      exit_code: 1,
+      stderr: "chunker: frame 00009-00000bad was dropped, because it doesn't match its checksum\n",
+    }
+
+    expect read_file("out/00009-00000bad.bin") is none
+  })
+}
+
+test "decode stops if it can't save a frame, and still says what's missing" with scenarios {
+  with_tool(() => {
+    write_file("out/00001-02cc5d05.bin/in-the-way", "")
+    input = greeting_lines()[..5].join("") + run_command("encode --first-id 1").stdout
+    expect run_command("decode -o out", input: input) == CommandResult {
+      exit_code: 2,
+      stderr: "chunker: frame {greeting_name} is missing 1 of 6 pieces: 6\n"
+        + "chunker: \"out/00001-02cc5d05.bin\": it's a folder\n",
+    }
+  })
+}
+
+test "with --sync, a power cut or a failing disk leaves a whole frame or none" with scenarios {
+  with_tool(() => {
+    scenarios.check_all_or_nothing("decode -o out --sync", input: greeting_lines().join(""))
   })
 }

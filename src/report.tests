@@ -1,0 +1,19 @@
+import ./frame { Header, Name }
+
+// The pattern has an x for each piece that has come.
+fn missing_from(pattern: Str) -> Text {
+  header = Header { name: Name { id: 0, checksum: 0 }, size: pattern.size, count: pattern.size }
+  var slot = Slot(pattern.size)
+  slot.begin(header)
+  for index, mark in pattern.bytes {
+    if mark == 'x' { _ = slot.add(header.piece(pattern, index)) }
+  }
+
+  missing_pieces(slot)
+}
+
+test "missing pieces are listed in runs" {
+  expect missing_from("x.xx..xxx") == "3 of 9 pieces: 2, 5-6"
+  expect missing_from("...x.") == "4 of 5 pieces: 1-3, 5"
+  expect missing_from("x" + ".".repeat(129)) == "129 of 130 pieces: 2-130"
+}
