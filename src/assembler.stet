@@ -21,7 +21,7 @@ pub type Outcome =
 pub type Assembler {
   slots: List<Slot>,
   open_count: Size = 0,
-  piece_count: Size = 0,
+  pub readonly piece_count: Size = 0,
   history: History,
   pub readonly lost_count: Int = 0,  // Frames that were given up, and haven't come through since.
 }
@@ -37,6 +37,9 @@ pub fn Assembler.new(slot_count: SlotCount, capacity: slot.Capacity) -> Assemble
 pub fn Assembler.open_slots(self) -> [Slot] { @slots[..@open_count] }
 
 pub fn Assembler.closed_slot(self) -> read Slot { @slots[@open_count] }
+
+// Whether every frame that a piece came for has been released.
+pub fn Assembler.has_released_all(self) -> Bool { @open_count == 0 and @lost_count == 0 }
 
 pub fn Assembler.add(edit self, piece: Piece) -> Outcome {
   header = piece.header

@@ -3,47 +3,66 @@
 
 import cli
 import io
+import sockets
+import tasks
 import ./assembler { Outcome }
 import ./decoder { Decoder }
-import ./frame
-import ./report
+import ./report { Reporter }
 import ./slot
+
+type Period = Duration where it > 0s, "must be more than 0s"
 
 pub data Options {
   out: cli.File,                      // the folder to save frames in
   slots: assembler.SlotCount = 64,    // how many frames may be unfinished at once
   slot_size: slot.Capacity = 65_536,  // the largest frame to accept
+  report_every: Period = 10s,         // how often to look for frames whose lines have stopped
   sync: Bool,                         // wait for each frame to reach the disk
 }
 
 pub Options is cli.Cli {
-  out as "-o --out FOLDER", slots as "--slots N", slot_size as "--slot-size BYTES"
+  out as "-o --out FOLDER",
+  slots as "--slots N",
+  slot_size as "--slot-size BYTES",
+  report_every as "--report-every TIME"
 }
 
 pub fn run(options: Options) -> u8 {
-  var decoder = Decoder(options.slots, options.slot_size)
-  read_all(edit decoder, options) catch e {
-    report_progress(decoder)
+  (exit_code, received) = sockets.until_signal([:int, :term, :hup], 5s, () => decode_all(options))
+
+  // Shells expect a program to end by the signal that it received.
+  if received is some(signal) { Signals.exit_with_signal(signal) }
+  exit_code
+}
+
+fn decode_all(options: Options) -> u8 {
+  var decoder = Decoder(options.slots, options.slot_size), reporter = Reporter()
+  read_all(edit decoder, edit reporter, options) catch e {
+    warn(reporter.last_report(decoder))
     return io.report(2, "chunker: {e}")
   }
 
-  report_progress(decoder)
-  if decoder.assembler.open_slots().is_empty() and decoder.assembler.lost_count == 0 {
-    0
-  } else {
-    1
-  }
+  warn(reporter.last_report(decoder))
+  if decoder.assembler.has_released_all() { 0 } else { 1 }
 }
 
-fn read_all(edit decoder: Decoder, options: Options) {
+// Returns at the end of the input, or at a signal.
+fn read_all(edit decoder: Decoder, edit reporter: Reporter, options: Options) {
   io.make_folders(options.out.path())
-  var buffer = [u8(0); 65_536]
-  loop {
-    match Stdin.read_into(edit buffer) {
+  var buffer = [u8(0); 65_536], next_report = Clock.monotonic() + options.report_every
+  while not tasks.is_canceled() {
+    now = Clock.monotonic()
+    if now >= next_report {
+      warn(reporter.next_report(decoder))
+      next_report = now + options.report_every
+    }
+
+    match tasks.limit_waits(next_report - now, () => Stdin.read_into(edit buffer)) {
       :ok(size) => decode(buffer[..size], edit decoder, options)
       :closed => return decode("\n", edit decoder, options)  // The last line may have no ending.
+      :timed_out | :canceled => {}
       :failed(reason) => fail io.error("standard input", reason)
-      :timed_out | :canceled | :malformed => fail NoAnswer {}
+      :malformed => fail NoAnswer {}
     }
   }
 }
@@ -61,31 +80,21 @@ fn act_on(outcome: Outcome, closed: slot.Slot, options: Options) {
   match outcome {
     :stored | :ignored => {}
     :released => save(closed, options)
-    :mismatched => warn(closed.header, "was dropped, because it doesn't match its checksum")
-    :evicted =>
-      warn(closed.header, "was dropped to free a slot, missing {report.missing_pieces(closed)}")
-    :too_large(header) => warn(header, "was dropped, because it needs --slot-size {header.size}")
+    :mismatched => warn([report.mismatched(closed.header)])
+    :evicted => warn([report.evicted(closed)])
+    :too_large(header) => warn([report.too_large(header)])
   }
 }
 
 fn save(slot: slot.Slot, options: Options) {
   name = "{slot.header.name.text()}.bin"
-  io.save("{options.out.path()}/{name}", slot.frame(), durable: options.sync)
+  path: Path = "{options.out.path()}/{name}"
+
+  // A frame that has come through is saved even after a signal.
+  as_cleanup(() => io.save(path, slot.frame(), durable: options.sync))
   Console.print(name)
 }
 
-fn report_progress(decoder: Decoder) {
-  for open in decoder.assembler.open_slots() {
-    warn(open.header, "is missing {report.missing_pieces(open)}")
-  }
-
-  if decoder.damaged_count > 0 {
-    io.print_error(
-      "chunker: dropped {decoder.damaged_count.with_noun("damaged line", "damaged lines")}"
-    )
-  }
-}
-
-fn warn(header: frame.Header, problem: Str) {
-  io.print_error("chunker: frame {header.name.text()} {problem}")
+fn warn(messages: [Text]) {
+  for message in messages { io.print_error("chunker: {message}") }
 }

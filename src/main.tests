@@ -1,4 +1,5 @@
 // These tests run the real main on a simulated machine.
+import tasks
 import server/scenarios { CommandResult, read_file, run_command, start_command, write_file }
 import ./frame { Header, Name, Piece }
 import ./line
@@ -133,5 +134,64 @@ test "decode stops if it can't save a frame, and still says what's missing" with
 test "with --sync, a power cut or a failing disk leaves a whole frame or none" with scenarios {
   with_tool(() => {
     scenarios.check_all_or_nothing("decode -o out --sync", input: greeting_lines().join(""))
+  })
+}
+
+test "on a live line, a stalled frame is reported once, and saved when it can be" with scenarios {
+  with_tool(() => {
+    lines = greeting_lines()
+    report = "chunker: frame {greeting_name} is missing 1 of 6 pieces: 6\n"
+    process = start_command("decode -o out")
+    process.type_text(lines[..5].join("") + lines[5][..10])
+    _ = tasks.sleep(9s)
+    expect process.stderr() == ""
+    _ = tasks.sleep(1h)
+    expect process.stderr() == report
+
+    process.type_text(lines[5][10..])
+    _ = tasks.sleep(1s)
+    expect process.stdout() == "{greeting_name}.bin\n"
+    expect read_file("out/{greeting_name}.bin") == greeting
+
+    process.close_input()
+    expect process.wait_for_exit(1s) == 0 and process.stderr() == report
+  })
+}
+
+test "a stalled frame is reported while other lines keep coming" with scenarios {
+  with_tool(() => {
+    process = start_command("decode -o out --report-every 3s")
+    process.type_text(greeting_lines()[1..].join("") + "noise\n")
+    for text in greeting_lines(id: 1)[..5] {
+      process.type_text(text)
+      _ = tasks.sleep(2s)
+    }
+
+    expect process.stderr()
+      == "chunker: dropped 1 damaged line\n"
+        + "chunker: frame {greeting_name} is missing 1 of 6 pieces: 1\n"
+  })
+}
+
+test "a signal ends decode with a report of what's missing" with scenarios {
+  with_tool(() => {
+    process = start_command("decode -o out")
+    process.type_text(greeting_lines()[1..].join(""))
+    _ = tasks.sleep(1s)
+    process.signal(:term)
+    expect process.wait_for_exit(1s) == 143
+    expect process.stderr() == "chunker: frame {greeting_name} is missing 1 of 6 pieces: 1\n"
+  })
+}
+
+test "two decoders may save to one folder at once" with scenarios {
+  with_tool(() => {
+    input = greeting_lines().join("")
+    results = tasks.map_index(2, _ => run_command("decode -o out --sync", input: input))
+    for result in results {
+      expect result == CommandResult { stdout: "{greeting_name}.bin\n" }
+    }
+
+    expect read_file("out/{greeting_name}.bin") == greeting
   })
 }

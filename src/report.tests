@@ -1,4 +1,4 @@
-import ./frame { Header, Name }
+import ./frame { Name }
 
 // The pattern has an x for each piece that has come.
 fn missing_from(pattern: Str) -> Text {
