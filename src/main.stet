@@ -3,6 +3,7 @@
 import cli
 import ./decode_command
 import ./encode_command
+import ./measure_command
 
 // Moves binary frames over a channel that carries only short lines of text.
 type Command =
@@ -10,6 +11,8 @@ type Command =
   | encode(files: List<cli.File>, encode_command.Options)
   // read lines from standard input, and save each frame that they complete
   | decode(decode_command.Options)
+  // time encoding and decoding on this machine, against the channel's rate
+  | measure(measure_command.Options)
 
 Command is cli.Cli
 
@@ -18,5 +21,6 @@ fn main() -> u8 {
   match command {
     :encode(files, options) => encode_command.run(files, options)
     :decode(options) => decode_command.run(options)
+    :measure(options) => measure_command.run(options)
   }
 }
