@@ -1,5 +1,7 @@
 // Turns a frame into lines.
 
+must only panic explicitly
+
 import ./frame { Header, Name }
 import ./line
 
@@ -15,6 +17,9 @@ pub fn max_frame_size(length: line.Length) -> frame.FrameSize {
 // Passes each of the frame's lines to `emit`, in order and with its line feed. It makes as few
 // lines as the length allows.
 pub fn encode<E>(bytes: [u8], id: u16, length: line.Length, emit: fn([u8]) fails E) {
+  // Every line fits, header and line feed included.
+  claim before send(text, _) { text.size <= length }
+
   if bytes.size > max_frame_size(length) { fail TooLarge { max_size: max_frame_size(length) } }
 
   header = Header {
@@ -28,6 +33,9 @@ pub fn encode<E>(bytes: [u8], id: u16, length: line.Length, emit: fn([u8]) fails
     piece = header.piece(bytes, index)
     size = line.length_for(piece.bytes.size)
     line.write(piece, edit record, edit text[..size])
-    emit(text[..size])
+    send(text[..size], emit)
   }
 }
+
+// Lines go out only through here, so that a claim can name the call.
+fn send<E>(text: [u8], emit: fn([u8]) fails E) { emit(text) }

@@ -29,6 +29,7 @@ pub fn Name.text(self) -> Text { "{@id.zero_pad(5)}-{@checksum.hex(8)}" }
 // be put in its place without seeing another.
 pub fn Header.start(self, index: Int) -> Int {
   require 0 <= index <= @count
+  claim 0 <= result <= @size
 
   index * @size / @count
 }

@@ -11,6 +11,9 @@
 // The size comes first because its limit makes every line start with a letter. A chat relay would
 // take a line that starts with a slash for a command.
 
+part proofs/line
+
+import codec
 import crc
 import ./base64
 import ./frame { Header, Name, Piece }
@@ -34,9 +37,31 @@ pub fn length_for(piece_size: frame.FrameSize) -> Int {
   base64.text_size(overhead + piece_size) + 1
 }
 
+// Whether a record ends with the CRC of the rest of it.
+pub spec fn has_right_crc(record: [u8]) -> Bool {
+  record.size >= crc_size
+    and big_endian(record[record.size - crc_size..])
+      == crc.crc32c_of(0, record[..record.size - crc_size])
+}
+
+// The layout that's described at the top of this file.
+spec fn is_record_of(record: [u8], piece: Piece) -> Bool {
+  record.size == overhead + piece.bytes.size
+    and big_endian(record[0..3]) == piece.header.size
+    and big_endian(record[3..5]) == piece.header.name.id
+    and big_endian(record[5..7]) == piece.index
+    and big_endian(record[7..9]) == piece.header.count
+    and big_endian(record[9..13]) == piece.header.name.checksum
+    and record[header_size..record.size - crc_size] == piece.bytes
+    and has_right_crc(record)
+}
+
 // Fills `out` with the piece's line, and its line feed.
 pub fn write(piece: Piece, edit scratch: [u8], edit out: [u8]) {
   require overhead + piece.bytes.size <= scratch.size, out.size == length_for(piece.bytes.size)
+  claim is_record_of(scratch[..overhead + piece.bytes.size], piece)
+  claim out
+    == codec.base64_encoded(scratch[..overhead + piece.bytes.size], base64.unpadded) + ['\n']
 
   size = overhead + piece.bytes.size
   pack(piece, edit scratch[..size])
@@ -46,6 +71,7 @@ pub fn write(piece: Piece, edit scratch: [u8], edit out: [u8]) {
 
 fn pack(piece: Piece, edit record: [u8]) {
   require record.size == overhead + piece.bytes.size
+  claim is_record_of(record, piece)
 
   header = piece.header
   end = record.size - crc_size
@@ -62,6 +88,8 @@ fn pack(piece: Piece, edit record: [u8]) {
 // Reads the record that a line's base64 decodes to. Returns none if it's damaged, or isn't one of
 // ours.
 pub fn unpack(record: [u8]) -> Piece? {
+  claim if result is some(piece) { is_record_of(record, piece) }
+
   if record.size < overhead { return none }
   end = record.size - crc_size
   if record.load_be32(end) != crc.crc32c(0, record[..end]) { return none }
