@@ -1,5 +1,6 @@
 // Sorts pieces into a fixed number of slots, and says when a frame is done with.
 
+import ./counter
 import ./frame { Header, Name, Piece }
 import ./history { History }
 import ./slot { Slot }
@@ -23,8 +24,10 @@ pub type Assembler {
   open_count: Size = 0,
   pub readonly piece_count: Size = 0,
   history: History,
-  pub readonly lost_count: Int = 0,  // Frames that were given up, and haven't come through since.
+  losses: Size = 0,
+  recoveries: Size = 0,
 }
+  claim @open_count < @slots.size, 2 <= @slots.size
 
 pub fn Assembler.new(slot_count: SlotCount, capacity: slot.Capacity) -> Assembler {
   Assembler {
@@ -38,15 +41,26 @@ pub fn Assembler.open_slots(self) -> [Slot] { @slots[..@open_count] }
 
 pub fn Assembler.closed_slot(self) -> read Slot { @slots[@open_count] }
 
+// How many frames were given up, and haven't come through since.
+pub fn Assembler.lost_count(self) -> Int { @losses - @recoveries }
+
 // Whether every frame that a piece came for has been released.
-pub fn Assembler.has_released_all(self) -> Bool { @open_count == 0 and @lost_count == 0 }
+pub fn Assembler.has_released_all(self) -> Bool { @open_count == 0 and @lost_count() == 0 }
 
 pub fn Assembler.add(edit self, piece: Piece) -> Outcome {
+  // A frame is released only with all its pieces, and with the checksum that its lines give.
+  claim if result is :released {
+    @closed_slot().header == piece.header
+      and (every index in 0..piece.header.count { @closed_slot().has(index) })
+      and frame.checksum(@closed_slot().frame()) == piece.header.name.checksum
+  }
+
   header = piece.header
 
   // Lines mostly come in order, so the slot that was opened last is the likeliest.
   at = @open_slots().find_last_where(slot => slot.header == header) else @open_count
-  if at == @open_count {
+  is_new = at == @open_count
+  if is_new {
     fate = @history.fate(header.name)
     if fate == :released { return :ignored }
     if header.size > @slots[at].capacity() {
@@ -56,30 +70,46 @@ pub fn Assembler.add(edit self, piece: Piece) -> Outcome {
     }
 
     @slots[at].begin(header)
-    @open_count += 1
   }
 
-  @piece_count += 1
+  @piece_count = counter.next(@piece_count)
   @slots[at].last_used = @piece_count
   if not @slots[at].add(piece) { return :ignored }
-  if @slots[at].missing_count == 0 { return @finish(at) }
-  if @open_count < @slots.size { return :stored }
+  if @slots[at].missing_count > 0 {
+    return if is_new { @open_spare() } else { :stored }
+  }
 
-  @close(@open_slots().find_min_by(slot => slot.last_used) else panic("every slot is open"))
+  if not is_new { @close(at) }
+  @finish()
+}
+
+// Opens the first closed slot, in which a frame has just been started.
+fn Assembler.open_spare(edit self) -> Outcome {
+  claim result is :stored | :evicted
+
+  if @open_count + 1 < @slots.size {
+    @open_count += 1
+    return :stored
+  }
+
+  oldest = @open_slots().find_min_by(slot => slot.last_used) else panic("there's an open slot")
+  @slots.swap(oldest, @open_count)
   @note_lost(@closed_slot().header.name)
   :evicted
 }
 
-// Closes a slot that has all its pieces.
-fn Assembler.finish(edit self, at: Size) -> Outcome {
-  name = @slots[at].header.name
-  @close(at)
+// Decides on the frame in the first closed slot, which has all its pieces.
+fn Assembler.finish(edit self) -> Outcome {
+  claim (result is :released) == (old self).closed_slot().is_whole()
+  claim identical(@slots[@open_count], old @slots[@open_count])
+
+  name = @closed_slot().header.name
   if not @closed_slot().is_whole() {
     @note_lost(name)
     return :mismatched
   }
 
-  if @history.fate(name) == :lost { @lost_count -= 1 }
+  if @history.fate(name) == :lost { @recoveries = counter.next(@recoveries) }
   @history.add(name, :released)
 
   // The frame may also have been sent at another line length. Nobody needs those pieces now.
@@ -93,6 +123,8 @@ fn Assembler.finish(edit self, at: Size) -> Outcome {
 }
 
 fn Assembler.close(edit self, at: Size) {
+  require at < @open_count
+
   @open_count -= 1
   @slots.swap(at, @open_count)
 }
@@ -100,5 +132,5 @@ fn Assembler.close(edit self, at: Size) {
 fn Assembler.note_lost(edit self, name: Name) {
   if @history.fate(name) == :lost { return }
   @history.add(name, :lost)
-  @lost_count += 1
+  @losses = counter.next(@losses)
 }

@@ -14,7 +14,7 @@ test "a frame is released once, at its last piece" {
   expect assembler.add(piece_of("ab", 1)) == :ignored
   expect assembler.releases(piece_of("ab", 0), "ab")
   expect assembler.add(piece_of("ab", each(0, 1))) == :ignored
-  expect assembler.open_slots().is_empty() and assembler.lost_count == 0
+  expect assembler.open_slots().is_empty() and assembler.lost_count() == 0
 }
 
 test "frames that share an id, or share their bytes, are kept apart" {
@@ -30,11 +30,11 @@ test "the frame that has waited longest is given up, and sending it again recove
   expect assembler.add(piece_of("cd", 0)) == :stored
   expect assembler.add(piece_of("ab", 0)) == :ignored  // Even a duplicate shows signs of life.
   expect assembler.add(piece_of("ef", 0)) == :evicted
-  expect assembler.closed_slot().header == piece_of("cd", 0).header and assembler.lost_count == 1
+  expect assembler.closed_slot().header == piece_of("cd", 0).header and assembler.lost_count() == 1
 
   expect assembler.releases(piece_of("ab", 1), "ab")
   expect assembler.add(piece_of("cd", 0)) == :stored
-  expect assembler.releases(piece_of("cd", 1), "cd") and assembler.lost_count == 0
+  expect assembler.releases(piece_of("cd", 1), "cd") and assembler.lost_count() == 0
 }
 
 test "a frame of one piece pushes nothing out" {
@@ -47,16 +47,16 @@ test "a frame of one piece pushes nothing out" {
 test "a frame that doesn't match its checksum isn't released, and can be sent again" {
   var assembler = Assembler(1, 8)
   expect assembler.add(Piece { ..piece_of("ab", 0), bytes: "X" }) == :stored
-  expect assembler.add(piece_of("ab", 1)) == :mismatched and assembler.lost_count == 1
+  expect assembler.add(piece_of("ab", 1)) == :mismatched and assembler.lost_count() == 1
   expect assembler.add(piece_of("ab", 1)) == :stored
-  expect assembler.releases(piece_of("ab", 0), "ab") and assembler.lost_count == 0
+  expect assembler.releases(piece_of("ab", 0), "ab") and assembler.lost_count() == 0
 }
 
 test "a frame that's too large is reported once, and takes no slot" {
   var assembler = Assembler(1, 2)
   expect assembler.add(piece_of("ab", 0)) == :stored
   expect assembler.add(piece_of("abc", 0)) == :too_large(piece_of("abc", 0).header)
-  expect assembler.add(piece_of("abc", 1)) == :ignored and assembler.lost_count == 1
+  expect assembler.add(piece_of("abc", 1)) == :ignored and assembler.lost_count() == 1
   expect assembler.releases(piece_of("ab", 1), "ab")
 }
 
@@ -105,6 +105,6 @@ test "it matches a simple model" (spare_slots: Few, arrivals: List<(Few, Few)>) 
     }
 
     expect assembler.open_slots().size == waiting.size
-    expect assembler.lost_count == lost.difference(released).size
+    expect assembler.lost_count() == lost.difference(released).size
   }
 }

@@ -1,7 +1,9 @@
 // Takes the channel's bytes as they come, and gives the piece of each good line to the assembler.
 
+import codec
 import ./assembler { Assembler, Outcome }
 import ./base64
+import ./counter
 import ./line
 import ./slot
 
@@ -15,6 +17,7 @@ pub type Decoder {
   text_size: Size? = 0,  // This is none once that line has outgrown `text`.
   record: List<u8>,      // Scratch space, so that a line is checked before it gets near a slot.
 }
+  claim if @text_size is some(size) { size <= @text.size }
 
 // Takes all the memory that decoding will ever need.
 pub fn Decoder.new(slot_count: assembler.SlotCount, capacity: slot.Capacity) -> Decoder {
@@ -28,6 +31,14 @@ pub fn Decoder.new(slot_count: assembler.SlotCount, capacity: slot.Capacity) -> 
 // Reads up to the end of the first line in the input, or all of it if no line ends there. Returns
 // how many bytes that was, and the outcome if a good line ended.
 pub fn Decoder.feed(edit self, input: [u8]) -> (Size, Outcome?) {
+  claim never allocates
+  claim never frees
+  claim never panics except [counter.next]
+
+  // It always gets further, and nothing but a good line changes a slot.
+  claim min(input.size, 1) <= result.0 <= input.size
+  claim if result.1 is none { identical(@assembler, old @assembler) }
+
   end = input.find_in_or_end(line_endings)
   if @text_size is some(size) and size + end <= @text.size {
     @text[size..size + end].copy_from(input[..end])
@@ -46,12 +57,19 @@ fn Decoder.end_line(edit self) -> Outcome? {
     if accept(text, edit @record, edit @assembler) is some(outcome) { return outcome }
   }
 
-  @damaged_count += 1
+  @damaged_count = counter.next(@damaged_count)
   none
 }
 
 // Returns none if the line is damaged.
 fn accept(text: [u8], edit record: [u8], edit assembler: Assembler) -> Outcome? {
+  // A line that fails its own checksum never changes a slot.
+  claim if not passes_checksum(text) { result is none and identical(assembler, old assembler) }
+
   size = try base64.decode(text, edit record)
   assembler.add(try line.unpack(record[..size]))
+}
+
+spec fn passes_checksum(text: [u8]) -> Bool {
+  codec.base64_decoded_strict(text, base64.unpadded) is some(record) and line.has_right_crc(record)
 }

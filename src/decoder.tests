@@ -53,7 +53,7 @@ test "lines in any order, with duplicates and damaged copies, give each frame on
   var decoder = Decoder(max(frames.size, 1), max(largest, 1))
   released = decoder.released_by(sent.flatten(), 1 + Int(chunk_size))
   expect released.sorted() == List.filled_by(frames.size, id => (u16(id), frames[id]))
-  expect decoder.assembler.open_slots().is_empty() and decoder.assembler.lost_count == 0
+  expect decoder.assembler.open_slots().is_empty() and decoder.assembler.lost_count() == 0
   expect decoder.damaged_count == damaged_count
 }
 

@@ -5,6 +5,7 @@
 // bucket, as in zlib's window. Nothing is ever unlinked: a search just stops at an entry that's too
 // old.
 
+import ./counter
 import ./frame { Name }
 
 // As many as there are ids, so it covers any one run of the encoder.
@@ -30,7 +31,7 @@ pub fn History.new(capacity: Capacity) -> History {
 
 // If the ring is full, this forgets the oldest entry.
 pub fn History.add(edit self, name: Name, fate: Fate) {
-  @count += 1
+  @count = counter.next(@count)
   @ring[@count % @ring.size] = Entry { name, fate, previous: @latest[bucket_of(name)] }
   @latest[bucket_of(name)] = @count
 }
