@@ -34,6 +34,7 @@ pub fn Decoder.feed(edit self, input: [u8]) -> (Size, Outcome?) {
   claim never allocates
   claim never frees
   claim never panics except [counter.next]
+  claim terminates
 
   // It always gets further, and nothing but a good line changes a slot.
   claim min(input.size, 1) <= result.0 <= input.size

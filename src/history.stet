@@ -5,6 +5,8 @@
 // bucket, as in zlib's window. Nothing is ever unlinked: a search just stops at an entry that's too
 // old.
 
+part proofs/history
+
 import ./counter
 import ./frame { Name }
 
@@ -22,7 +24,13 @@ pub type History {
   ring: List<Entry>,
   latest: List<Size>,  // For each bucket, the number of its newest entry, or 0.
   count: Size,
+  added: ProofOnly<List<(Name, Fate)>> = proof_only([]),  // Every entry, even the forgotten ones.
 } where ring.size >= 1, latest.size == bucket_count
+  claim @added.size == @count
+  claim every bucket, number in @latest { number == newest_in(bucket, @added, @count) }
+  claim every number in max(@count - @ring.size, 0) + 1..@count + 1 {
+    is_entry(@ring[number % @ring.size], @added, number)
+  }
 
 pub fn History.new(capacity: Capacity) -> History {
   unused = Entry { name: Name { id: 0, checksum: 0 }, fate: :lost, previous: 0 }
@@ -31,21 +39,55 @@ pub fn History.new(capacity: Capacity) -> History {
 
 // If the ring is full, this forgets the oldest entry.
 pub fn History.add(edit self, name: Name, fate: Fate) {
+  claim @added == old @added + [(name, fate)]
+
   @count = counter.next(@count)
   @ring[@count % @ring.size] = Entry { name, fate, previous: @latest[bucket_of(name)] }
   @latest[bucket_of(name)] = @count
+  @added = proof_only(@added + [(name, fate)])
+  prove every bucket in 0..bucket_count {
+    every number in 0..@count {
+      newest_in(bucket, @added, number) == newest_in(bucket, old @added, number)
+    }
+  } by {
+    later_entries_are_ignored(bucket, old @added, (name, fate))
+  }
+
+  prove every number in max(@count - @ring.size, 0) + 1..@count {
+    number % @ring.size != @count % @ring.size
+  } by {
+    places_differ(number, @count, @ring.size)
+  }
 }
 
 // The last fate that was added for this frame, unless it has been forgotten.
 pub fn History.fate(self, name: Name) -> Fate? {
+  claim result == last_fate(name, @added, max(@count - @ring.size, 0), @count)
+
   var number = @latest[bucket_of(name)]
+  proof other_buckets_are_skipped(name, @added, max(@count - @ring.size, 0), @count)
   while number > max(@count - @ring.size, 0) {
+    invariant number <= @count
+    invariant last_fate(name, @added, max(@count - @ring.size, 0), number)
+      == last_fate(name, @added, max(@count - @ring.size, 0), @count)
+    invariant number == 0 or bucket_of(@added[number - 1].0) == bucket_of(name)
+    decreases number
+
+    proof other_buckets_are_skipped(name, @added, max(@count - @ring.size, 0), number - 1)
     entry = @ring[number % @ring.size]
     if entry.name == name { return entry.fate }
     number = entry.previous
   }
 
   none
+}
+
+// The last fate for this frame in `added[from..to]`.
+spec fn last_fate(name: Name, added: [(Name, Fate)], from: Int, to: Int) -> Fate? {
+  require 0 <= from, to <= added.size
+
+  if to <= from { return none }
+  if added[to - 1].0 == name { added[to - 1].1 } else { last_fate(name, added, from, to - 1) }
 }
 
 // The id spreads out copies of one frame, and the checksum spreads out frames that share an id.

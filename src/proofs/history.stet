@@ -1,0 +1,42 @@
+// Why following a bucket's links finds what a search of every remembered entry would.
+
+part of history
+
+// The number of the bucket's newest entry among the first `count`, or 0.
+spec fn newest_in(bucket: Int, added: [(Name, Fate)], count: Int) -> Int {
+  require 0 <= count <= added.size
+  claim 0 <= result <= count
+  claim result == 0 or bucket_of(added[result - 1].0) == bucket
+
+  if count == 0 or bucket_of(added[count - 1].0) == bucket {
+    count
+  } else {
+    newest_in(bucket, added, count - 1)
+  }
+}
+
+spec fn is_entry(entry: Entry, added: [(Name, Fate)], number: Int) -> Bool {
+  1 <= number <= added.size
+    and entry.name == added[number - 1].0
+    and entry.fate == added[number - 1].1
+    and entry.previous == newest_in(bucket_of(entry.name), added, number - 1)
+}
+
+proof fn later_entries_are_ignored(bucket: Int, added: [(Name, Fate)], later: (Name, Fate)) {
+  claim every count in 0..added.size + 1 {
+    newest_in(bucket, added + [later], count) == newest_in(bucket, added, count)
+  }
+}
+
+proof fn other_buckets_are_skipped(name: Name, added: [(Name, Fate)], from: Int, to: Int) {
+  require 0 <= from, 0 <= to <= added.size
+  claim last_fate(name, added, from, to)
+    == last_fate(name, added, from, newest_in(bucket_of(name), added, to))
+
+  if to > 0 { other_buckets_are_skipped(name, added, from, to - 1) }
+}
+
+proof fn places_differ(older: Int, newer: Int, size: Int) {
+  require 0 <= older < newer < older + size
+  claim older % size != newer % size
+}
