@@ -44,7 +44,6 @@ pub fn encode_plainly(bytes: [u8], edit out: [u8]) {
   }
 
   if bytes.size % 3 != 0 { out[out.size - 1] = alphabet[spare] }
-  prove every k in 0..out.size { out[k] == alphabet[six_bits(bytes, k)] }
   proof is_standard(bytes, out)
 }
 

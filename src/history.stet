@@ -45,19 +45,6 @@ pub fn History.add(edit self, name: Name, fate: Fate) {
   @ring[@count % @ring.size] = Entry { name, fate, previous: @latest[bucket_of(name)] }
   @latest[bucket_of(name)] = @count
   @added = proof_only(@added + [(name, fate)])
-  prove every bucket in 0..bucket_count {
-    every number in 0..@count {
-      newest_in(bucket, @added, number) == newest_in(bucket, old @added, number)
-    }
-  } by {
-    later_entries_are_ignored(bucket, old @added, (name, fate))
-  }
-
-  prove every number in max(@count - @ring.size, 0) + 1..@count {
-    number % @ring.size != @count % @ring.size
-  } by {
-    places_differ(number, @count, @ring.size)
-  }
 }
 
 // The last fate that was added for this frame, unless it has been forgotten.

@@ -32,6 +32,8 @@ proof fn is_standard(bytes: [u8], text: [u8]) {
   } else {
     spelling_splits(bytes, text)
     standard_splits(bytes)
+
+    // The first group is checked directly, and the rest by induction.
     group_is_standard(bytes[..3], text[..4])
     is_standard(bytes[3..], text[4..])
   }
@@ -51,9 +53,6 @@ proof fn group_is_standard(bytes: [u8], text: [u8]) {
 proof fn spelling_splits(bytes: [u8], text: [u8]) {
   require bytes.size >= 3, spells(text, bytes)
   claim spells(text[..4], bytes[..3]) and spells(text[4..], bytes[3..])
-
-  prove every k in 0..4 { six_bits(bytes[..3], k) == six_bits(bytes, k) }
-  prove every k in 0..text.size - 4 { six_bits(bytes[3..], k) == six_bits(bytes, k + 4) }
 }
 
 proof fn standard_splits(bytes: [u8]) {

@@ -22,21 +22,10 @@ spec fn is_entry(entry: Entry, added: [(Name, Fate)], number: Int) -> Bool {
     and entry.previous == newest_in(bucket_of(entry.name), added, number - 1)
 }
 
-proof fn later_entries_are_ignored(bucket: Int, added: [(Name, Fate)], later: (Name, Fate)) {
-  claim every count in 0..added.size + 1 {
-    newest_in(bucket, added + [later], count) == newest_in(bucket, added, count)
-  }
-}
-
 proof fn other_buckets_are_skipped(name: Name, added: [(Name, Fate)], from: Int, to: Int) {
   require 0 <= from, 0 <= to <= added.size
   claim last_fate(name, added, from, to)
     == last_fate(name, added, from, newest_in(bucket_of(name), added, to))
 
   if to > 0 { other_buckets_are_skipped(name, added, from, to - 1) }
-}
-
-proof fn places_differ(older: Int, newer: Int, size: Int) {
-  require 0 <= older < newer < older + size
-  claim older % size != newer % size
 }

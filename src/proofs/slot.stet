@@ -17,19 +17,7 @@ pub fn reassembles(edit slot: Slot, original: [u8], header: Header, order: [Int]
     invariant slot.header == header and slot.agrees_with(original)
     invariant every earlier in 0..done { slot.has(order[earlier]) }
 
-    spec before = slot
     _ = slot.add(header.piece(original, index))
-    prove every other in 0..header.count {
-      if other < index {
-        start(header, other + 1) <= start(header, index)
-      } else if other > index {
-        start(header, index + 1) <= start(header, other)
-      } else {
-        true
-      }
-    } by {
-      starts_rise(header, min(other, index) + 1, max(other, index))
-    }
   }
 
   prove every index in 0..header.count { slot.has(index) }
@@ -50,10 +38,6 @@ spec fn Slot.agrees_with(self, original: [u8]) -> Bool {
   }
 }
 
-proof fn starts_rise(header: Header, low: Int, high: Int) {
-  claim if 0 <= low <= high { start(header, low) <= start(header, high) }
-}
-
 proof fn pieces_cover(header: Header, a: [u8], b: [u8], count: Int) {
   require 0 <= count <= header.count, every index in 0..count { share_piece(header, a, b, index) }
   claim every at in 0..start(header, count) { a.get(at) == b.get(at) }
@@ -70,19 +54,7 @@ proof fn one_bit_is_set(before: [u64], after: [u64], index: Int, count: Int) {
 
   claim clear_bit_count(after, count) == clear_bit_count(before, count) - 1
 
-  prove every other in 0..count {
-    is_set(after, other) == (is_set(before, other) or other == index)
-  } by {
-    or_sets_one_bit(before[index / 64], index % 64, other % 64)
-  }
-
   count_falls(before, after, index, count)
-}
-
-proof fn or_sets_one_bit(word: u64, set: Int, other: Int) {
-  require 0 <= set < 64, 0 <= other < 64
-  claim ((word | (u64(1) << set)) & (u64(1) << other) != 0)
-    == (word & (u64(1) << other) != 0 or set == other) by bits
 }
 
 proof fn count_falls(before: [u64], after: [u64], index: Int, count: Int) {
