@@ -11,5 +11,19 @@
 3. A frame is released only when all of its pieces are there and its checksum matches.
 4. A line that fails its own checksum never changes a slot.
 5. A frame that didn't get through is never dropped in silence, if any good line of it arrived.
-6. Nothing that comes down the line can crash the decoder or make its memory grow.
+6. Nothing that comes down the line can crash the decoder or make its memory grow past a fixed size.
 7. Decoding keeps pace with the line.
+
+## Other rules that a user would notice
+- An empty file is a frame, and takes one line.
+- `encode` stops at the first file that it can't send. The frames before it have been printed whole.
+- `encode` refuses a run whose ids would go past 65,535.
+- `decode` takes CR, LF or both as a line's ending, and the last line needs none. It ignores blank lines and the spaces around a line. Any other text counts as a damaged line.
+- Damaged lines are counted in the reports, but don't by themselves make the exit code 1.
+- A frame that was given up, and later comes through in full, doesn't make the exit code 1 either.
+- A stalled frame is reported one to two periods after its last line, and once for each stall. It keeps its slot.
+- A frame that's too large for a slot is reported once, with the slot size that it needs.
+- If two good lines disagree about a piece, the first is kept. If the frame's checksum then fails, all its pieces are dropped, so that it can be sent again.
+- Lines of different lengths for one frame don't combine. Each cut takes a slot, and the first to finish frees them all.
+- `decode` makes the folder if it's missing, and replaces a file that has a frame's name. It stops if it can't save a frame.
+- A frame's printed name is its file's name within the folder.
