@@ -25,5 +25,5 @@
 - A frame that's too large for a slot is reported once, with the slot size that it needs.
 - If two good lines disagree about a piece, the first is kept. If the frame's checksum then fails, all its pieces are dropped, so that it can be sent again.
 - Lines of different lengths for one frame don't combine. Each cut takes a slot, and the first to finish frees them all.
-- `decode` makes the folder if it's missing, and replaces a file that has a frame's name. It stops if it can't save a frame.
+- `decode` makes the folder if it's missing, and replaces a file that has a frame's name. It stops if it can't save a frame or print its name.
 - A frame's printed name is its file's name within the folder.

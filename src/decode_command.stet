@@ -91,8 +91,10 @@ fn save(slot: slot.Slot, options: Options) {
   path: Path = "{options.out.path()}/{name}"
 
   // A frame that has come through is saved even after a signal.
-  as_cleanup(() => io.save(path, slot.frame(), durable: options.sync))
-  Console.print(name)
+  as_cleanup(() => {
+    io.save(path, slot.frame(), durable: options.sync)
+    io.write_stdout("{name}\n")
+  })
 }
 
 fn warn(messages: [Text]) {

@@ -131,6 +131,16 @@ test "decode stops if it can't save a frame, and still says what's missing" with
   })
 }
 
+test "decode stops if it can't print a frame's name" with scenarios {
+  with_tool(() => {
+    process = start_command("decode -o out")
+    process.close_output()
+    process.type_text(greeting_lines().join(""))
+    expect process.wait_for_exit(1s) == 2
+    expect read_file("out/{greeting_name}.bin") == greeting
+  })
+}
+
 test "with --sync, a power cut or a failing disk leaves a whole frame or none" with scenarios {
   with_tool(() => {
     scenarios.check_all_or_nothing("decode -o out --sync", input: greeting_lines().join(""))
