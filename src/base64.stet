@@ -2,13 +2,16 @@
 
 part proofs/base64
 
-import arrays
 import codec
 
-const letters = "ABCDEFGHIJKLMNOPQRSTUVWXYZabcdefghijklmnopqrstuvwxyz0123456789+/"
-
 // As an array of 64 bytes, this can be read by vector shuffles.
-const alphabet: [u8; 64] = arrays.filled_by(i => letters[i])
+const alphabet: [u8; 64] = make_alphabet()
+
+fn make_alphabet() -> [u8; 64] {
+  var letters = [u8(0); 64]
+  letters.copy_from("ABCDEFGHIJKLMNOPQRSTUVWXYZabcdefghijklmnopqrstuvwxyz0123456789+/")
+  letters
+}
 
 pub const unpadded = codec.Base64Options { url: false, padded: false }
 
