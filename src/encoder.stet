@@ -2,8 +2,12 @@
 
 must only panic explicitly
 
-import ./frame { Header, Name }
+import ./base64
+import ./frame { Header, Name, Piece }
 import ./line
+
+// Lines are made a batch at a time, of about this many bytes, which stay in the nearest cache.
+const batch_bytes = 4096
 
 pub type TooLarge { pub max_size: Int }
 
@@ -16,9 +20,9 @@ pub fn max_frame_size(length: line.Length) -> frame.FrameSize {
 
 // Passes each of the frame's lines to `emit`, in order and with its line feed. It makes as few
 // lines as the length allows.
-pub fn encode<E>(bytes: [u8], id: u16, length: line.Length, emit: fn([u8]) fails E) {
+pub simd fn encode<E>(bytes: [u8], id: u16, length: line.Length, emit: fn([u8]) fails E) {
   // Every line fits, header and line feed included.
-  claim before send(text, _) { text.size <= length }
+  tested claim before send(text, _) { text.size <= length }
 
   if bytes.size > max_frame_size(length) { fail TooLarge { max_size: max_frame_size(length) } }
 
@@ -28,12 +32,34 @@ pub fn encode<E>(bytes: [u8], id: u16, length: line.Length, emit: fn([u8]) fails
     count: max(bytes.size.ceil_div(max_piece_size(length)), 1),
   }
 
-  var record = List.filled(line.max_record_size(length), u8(0)), text = List.filled(length, u8(0))
-  for index in 0..header.count {
-    piece = header.piece(bytes, index)
-    size = line.length_for(piece.bytes.size)
-    line.write(piece, edit record, edit text[..size])
-    send(text[..size], emit)
+  // Each record has a cell of its own, in whole groups of base64, and ends with at least one 0. So
+  // a cell's text starts with the record's, and has room for the line feed.
+  cell_size = (line.overhead + header.size.ceil_div(header.count) + 1).round_up(3)
+  text_size = cell_size / 3 * 4
+  batch_size = min(batch_bytes.ceil_div(cell_size), header.count)
+  var cells = List.filled(batch_size * cell_size, u8(0))
+  var text = List.filled(batch_size * text_size, u8(0)), sizes = List.filled(batch_size, u16(0))
+
+  var start = 0
+  for first in 0..header.count by batch_size {
+    count = min(batch_size, header.count - first)
+    for i in 0..count {
+      end = header.start(first + i + 1)
+      size = line.overhead + end - start
+      edit cell = cells.chunk(i, cell_size)
+      cell.store_le32(cell_size - 4, 0)
+      line.pack(Piece { header, index: first + i, bytes: bytes[start..end] }, edit cell[..size])
+      sizes[i] = u16(size)
+      start = end
+    }
+
+    // A CRC would stall on bytes that had only just been stored, so this is a pass of its own.
+    for i in 0..count { line.seal(edit cells.chunk(i, cell_size)[..sizes[i]]) }
+    base64.encode(cells[..count * cell_size], edit text[..count * text_size])
+    for i in 0..count { text[i * text_size + base64.text_size(sizes[i])] = '\n' }
+    for i in 0..count {
+      send(text.chunk(i, text_size)[..base64.text_size(sizes[i]) + 1], emit)
+    }
   }
 }
 

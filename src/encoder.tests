@@ -40,3 +40,28 @@ test "a line of 80 carries 42 bytes, and the shortest carries one" {
 test "a frame that needs too many pieces is refused" {
   expect lines_of(List.filled(65_536, u8(0)), 25) fails TooLarge { max_size: 65_535 }
 }
+
+// The plain version, which writes each line by itself.
+fn plain_lines_of(bytes: [u8], length: line.Length) -> List<List<u8>> {
+  count = max(bytes.size.ceil_div(line.max_record_size(length) - line.overhead), 1)
+  header = Header { name: Name { id: 0, checksum: frame.checksum(bytes) }, size: bytes.size, count }
+  List.filled_by(count, index => {
+    piece = header.piece(bytes, index)
+    var record = List.filled(line.overhead + piece.bytes.size, u8(0))
+    var text = List.filled(line.length_for(piece.bytes.size), u8(0))
+    line.write(piece, edit record, edit text)
+    text
+  })
+}
+
+type ShortLength = Int where line.min_length <= it <= 200
+
+test "the batches give the plain version's lines" (bytes: List<u8>, length: ShortLength) {
+  expect lines_of(bytes, length) == plain_lines_of(bytes, length)
+}
+
+test "so do several batches, whose cells are used again for shorter and longer records" {
+  bytes = List.filled_by(each(9001, 9030), i => u8.wrap(i * 167) | 0xc3)
+  length = each(33, 77, 78, 79, 80, 81, 120, 5500, line.max_length)
+  expect lines_of(bytes, length) == plain_lines_of(bytes, length)
+}

@@ -41,6 +41,27 @@ pub fn Header.piece(self, frame: [u8], index: Int) -> Piece {
   Piece { header: self, index, bytes: frame[@start(index)..@start(index + 1)] }
 }
 
+// Most pieces are short, and for them two overlapping moves of a fixed size are quicker than a
+// call.
+pub inline fn copy_piece(from: [u8], edit to: [u8]) {
+  require to.size == from.size
+  tested claim to == from
+
+  if 32 <= from.size <= 64 {
+    to[..32].copy_from(from[..32])
+    to[to.size - 32..].copy_from(from[from.size - 32..])
+  } else {
+    to.copy_from(from)
+  }
+}
+
+test "a piece of any size is copied" {
+  from = List.filled_by(each(0..100), i => u8(i + 1))
+  var to = List.filled(from.size, u8(0))
+  copy_piece(from, edit to)
+  expect to == from
+}
+
 test "a frame's pieces are even, and cover it in order" {
   header = Header { name: Name { id: 0, checksum: 0 }, size: 10, count: 4 }
   for index, expected in ["01", "234", "56", "789"] {

@@ -56,32 +56,40 @@ spec fn is_record_of(record: [u8], piece: Piece) -> Bool {
     and has_right_crc(record)
 }
 
-// Fills `out` with the piece's line, and its line feed.
+// Fills `out` with the piece's line, and its line feed. The encoder takes the same steps, but for a
+// batch of lines at a time.
 pub fn write(piece: Piece, edit scratch: [u8], edit out: [u8]) {
   require overhead + piece.bytes.size <= scratch.size, out.size == length_for(piece.bytes.size)
-  claim is_record_of(scratch[..overhead + piece.bytes.size], piece)
+  tested claim is_record_of(scratch[..overhead + piece.bytes.size], piece)
   claim out
     == codec.base64_encoded(scratch[..overhead + piece.bytes.size], base64.unpadded) + ['\n']
 
   size = overhead + piece.bytes.size
   pack(piece, edit scratch[..size])
+  seal(edit scratch[..size])
   base64.encode(scratch[..size], edit out[..out.size - 1])
   out[out.size - 1] = '\n'
 }
 
-fn pack(piece: Piece, edit record: [u8]) {
+// Fills in all of the piece's record but its CRC.
+pub inline fn pack(piece: Piece, edit record: [u8]) {
   require record.size == overhead + piece.bytes.size
-  claim is_record_of(record, piece)
 
   header = piece.header
-  end = record.size - crc_size
   record[0] = u8(header.size / 65_536)
   record.store_be16(1, u16(header.size % 65_536))
   record.store_be16(3, header.name.id)
   record.store_be16(5, u16(piece.index))
   record.store_be16(7, u16(header.count))
   record.store_be32(9, header.name.checksum)
-  record[header_size..end].copy_from(piece.bytes)
+  frame.copy_piece(piece.bytes, edit record[header_size..record.size - crc_size])
+}
+
+// Ends a record with the CRC of the rest of it.
+pub inline fn seal(edit record: [u8]) {
+  require record.size >= crc_size
+
+  end = record.size - crc_size
   record.store_be32(end, crc.crc32c(0, record[..end]))
 }
 
