@@ -1,6 +1,8 @@
-// `chunker encode`: reads each frame whole, and prints its lines.
+// `chunker encode`: reads each frame whole, and prints its lines. Given many files, it encodes
+// groups of them on all cores, and prints each group's lines in its turn.
 
 import cli
+import cores
 import io
 import ./encoder
 import ./line
@@ -14,22 +16,22 @@ pub Options is cli.Cli {
   line_length as "-l --line-length N", first_id as "--first-id N"
 }
 
+const group_size = 16
+
+// No more than this much of a group's text is made ahead of its turn.
+const max_text_ahead = 1024 * 1024
+
 type TooLarge { source: Text, max_size: Int }
+
+// The lines of a group's first files. Those at the positions `next..end` are still to be encoded.
+type Group { text: List<u8>, next: Size, end: Size }
 
 pub fn run(files: [cli.File], options: Options) -> u8 {
   if options.first_id + files.size - 1 > u16.max_value() {
     return io.report(2, "chunker: the frames' ids would go past {u16.max_value()}")
   }
 
-  io.with_stdout(print => {
-    if files.is_empty() {
-      encode(io.stdin(), options.first_id, options.line_length, print)
-    }
-
-    for position, file in files {
-      encode(io.reader(file.path()), u16(options.first_id + position), options.line_length, print)
-    }
-  }) catch e {
+  encode_all(files, options) catch e {
     return match e {
       io.Error(reason) => io.report(2, "chunker: {reason}")
       TooLarge(frame) => io.report(
@@ -40,6 +42,61 @@ pub fn run(files: [cli.File], options: Options) -> u8 {
   }
 
   0
+}
+
+fn encode_all(files: [cli.File], options: Options) {
+  if files.is_empty() {
+    io.with_stdout(print => encode(io.stdin(), options.first_id, options.line_length, print))
+  } else if files.size <= group_size {
+    finish(Group { text: [], next: 0, end: files.size }, files, options)
+  } else {
+    cores.fold(
+      List.filled_by(files.size.ceil_div(group_size), number => number * group_size),
+      :in_order,
+      (),
+      first => encode_ahead(files, first, options),
+      (edit _, take group) => finish(group, files, options),
+    )
+  }
+}
+
+// Encodes as much of a group as is harmless to do early. It stops at a pipe, which can be read only
+// once, at a large file and at any failure, and leaves those to `finish`.
+fn encode_ahead(files: [cli.File], first: Size, options: Options) -> Group {
+  end = min(first + group_size, files.size)
+  var sizes = List<Size>(), text_size = 0
+  for file in files[first..end] {
+    some(stat) = io.stat(file.path()) catch _ { none } else break
+    if stat.kind != :file or stat.size > encoder.max_frame_size(options.line_length) { break }
+    bound = encoder.max_text_size(stat.size, options.line_length)
+    if text_size + bound > max_text_ahead { break }
+    text_size += bound
+    sizes.push(stat.size)
+  }
+
+  var text = List<u8>(), next = first
+  text.reserve(text_size)
+  for size in sizes {
+    bytes = io.read(files[next].path(), max_bytes: size) catch _ { break }
+    id = u16(options.first_id + next)
+    encoder.encode(bytes, id, options.line_length, each_line => text.extend(each_line)) catch _ {
+      panic("the file's size was checked")
+    }
+
+    next += 1
+  }
+
+  Group { text, next, end }
+}
+
+fn finish(group: Group, files: [cli.File], options: Options) {
+  io.with_stdout(print => {
+    print(group.text)
+    for position in group.next..group.end {
+      input = io.reader(files[position].path())
+      encode(input, u16(options.first_id + position), options.line_length, print)
+    }
+  })
 }
 
 fn encode(take input: io.Reader, id: u16, length: line.Length, print: fn([u8]) fails io.Error) {

@@ -18,6 +18,16 @@ pub fn max_frame_size(length: line.Length) -> frame.FrameSize {
   min(frame.max_size, frame.max_pieces * max_piece_size(length))
 }
 
+// The most text that the lines of a frame of this size can come to.
+pub fn max_text_size(size: frame.FrameSize, length: line.Length) -> Int {
+  count = piece_count(size, length)
+  count * line.length_for(size.ceil_div(count))
+}
+
+fn piece_count(size: frame.FrameSize, length: line.Length) -> Int {
+  max(size.ceil_div(max_piece_size(length)), 1)
+}
+
 // Passes each of the frame's lines to `emit`, in order and with its line feed. It makes as few
 // lines as the length allows.
 pub simd fn encode<E>(bytes: [u8], id: u16, length: line.Length, emit: fn([u8]) fails E) {
@@ -29,7 +39,7 @@ pub simd fn encode<E>(bytes: [u8], id: u16, length: line.Length, emit: fn([u8]) 
   header = Header {
     name: Name { id, checksum: frame.checksum(bytes) },
     size: bytes.size,
-    count: max(bytes.size.ceil_div(max_piece_size(length)), 1),
+    count: piece_count(bytes.size, length),
   }
 
   // Each record has a cell of its own, in whole groups of base64, and ends with at least one 0. So

@@ -18,6 +18,7 @@ fn check_lines(bytes: [u8], length: line.Length) {
   }
 
   expect joined == bytes
+  expect lines.flatten().size <= max_text_size(bytes.size, length)
 }
 
 test "the lines fit, and their pieces make up the frame" (bytes: List<u8>, length: line.Length) {

@@ -39,6 +39,35 @@ test "encode refuses what it can't send" with scenarios {
   })
 }
 
+// Writes files f0, f1 and so on. Returns their names, and the lines of each when it's sent alone.
+fn write_frames(count: Size) -> (Text, List<Text>) {
+  lines = List.filled_by(count, id => {
+    write_file("f{id}", greeting.first_bytes(id))
+    run_command("encode -l 30 --first-id {7 + id} f{id}").stdout
+  })
+
+  (List.filled_by(count, id => "f{id}").join(" "), lines)
+}
+
+test "many files are printed in order, up to the first that can't be sent" with scenarios {
+  with_tool(() => {
+    (names, lines) = write_frames(40)
+    command = "encode -l 30 --first-id 7 {names}"
+    expect run_command(command) == CommandResult { stdout: lines.join("") }
+
+    write_file("f35", List.filled(300_000, u8(0)))
+    expect run_command(command) == CommandResult {
+      ..refusal("f35 is over 262140 bytes, the limit at this line length"),
+      stdout: lines[..35].join(""),
+    }
+
+    expect run_command(command.replace("f18", "nothing")) == CommandResult {
+      ..refusal("\"nothing\": no such file or folder"),
+      stdout: lines[..18].join(""),
+    }
+  })
+}
+
 test "a reader that goes away ends the tool with 141" with scenarios {
   with_tool(() => {
     process = start_command("encode greeting")
