@@ -3,7 +3,7 @@
 import ./counter
 import ./frame { Header, Name, Piece }
 import ./history { History }
-import ./slot { Slot }
+import ./slot { Slot, Slots }
 
 pub type SlotCount = Int where 1 <= it <= history.full_size
 
@@ -16,30 +16,34 @@ pub type Outcome =
   | mismatched  // All the pieces came, but they don't match the frame's checksum.
   | evicted     // The piece was stored, and another frame was given up to make room.
 
-// The open slots come first. There's one slot more than may stay open, so a new frame can be
+// There's one slot more than may stay open, so a new frame can be
 // started before an old one is given up. That way a frame of one piece pushes nothing out, and the
 // frame that was given up can still be reported.
 pub type Assembler {
-  slots: List<Slot>,
+  slots: Slots,
+  order: List<u32>,  // The slots' numbers. The open ones come first.
   open_count: Size = 0,
   pub readonly piece_count: Size = 0,
   history: History,
   losses: Size = 0,
   recoveries: Size = 0,
 }
-  claim @open_count < @slots.size, 2 <= @slots.size
+  tested claim @open_count < @slots.count, 2 <= @slots.count
 
 pub fn Assembler.new(slot_count: SlotCount, capacity: slot.Capacity) -> Assembler {
   Assembler {
-    slots: List.filled_by(slot_count + 1, _ => Slot(capacity)),
+    slots: Slots(slot_count + 1, capacity),
+    order: List.filled_by(slot_count + 1, number => u32(number)),
     history: History(history.full_size),
   }
 }
 
 // The frames that are still missing pieces.
-pub fn Assembler.open_slots(self) -> [Slot] { @slots[..@open_count] }
+pub fn Assembler.open_slots(self) -> List<Slot> {
+  @order[..@open_count].map(number => @slots.get(number))
+}
 
-pub fn Assembler.closed_slot(self) -> read Slot { @slots[@open_count] }
+pub fn Assembler.closed_slot(self) -> Slot { @slots.get(@order[@open_count]) }
 
 // How many frames were given up, and haven't come through since.
 pub fn Assembler.lost_count(self) -> Int { @losses - @recoveries }
@@ -49,7 +53,7 @@ pub fn Assembler.has_released_all(self) -> Bool { @open_count == 0 and @lost_cou
 
 pub fn Assembler.add(edit self, piece: Piece) -> Outcome {
   // A frame is released only with all its pieces, and with the checksum that its lines give.
-  claim if result is :released {
+  tested claim if result is :released {
     @closed_slot().header == piece.header
       and (every index in 0..piece.header.count { @closed_slot().has(index) })
       and frame.checksum(@closed_slot().frame()) == piece.header.name.checksum
@@ -58,24 +62,26 @@ pub fn Assembler.add(edit self, piece: Piece) -> Outcome {
   header = piece.header
 
   // Lines mostly come in order, so the slot that was opened last is the likeliest.
-  at = @open_slots().find_last_where(slot => slot.header == header) else @open_count
+  at = @order[..@open_count].find_last_where(open => @slots.get(open).header == header)
+    else @open_count
+  number = @order[at]
   is_new = at == @open_count
   if is_new {
     fate = @history.fate(header.name)
     if fate == :released { return :ignored }
-    if header.size > @slots[at].capacity() {
+    if header.size > @slots.capacity {
       if fate == :lost { return :ignored }
       @note_lost(header.name)
       return :too_large(header)
     }
 
-    @slots[at].begin(header)
+    @slots.begin(number, header)
   }
 
   @piece_count = counter.next(@piece_count)
-  @slots[at].last_used = @piece_count
-  if not @slots[at].add(piece) { return :ignored }
-  if @slots[at].missing_count > 0 {
+  @slots.mark_used(number, @piece_count)
+  if not @slots.add(number, piece) { return :ignored }
+  if @slots.get(number).missing_count > 0 {
     return if is_new { @open_spare() } else { :stored }
   }
 
@@ -87,21 +93,22 @@ pub fn Assembler.add(edit self, piece: Piece) -> Outcome {
 fn Assembler.open_spare(edit self) -> Outcome {
   claim result is :stored | :evicted
 
-  if @open_count + 1 < @slots.size {
+  if @open_count + 1 < @slots.count {
     @open_count += 1
     return :stored
   }
 
-  oldest = @open_slots().find_min_by(slot => slot.last_used) else panic("there's an open slot")
-  @slots.swap(oldest, @open_count)
+  oldest = @order[..@open_count].find_min_by(open => @slots.get(open).last_used)
+    else panic("there's an open slot")
+  @order.swap(oldest, @open_count)
   @note_lost(@closed_slot().header.name)
   :evicted
 }
 
 // Decides on the frame in the first closed slot, which has all its pieces.
 fn Assembler.finish(edit self) -> Outcome {
-  claim (result is :released) == (old self).closed_slot().is_whole()
-  claim identical(@slots[@open_count], old @slots[@open_count])
+  tested claim (result is :released) == (old self).closed_slot().is_whole()
+  tested claim identical(@slots, old @slots) and @order[@open_count] == old @order[@open_count]
 
   name = @closed_slot().header.name
   if not @closed_slot().is_whole() {
@@ -115,10 +122,10 @@ fn Assembler.finish(edit self) -> Outcome {
   // The frame may also have been sent at another line length. Nobody needs those pieces now.
   released_at = @open_count
   for other in reverse 0..released_at {
-    if @slots[other].header.name == name { @close(other) }
+    if @slots.get(@order[other]).header.name == name { @close(other) }
   }
 
-  @slots.swap(@open_count, released_at)
+  @order.swap(@open_count, released_at)
   :released
 }
 
@@ -126,7 +133,7 @@ fn Assembler.close(edit self, at: Size) {
   require at < @open_count
 
   @open_count -= 1
-  @slots.swap(at, @open_count)
+  @order.swap(at, @open_count)
 }
 
 fn Assembler.note_lost(edit self, name: Name) {

@@ -33,7 +33,7 @@ pub fn Decoder.new(slot_count: assembler.SlotCount, capacity: slot.Capacity) -> 
 pub fn Decoder.feed(edit self, input: [u8]) -> (Size, Outcome?) {
   claim never allocates
   claim never frees
-  claim never panics except [counter.next]
+  tested claim never panics except [counter.next]
   claim terminates
 
   // It always gets further, and nothing but a good line changes a slot.

@@ -3,13 +3,13 @@ import ./frame { Name }
 // The pattern has an x for each piece that has come.
 fn missing_from(pattern: Str) -> Text {
   header = Header { name: Name { id: 0, checksum: 0 }, size: pattern.size, count: pattern.size }
-  var slot = Slot(pattern.size)
-  slot.begin(header)
+  var slots = slot.Slots(1, pattern.size)
+  slots.begin(0, header)
   for index, mark in pattern.bytes {
-    if mark == 'x' { _ = slot.add(header.piece(pattern, index)) }
+    if mark == 'x' { _ = slots.add(0, header.piece(pattern, index)) }
   }
 
-  missing_pieces(slot)
+  missing_pieces(slots.get(0))
 }
 
 test "missing pieces are listed in runs" {

@@ -1,89 +1,128 @@
-// The fixed space in which one frame at a time is put together.
+// The fixed space in which frames are put together, one at a time in each slot.
 
 part proofs/slot
 
 import ./frame { Header, Name, Piece }
 
 pub type Capacity = Int where 1 <= it <= frame.max_size
+pub type Count = Int where 1 <= it <= 65_537
 
+data State { header: Header, missing_count: Size, last_used: Size }
+
+// The slots are numbered from 0. They share two long lists of zeros, whose pages the system only
+// supplies once they're written to.
+pub type Slots {
+  pub readonly count: Count,
+  pub readonly capacity: Capacity,
+  states: List<State>,
+  bytes: List<u8>,
+
+  // One bit for each piece. Every slot's first word comes first, then every slot's second, and so
+  // on, which keeps the words that are in use close together.
+  present: List<u64>,
+}
+  claim @states.size == @count and @bytes.size == @count * @capacity
+  claim @present.size == @count * words_for(min(@capacity, frame.max_pieces))
+  tested claim every number, state in @states {
+    state.header.size <= @capacity
+      and state.missing_count == clear_bit_count(@present, @count, number, state.header.count)
+  }
+
+spec fn is_set(words: [u64], stride: Int, number: Int, index: Int) -> Bool {
+  0 <= index
+    and words.get(index / 64 * stride + number) is some(word)
+    and word & bit_for(index) != 0
+}
+
+spec fn clear_bit_count(words: [u64], stride: Int, number: Int, count: Int) -> Int {
+  range_list(0, count).count(index => not is_set(words, stride, number, index))
+}
+
+// One of the slots, to look at.
 pub type Slot {
   pub readonly header: Header,
   pub readonly missing_count: Size,
-  pub last_used: Size = 0,  // The assembler keeps this, to choose which frame to give up.
-  bytes: List<u8>,
-  present: List<u64>,  // One bit for each piece.
+  pub readonly last_used: Size,
+  slots: read Slots,
+  number: Size,
 }
-  claim @header.size <= @bytes.size, 1 <= @bytes.size
-  claim @present.size * 64 >= min(@bytes.size, frame.max_pieces)
-  claim @missing_count == clear_bit_count(@present, @header.count)
+  claim @number < @slots.count
+  claim @header == @slots.states[@number].header
+  claim @missing_count == @slots.states[@number].missing_count
 
-spec fn is_set(words: [u64], index: Int) -> Bool {
-  0 <= index < words.size * 64 and words[index / 64] & (u64(1) << (index % 64)) != 0
-}
-
-spec fn clear_bit_count(words: [u64], count: Int) -> Int {
-  range_list(0, count).count(index => not is_set(words, index))
-}
-
-// Takes all the memory that the slot will ever need. It starts out waiting for an empty frame.
-pub fn Slot.new(capacity: Capacity) -> Slot {
-  Slot {
-    header: Header { name: Name { id: 0, checksum: 0 }, size: 0, count: 1 },
-    missing_count: 1,
-    bytes: List.filled(capacity, u8(0)),
-    present: List.filled(words_for(min(capacity, frame.max_pieces)), u64(0)),
+// Takes all the memory that the slots will ever need. Each starts out waiting for an empty frame.
+pub fn Slots.new(count: Count, capacity: Capacity) -> Slots {
+  header = Header { name: Name { id: 0, checksum: 0 }, size: 0, count: 1 }
+  Slots {
+    count,
+    capacity,
+    states: List.filled(count, State { header, missing_count: 1, last_used: 0 }),
+    bytes: List.filled(count * capacity, u8(0)),
+    present: List.filled(count * words_for(min(capacity, frame.max_pieces)), u64(0)),
   }
 }
 
-pub fn Slot.capacity(self) -> Size { @bytes.size }
+pub inline fn Slots.get(self, number: Size) -> Slot {
+  require number < @count
+
+  State { header, missing_count, last_used } = @states[number]
+  Slot { header, missing_count, last_used, slots: self, number }
+}
 
 // Drops whatever the slot held, and starts on another frame.
-pub fn Slot.begin(edit self, header: Header) {
-  require header.size <= @capacity()
-  claim @header == header and every index in 0..header.count { not @has(index) }
-  claim @capacity() == old @capacity()
+pub fn Slots.begin(edit self, number: Size, header: Header) {
+  require number < @count, header.size <= @capacity
+  tested claim @get(number).header == header
+    and every index in 0..header.count { not @get(number).has(index) }
 
-  @header = header
-  @missing_count = header.count
-  @present[..words_for(header.count)].fill(0)
+  @states[number].header = header
+  @states[number].missing_count = header.count
+  for word in 0..words_for(header.count) { @present[word * @count + number] = 0 }
+}
+
+// The assembler keeps this time, to choose which frame to give up.
+pub inline fn Slots.mark_used(edit self, number: Size, time: Size) {
+  require number < @count
+
+  @states[number].last_used = time
+}
+
+// Returns false, and changes nothing, if the slot already has that piece.
+pub inline fn Slots.add(edit self, number: Size, piece: Piece) -> Bool {
+  require number < @count, piece.header == @states[number].header
+  tested claim @get(number).header == piece.header
+  tested claim every index in 0..piece.header.count {
+    @get(number).has(index) == ((old self).get(number).has(index) or index == piece.index)
+  }
+
+  edit word = @present[piece.index / 64 * @count + number]
+  if word & bit_for(piece.index) != 0 { return false }
+  word |= bit_for(piece.index)
+  @states[number].missing_count -= 1
+  start = number * @capacity + piece.header.start(piece.index)
+  frame.copy_piece(piece.bytes, edit @bytes[start..start + piece.bytes.size])
+  true
 }
 
 pub fn Slot.has(self, index: Int) -> Bool {
   require 0 <= index < @header.count
 
-  @present[index / 64] & bit_for(index) != 0
-}
-
-// Returns false, and changes nothing, if the slot already has that piece.
-pub fn Slot.add(edit self, piece: Piece) -> Bool {
-  require piece.header == @header
-  claim @header == old @header and @capacity() == old @capacity()
-  claim every index in 0..@header.count {
-    @has(index) == ((old self).has(index) or index == piece.index)
-  }
-
-  if @has(piece.index) { return false }
-  start = @header.start(piece.index)
-  @bytes[start..start + piece.bytes.size].copy_from(piece.bytes)
-  @present[piece.index / 64] |= bit_for(piece.index)
-  proof one_bit_is_set(old @present, @present, piece.index, @header.count)
-  @missing_count -= 1
-  true
+  @slots.present[index / 64 * @slots.count + @number] & bit_for(index) != 0
 }
 
 // Whether every piece is here, and together they match the frame's checksum.
 pub fn Slot.is_whole(self) -> Bool {
-  claim result
+  tested claim result
     == ((every index in 0..@header.count { @has(index) })
-      and frame.checksum(@bytes[..@header.size]) == @header.name.checksum)
+      and frame.checksum(@frame()) == @header.name.checksum)
 
-  @missing_count == 0 and frame.checksum(@bytes[..@header.size]) == @header.name.checksum
+  @missing_count == 0 and frame.checksum(@frame()) == @header.name.checksum
 }
 
 pub fn Slot.frame(self) -> [u8] {
   require @missing_count == 0
 
-  @bytes[..@header.size]
+  @slots.bytes.chunk(@number, @slots.capacity)[..@header.size]
 }
 
 fn words_for(count: frame.PieceCount) -> Size { (count + 63) / 64 }
