@@ -1,6 +1,7 @@
 // Sorts pieces into a fixed number of slots, and says when a frame is done with.
 
 import ./counter
+import ./directory { Directory }
 import ./frame { Header, Name, Piece }
 import ./history { History }
 import ./slot { Slot, Slots }
@@ -21,7 +22,9 @@ pub type Outcome =
 // frame that was given up can still be reported.
 pub type Assembler {
   slots: Slots,
-  order: List<u32>,  // The slots' numbers. The open ones come first.
+  order: List<u32>,      // The slots' numbers. The open ones come first.
+  positions: List<u32>,  // Where each slot is in `order`.
+  directory: Directory,  // The open slots.
   open_count: Size = 0,
   pub readonly piece_count: Size = 0,
   history: History,
@@ -34,6 +37,8 @@ pub fn Assembler.new(slot_count: SlotCount, capacity: slot.Capacity) -> Assemble
   Assembler {
     slots: Slots(slot_count + 1, capacity),
     order: List.filled_by(slot_count + 1, number => u32(number)),
+    positions: List.filled_by(slot_count + 1, number => u32(number)),
+    directory: Directory(slot_count + 1),
     history: History(history.full_size),
   }
 }
@@ -51,7 +56,7 @@ pub fn Assembler.lost_count(self) -> Int { @losses - @recoveries }
 // Whether every frame that a piece came for has been released.
 pub fn Assembler.has_released_all(self) -> Bool { @open_count == 0 and @lost_count() == 0 }
 
-pub fn Assembler.add(edit self, piece: Piece) -> Outcome {
+pub inline fn Assembler.add(edit self, piece: Piece) -> Outcome {
   // A frame is released only with all its pieces, and with the checksum that its lines give.
   tested claim if result is :released {
     @closed_slot().header == piece.header
@@ -60,39 +65,43 @@ pub fn Assembler.add(edit self, piece: Piece) -> Outcome {
   }
 
   header = piece.header
+  number = @directory.find(header.name, open => @slots.get(open).header == header)
+    else return @add_first(piece)
+  if not @store(number, piece) { return :ignored }
+  if @slots.get(number).missing_count > 0 { return :stored }
+  @close(number)
+  @finish()
+}
 
-  // Lines mostly come in order, so the slot that was opened last is the likeliest.
-  at = @order[..@open_count].find_last_where(open => @slots.get(open).header == header)
-    else @open_count
-  number = @order[at]
-  is_new = at == @open_count
-  if is_new {
-    fate = @history.fate(header.name)
-    if fate == :released { return :ignored }
-    if header.size > @slots.capacity {
-      if fate == :lost { return :ignored }
-      @note_lost(header.name)
-      return :too_large(header)
-    }
-
-    @slots.begin(number, header)
+// Adds a piece that no open slot is waiting for.
+fn Assembler.add_first(edit self, piece: Piece) -> Outcome {
+  header = piece.header
+  fate = @history.fate(header.name)
+  if fate == :released { return :ignored }
+  if header.size > @slots.capacity {
+    if fate == :lost { return :ignored }
+    @note_lost(header.name)
+    return :too_large(header)
   }
 
+  spare = @order[@open_count]
+  @slots.begin(spare, header)
+  _ = @store(spare, piece)
+  if header.count > 1 { @open_spare() } else { @finish() }
+}
+
+// Returns false for a duplicate.
+inline fn Assembler.store(edit self, number: Size, piece: Piece) -> Bool {
   @piece_count = counter.next(@piece_count)
   @slots.mark_used(number, @piece_count)
-  if not @slots.add(number, piece) { return :ignored }
-  if @slots.get(number).missing_count > 0 {
-    return if is_new { @open_spare() } else { :stored }
-  }
-
-  if not is_new { @close(at) }
-  @finish()
+  @slots.add(number, piece)
 }
 
 // Opens the first closed slot, in which a frame has just been started.
 fn Assembler.open_spare(edit self) -> Outcome {
   claim result is :stored | :evicted
 
+  @directory.add(@closed_slot().header.name, @order[@open_count])
   if @open_count + 1 < @slots.count {
     @open_count += 1
     return :stored
@@ -100,7 +109,8 @@ fn Assembler.open_spare(edit self) -> Outcome {
 
   oldest = @order[..@open_count].find_min_by(open => @slots.get(open).last_used)
     else panic("there's an open slot")
-  @order.swap(oldest, @open_count)
+  @swap(oldest, @open_count)
+  @directory.remove(@closed_slot().header.name, @order[@open_count])
   @note_lost(@closed_slot().header.name)
   :evicted
 }
@@ -120,20 +130,32 @@ fn Assembler.finish(edit self) -> Outcome {
   @history.add(name, :released)
 
   // The frame may also have been sent at another line length. Nobody needs those pieces now.
-  released_at = @open_count
-  for other in reverse 0..released_at {
-    if @slots.get(@order[other]).header.name == name { @close(other) }
+  if @directory.find(name, open => @slots.get(open).header.name == name) is not none {
+    released_at = @open_count
+    for at in reverse 0..released_at {
+      if @slots.get(@order[at]).header.name == name { @close(@order[at]) }
+    }
+
+    @swap(@open_count, released_at)
   }
 
-  @order.swap(@open_count, released_at)
   :released
 }
 
-fn Assembler.close(edit self, at: Size) {
-  require at < @open_count
+// Makes an open slot the first closed one.
+fn Assembler.close(edit self, number: Size) {
+  require number < @slots.count, @positions[number] < @open_count
 
+  @directory.remove(@slots.get(number).header.name, number)
   @open_count -= 1
-  @order.swap(at, @open_count)
+  @swap(@positions[number], @open_count)
+}
+
+fn Assembler.swap(edit self, a: Size, b: Size) {
+  require a < @slots.count, b < @slots.count
+
+  @order.swap(a, b)
+  @positions.swap(@order[a], @order[b])
 }
 
 fn Assembler.note_lost(edit self, name: Name) {

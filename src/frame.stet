@@ -25,6 +25,11 @@ pub fn checksum(bytes: [u8]) -> u32 { xxh.xxh32(bytes) }
 
 pub fn Name.text(self) -> Text { "{@id.zero_pad(5)}-{@checksum.hex(8)}" }
 
+// For hash tables. The id spreads out copies of one frame, and the checksum spreads out frames that
+// share an id.
+pub const bucket_count = 16_384
+pub fn Name.bucket(self) -> Size { Int(@checksum ^ u32(@id)) % bucket_count }
+
 // Where a piece starts in its frame. The pieces are as even as they can be, so any one of them can
 // be put in its place without seeing another.
 pub fn Header.start(self, index: Int) -> Int {

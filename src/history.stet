@@ -8,12 +8,10 @@
 part proofs/history
 
 import ./counter
-import ./frame { Name }
+import ./frame { Name, bucket_count }
 
 // As many as there are ids, so it covers any one run of the encoder.
 pub const full_size = 65_536
-
-const bucket_count = 16_384
 
 pub type Fate = released | lost
 pub type Capacity = Int where 1 <= it <= full_size
@@ -42,8 +40,8 @@ pub fn History.add(edit self, name: Name, fate: Fate) {
   claim @added == old @added + [(name, fate)]
 
   @count = counter.next(@count)
-  @ring[@count % @ring.size] = Entry { name, fate, previous: @latest[bucket_of(name)] }
-  @latest[bucket_of(name)] = @count
+  @ring[@count % @ring.size] = Entry { name, fate, previous: @latest[name.bucket()] }
+  @latest[name.bucket()] = @count
   @added = proof_only(@added + [(name, fate)])
 }
 
@@ -51,13 +49,13 @@ pub fn History.add(edit self, name: Name, fate: Fate) {
 pub fn History.fate(self, name: Name) -> Fate? {
   claim result == last_fate(name, @added, max(@count - @ring.size, 0), @count)
 
-  var number = @latest[bucket_of(name)]
+  var number = @latest[name.bucket()]
   proof other_buckets_are_skipped(name, @added, max(@count - @ring.size, 0), @count)
   while number > max(@count - @ring.size, 0) {
     invariant number <= @count
     invariant last_fate(name, @added, max(@count - @ring.size, 0), number)
       == last_fate(name, @added, max(@count - @ring.size, 0), @count)
-    invariant number == 0 or bucket_of(@added[number - 1].0) == bucket_of(name)
+    invariant number == 0 or @added[number - 1].0.bucket() == name.bucket()
     decreases number
 
     proof other_buckets_are_skipped(name, @added, max(@count - @ring.size, 0), number - 1)
@@ -76,6 +74,3 @@ spec fn last_fate(name: Name, added: [(Name, Fate)], from: Int, to: Int) -> Fate
   if to <= from { return none }
   if added[to - 1].0 == name { added[to - 1].1 } else { last_fate(name, added, from, to - 1) }
 }
-
-// The id spreads out copies of one frame, and the checksum spreads out frames that share an id.
-fn bucket_of(name: Name) -> Size { Int(name.checksum ^ u32(name.id)) % bucket_count }
