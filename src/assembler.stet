@@ -17,6 +17,9 @@ pub type Outcome =
   | mismatched  // All the pieces came, but they don't match the frame's checksum.
   | evicted     // The piece was stored, and another frame was given up to make room.
 
+// Whether a frame was released or given up.
+pub fn Outcome.is_news(self) -> Bool { self is not :stored | :ignored }
+
 // There's one slot more than may stay open, so a new frame can be
 // started before an old one is given up. That way a frame of one piece pushes nothing out, and the
 // frame that was given up can still be reported.

@@ -3,6 +3,7 @@
 part proofs/base64
 
 import codec
+import masks
 
 // As an array of 64 bytes, this can be read by vector shuffles.
 const alphabet: [u8; 64] = make_alphabet()
@@ -73,4 +74,65 @@ pub simd fn encode(bytes: [u8], edit out: [u8]) {
 // fit, or if the text isn't exactly what `encode` would write.
 pub fn decode(text: [u8], edit out: [u8]) -> Int? {
   codec.from_base64_exact_into(text, unpadded, edit out)
+}
+
+pub const block_size = 32
+
+// A byte is outside the alphabet if its two halves' entries in these tables share a bit. This way
+// of decoding is Muła and Lemire's.
+const gaps_by_low_half: [u8; 16] = [21, 17, 17, 17, 17, 17, 17, 17, 17, 17, 19, 26, 27, 27, 27, 26]
+const gaps_by_high_half: [u8; 16] = [16, 16, 1, 2, 4, 8, 4, 8, 16, 16, 16, 16, 16, 16, 16, 16]
+
+// What to add to a character for its six bits, by its high half. The slash takes the place at 1.
+const offsets: [u8; 16] = [0, 16, 19, 4, 191, 191, 185, 185, 0, 0, 0, 0, 0, 0, 0, 0]
+
+inline fn value_of(character: u8) -> u8 {
+  (character +% offsets[((character >> 4) -% u8(character == '/')) & 15]) & 63
+}
+
+// Decodes 32 characters into the first 24 bytes of `out`, and spoils the rest. Returns a bit for
+// each character that's outside the alphabet. The bits that the others stand for are right.
+pub inline fn decode_block(text: [u8], edit out: [u8]) -> u32 {
+  require text.size == block_size, out.size == block_size
+
+  var row = [u8(0); 32], gaps = [u8(0); 32], values = [u8(0); 32]
+  for k in 0..32 { row[k] = text[k] }
+  for k in 0..32 {
+    gaps[k] = gaps_by_low_half[row[k] & 15] & gaps_by_high_half[row[k] >> 4]
+  }
+
+  for k in 0..32 { values[k] = value_of(row[k]) }
+
+  var pairs = [i16(0); 16], groups = [u32(0); 8], packed = [u8(0); 32]
+  for k in 0..16 {
+    pairs[k] = i16.wrap(i32(values[2 * k]) * 64 + i32(values[2 * k + 1]))
+  }
+
+  for k in 0..8 {
+    groups[k] = u32.wrap(i32(pairs[2 * k]) * 4096 + i32(pairs[2 * k + 1]))
+  }
+
+  for k in 0..8 { row.store_le32(4 * k, groups[k]) }
+  for k in 0..32 { packed[k] = row[(k / 3 * 4 + 2 - k % 3) % 32] }
+  for k in 0..32 { out[k] = packed[k] }
+  masks.bitmask_x32(k => gaps[k] != 0)
+}
+
+// For each character, bit n says whether a text can end with it when its size is n modulo 4.
+const endings: [u8; 256] = make_endings()
+
+fn make_endings() -> [u8; 256] {
+  var table = [u8(0); 256]
+  for value, character in alphabet {
+    table[character] = 1 + 4 * u8(value % 16 == 0) + 8 * u8(value % 4 == 0)
+  }
+
+  table
+}
+
+// Whether some characters of the alphabet end as `encode` would end them, with no stray bits.
+pub inline fn ends_exactly(text: [u8]) -> Bool {
+  require text.size > 0
+
+  (endings[text[text.size - 1]] >> (text.size % 4)) & 1 == 1
 }

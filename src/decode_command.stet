@@ -68,12 +68,7 @@ fn read_all(edit decoder: Decoder, edit reporter: Reporter, options: Options) {
 }
 
 fn decode(input: [u8], edit decoder: Decoder, options: Options) {
-  var at: Size = 0
-  while at < input.size {
-    (used, outcome) = decoder.feed(input[at..])
-    at += used
-    if outcome is some(known) { act_on(known, decoder.assembler.closed_slot(), options) }
-  }
+  decoder.feed(input, (outcome, closed) => act_on(outcome, closed, options))
 }
 
 fn act_on(outcome: Outcome, closed: slot.Slot, options: Options) {

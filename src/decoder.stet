@@ -3,9 +3,10 @@
 import codec
 import ./assembler { Assembler, Outcome }
 import ./base64
+import ./batch { Batch }
 import ./counter
 import ./line
-import ./slot
+import ./slot { Slot }
 
 // A serial console may end its lines with CR, LF or both.
 const line_endings = ascii_set("\r\n")
@@ -16,6 +17,7 @@ pub type Decoder {
   text: List<u8>,        // The line that's arriving.
   text_size: Size? = 0,  // This is none once that line has outgrown `text`.
   record: List<u8>,      // Scratch space, so that a line is checked before it gets near a slot.
+  batch: Batch,
 }
   claim if @text_size is some(size) { size <= @text.size }
 
@@ -25,12 +27,48 @@ pub fn Decoder.new(slot_count: assembler.SlotCount, capacity: slot.Capacity) -> 
     assembler: Assembler(slot_count, capacity),
     text: List.filled(line.max_length, u8(0)),
     record: List.filled(line.max_record_size(line.max_length), u8(0)),
+    batch: Batch(),
   }
+}
+
+// Takes the next part of the input. Calls `handle` for each line that releases a frame or gives one
+// up, with the assembler's closed slot. If that fails, the rest of the input is dropped.
+pub fn Decoder.feed<E>(edit self, input: [u8], handle: fn(Outcome, Slot) fails E) {
+  var at: Size = 0
+  while at < input.size {
+    batched = if @text_size == 0 { @batch.fill(input[at..]) } else { 0 }
+    if batched > 0 {
+      at += batched
+      var next: Size = 0
+      while @add_batched(edit next) is some(outcome) { handle(outcome, @assembler.closed_slot()) }
+    } else {
+      (used, found) = @feed_line(input[at..])
+      at += used
+      if found is some(outcome) and outcome.is_news() { handle(outcome, @assembler.closed_slot()) }
+    }
+  }
+}
+
+// Adds the batch's pieces from `next` on, and stops after one whose outcome is news.
+simd fn Decoder.add_batched(edit self, edit next: Size) -> Outcome? {
+  for i in next..@batch.count {
+    if line.unpack(@batch.record(i)) is some(piece) {
+      outcome = @assembler.add(piece)
+      if outcome.is_news() {
+        next = i + 1
+        return outcome
+      }
+    } else {
+      @damaged_count = counter.next(@damaged_count)
+    }
+  }
+
+  none
 }
 
 // Reads up to the end of the first line in the input, or all of it if no line ends there. Returns
 // how many bytes that was, and the outcome if a good line ended.
-pub fn Decoder.feed(edit self, input: [u8]) -> (Size, Outcome?) {
+fn Decoder.feed_line(edit self, input: [u8]) -> (Size, Outcome?) {
   claim never allocates
   claim never frees
   tested claim never panics except [counter.next]

@@ -15,15 +15,9 @@ fn lines_of(bytes: [u8], id: u16 = 0, length: line.Length = 80) -> List<List<u8>
 fn Decoder.released_by(edit self, input: [u8], chunk_size: Int = 4096) -> List<(u16, List<u8>)> {
   var frames = List<(u16, List<u8>)>()
   for chunk in input.chunks(chunk_size) {
-    var at = 0
-    while at < chunk.size {
-      (used, outcome) = @feed(chunk[at..])
-      at += used
-      if outcome == :released {
-        closed = @assembler.closed_slot()
-        frames.push((closed.header.name.id, copy closed.frame()))
-      }
-    }
+    @feed(chunk, (outcome, closed) => {
+      if outcome == :released { frames.push((closed.header.name.id, copy closed.frame())) }
+    })
   }
 
   frames
@@ -99,3 +93,49 @@ test "two frames with one id, which each end with their own CRC, aren't taken fo
     expect decoder.released_by(lines_of(bytes).flatten()) == [(0, bytes)]
   }
 }
+
+// All that a caller can see of some input's effect.
+fn effects_of(input: [u8], chunk_size: Int) -> List<Text> {
+  var decoder = Decoder(2, 300), seen = List<Text>()
+  for chunk in input.chunks(chunk_size) {
+    decoder.feed(chunk, (outcome, closed) => {
+      seen.push("{outcome}")
+      if outcome is :released { seen.push(codec.hex(closed.frame())) }
+      if outcome is :evicted { seen.push("{closed.header} {closed.missing_count}") }
+    })
+  }
+
+  for open in decoder.assembler.open_slots() {
+    seen.push("{open.header} {open.missing_count} {open.last_used}")
+  }
+
+  seen + ["{decoder.damaged_count} {decoder.assembler.lost_count()}"]
+}
+
+// A byte at a time is too little for a batch, so that takes the plain way for every line.
+test "batches have the effect of reading each line by itself" (seed: u32, chunk_size: u8) {
+  var rng = random.new(seed), input = List<u8>(), lines = List<List<u8>>()
+  for id in 0..4 {
+    bytes = List.filled_by(rng.below(350), _ => u8(rng.below(256)))
+    for _ in 0..1 + rng.below(2) { lines.append(lines_of(bytes, u16(id), 60 + rng.below(120))) }
+  }
+
+  for step in 0..100 {
+    var text = copy lines[(step / 2 + rng.below(4)) % lines.size]
+    at = rng.below(text.size)
+    match rng.below(24) {
+      0 => text[at] = u8(rng.below(256))
+      1 => _ = text.remove(at)
+      2 => text.insert(one_of(edit rng, [0, at, text.size - 1]), one_of(edit rng, " \t\r\n=".bytes))
+      else => {}
+    }
+
+    input.extend(text)
+  }
+
+  expected = effects_of(input, 1)
+  expect effects_of(input, input.size) == expected
+  expect effects_of(input, 32 + Int(chunk_size)) == expected
+}
+
+fn one_of<T: Copy>(edit rng: random.Rng, choices: [T]) -> T { choices[rng.below(choices.size)] }

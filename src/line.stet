@@ -95,7 +95,7 @@ pub inline fn seal(edit record: [u8]) {
 
 // Reads the record that a line's base64 decodes to. Returns none if it's damaged, or isn't one of
 // ours.
-pub fn unpack(record: [u8]) -> Piece? {
+pub inline fn unpack(record: [u8]) -> Piece? {
   claim if result is some(piece) { is_record_of(record, piece) }
 
   if record.size < overhead { return none }

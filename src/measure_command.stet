@@ -67,13 +67,8 @@ fn encode_all(frames: [List<u8>], length: line.Length) -> List<u8> {
 
 // Returns how many frames were released.
 fn decode_all(take decoder: Decoder, text: [u8]) -> Int {
-  var at: Size = 0, released = 0
-  while at < text.size {
-    (used, outcome) = decoder.feed(text[at..])
-    at += used
-    if outcome == :released { released += 1 }
-  }
-
+  var released = 0
+  decoder.feed(text, (outcome, _) => if outcome == :released { released += 1 })
   if released != frame_count { panic("every sample frame comes through") }
   released
 }
