@@ -2,12 +2,15 @@
 // the others.
 
 import cli
+import cores
 import io
 import sockets
 import tasks
-import ./assembler { Outcome }
+import ./assembler
 import ./decoder { Decoder }
+import ./outbox { Outbox }
 import ./report { Reporter }
+import ./savers
 import ./slot
 
 type Period = Duration where it > 0s, "must be more than 0s"
@@ -27,8 +30,19 @@ pub Options is cli.Cli {
   report_every as "--report-every TIME"
 }
 
+// A read of this much means that the input has got ahead of the decoder.
+const backlog_size = 32 * 1024
+
+// The longest that a frame waits in a parcel. A backlog is over after this long with no such read.
+const tick = 10ms
+
 pub fn run(options: Options) -> u8 {
-  (exit_code, received) = sockets.until_signal([:int, :term, :hup], 5s, () => decode_all(options))
+  folder = options.out.path()
+  (exit_code, received) = sockets.until_signal([:int, :term, :hup], 5s, () => {
+    with savers.Crew = cores.Crew<()>.new(), savers.Post = savers.Trays() {
+      cores.with_threads(savers.Crew, () => decode_all(options), _ => savers.run(folder))
+    }
+  })
 
   // Shells expect a program to end by the signal that it received.
   if received is some(signal) { Signals.exit_with_signal(signal) }
@@ -37,29 +51,43 @@ pub fn run(options: Options) -> u8 {
 
 fn decode_all(options: Options) -> u8 {
   var decoder = Decoder(options.slots, options.slot_size), reporter = Reporter()
-  read_all(edit decoder, edit reporter, options) catch e {
-    warn(reporter.last_report(decoder))
-    return io.report(2, "chunker: {e}")
-  }
-
-  warn(reporter.last_report(decoder))
+  var out = Outbox(options.out.path(), options.sync), failure: LogLine? = none
+  read_all(edit decoder, edit reporter, edit out, options) catch e { failure = "chunker: {e}" }
+  out.stop_savers() catch e { failure = "chunker: {e}" }
+  for message in reporter.last_report(decoder) { out.warn(message) }
+  if failure is some(reason) { return io.report(2, reason) }
   if decoder.assembler.has_released_all() { 0 } else { 1 }
 }
 
-// Returns at the end of the input, or at a signal.
-fn read_all(edit decoder: Decoder, edit reporter: Reporter, options: Options) {
+// Returns at the end of the input, at a signal, or if a saver has failed.
+fn read_all(edit decoder: Decoder, edit reporter: Reporter, edit out: Outbox, options: Options) {
   io.make_folders(options.out.path())
-  var buffer = [u8(0); 65_536], next_report = Clock.monotonic() + options.report_every
-  while not tasks.is_canceled() {
+  var buffer = List.filled(128 * 1024, u8(0))
+  var next_report = Clock.monotonic() + options.report_every
+  var next_tick = Clock.monotonic(), is_behind = false
+  while not tasks.is_canceled() and not out.has_failed() {
+    if Clock.monotonic() >= next_tick {
+      if replace(edit is_behind, false) { out.hand_over() } else { out.stop_savers() }
+      next_tick = Clock.monotonic() + tick
+    }
+
     now = Clock.monotonic()
     if now >= next_report {
-      warn(reporter.next_report(decoder))
+      for message in reporter.next_report(decoder) { out.warn(message) }
       next_report = now + options.report_every
     }
 
-    match tasks.limit_waits(next_report - now, () => Stdin.read_into(edit buffer)) {
-      :ok(size) => decode(buffer[..size], edit decoder, options)
-      :closed => return decode("\n", edit decoder, options)  // The last line may have no ending.
+    wake = if out.has_savers() { min(next_report, next_tick) } else { next_report }
+    match tasks.limit_waits(wake - now, () => Stdin.read_into(edit buffer)) {
+      :ok(size) => {
+        if size >= backlog_size {
+          is_behind = true
+          out.start_savers()
+        }
+
+        decode(buffer[..size], edit decoder, edit out)
+      }
+      :closed => return decode("\n", edit decoder, edit out)  // The last line may have no ending.
       :timed_out | :canceled => {}
       :failed(reason) => fail io.error("standard input", reason)
       :malformed => fail NoAnswer {}
@@ -67,31 +95,12 @@ fn read_all(edit decoder: Decoder, edit reporter: Reporter, options: Options) {
   }
 }
 
-fn decode(input: [u8], edit decoder: Decoder, options: Options) {
-  decoder.feed(input, (outcome, closed) => act_on(outcome, closed, options))
-}
-
-fn act_on(outcome: Outcome, closed: slot.Slot, options: Options) {
-  match outcome {
+fn decode(input: [u8], edit decoder: Decoder, edit out: Outbox) {
+  decoder.feed(input, (outcome, closed) => match outcome {
     :stored | :ignored => {}
-    :released => save(closed, options)
-    :mismatched => warn([report.mismatched(closed.header)])
-    :evicted => warn([report.evicted(closed)])
-    :too_large(header) => warn([report.too_large(header)])
-  }
-}
-
-fn save(slot: slot.Slot, options: Options) {
-  name = "{slot.header.name.text()}.bin"
-  path: Path = "{options.out.path()}/{name}"
-
-  // A frame that has come through is saved even after a signal.
-  as_cleanup(() => {
-    io.save(path, slot.frame(), durable: options.sync)
-    io.write_stdout("{name}\n")
+    :released => out.save(closed.header.name, closed.frame())
+    :mismatched => out.warn(report.mismatched(closed.header))
+    :evicted => out.warn(report.evicted(closed))
+    :too_large(header) => out.warn(report.too_large(header))
   })
-}
-
-fn warn(messages: [Text]) {
-  for message in messages { io.print_error("chunker: {message}") }
 }

@@ -1,4 +1,5 @@
 // These tests run the real main on a simulated machine.
+import sim
 import tasks
 import server/scenarios { CommandResult, read_file, run_command, start_command, write_file }
 import ./frame { Header, Name, Piece }
@@ -232,5 +233,99 @@ test "two decoders may save to one folder at once" with scenarios {
     }
 
     expect read_file("out/{greeting_name}.bin") == greeting
+  })
+}
+
+// One damaged line, which is long enough to be taken for a backlog.
+const flood = "!".repeat(40_000) + "\n"
+const flood_report = "chunker: dropped 1 damaged line\n"
+
+// Returns the one line of each of some frames, whose ids count up from 0, and its file's name.
+fn short_frames(count: Size) -> (List<Text>, List<Text>) {
+  write_file("short", "ok")
+  lines = run_command("encode" + " short".repeat(count)).stdout.lines().map(text => "{text}\n")
+  checksum = frame.checksum("ok")
+  (lines, List.filled_by(count, id => "{Name { id: u16(id), checksum }.text()}.bin"))
+}
+
+fn printed(names: [Text]) -> Text { names.map(name => "{name}\n").join("") }
+
+// All that's in the folder `out`, hidden or not.
+fn saved_names() -> List<Text> {
+  paths = scenarios.main_host().edit_disk(disk => disk.files.keys())
+  paths.filter_map(path => path.strip_prefix("out/").map(name => copy name)).sorted()
+}
+
+test "a backlog is saved and named in order, and replaces a file that's there" with scenarios {
+  with_tool(() => {
+    (lines, names) = short_frames(150)
+    write_file("out/{names[70]}", "stale")
+    expect run_command("decode -o out", input: flood + lines.join(""))
+      == CommandResult { stdout: printed(names), stderr: flood_report }
+    expect saved_names() == names and names.all(name => read_file("out/{name}") == "ok")
+  })
+}
+
+test "in a backlog, nothing is saved after a frame that can't be, and the rest are reported"
+    with scenarios {
+  with_tool(() => {
+    (lines, names) = short_frames(70)
+    write_file("out/{names[60]}/in-the-way", "")
+    reports = names[61..].map(name => {
+      "chunker: frame {name.trim_suffix(".bin")} was dropped, because of an earlier frame's failure\n"
+    })
+
+    expect run_command("decode -o out", input: flood + lines.join("")) == CommandResult {
+      exit_code: 2,
+      stdout: printed(names[..60]),
+      stderr: reports.join("") + flood_report + "chunker: \"out/{names[60]}\": it's a folder\n",
+    }
+
+    expect saved_names() == names[..60] + ["{names[60]}/in-the-way"]
+  })
+}
+
+test "a backlog's frames don't wait for more input, and are saved at a signal" with scenarios {
+  sim.set_max_delay(0ms)  // The signal has to come before the parcel is handed over.
+  with_tool(() => {
+    (lines, names) = short_frames(6)
+    process = start_command("decode -o out")
+    process.type_text(flood + lines[..2].join(""))
+    _ = tasks.sleep(50ms)
+    expect process.stdout() == printed(names[..2])
+
+    process.type_text(lines[2])
+    _ = tasks.sleep(1ms)
+    expect process.stdout() == printed(names[..3])
+
+    process.type_text(flood + lines[3..].join(""))
+    _ = tasks.sleep(1ms)
+    process.signal(:term)
+    expect process.wait_for_exit(1s) == 143
+    expect process.stdout() == printed(names) and saved_names() == names
+  })
+}
+
+test "decode stops in a backlog if it can't print the names" with scenarios {
+  with_tool(() => {
+    (lines, _) = short_frames(3)
+    process = start_command("decode -o out")
+    process.close_output()
+    process.type_text(flood + lines.join(""))
+    expect process.wait_for_exit(1s) == 2
+  })
+}
+
+test "two decoders may save backlogs to one folder at once" with scenarios {
+  with_tool(() => {
+    (lines, names) = short_frames(5)
+    for result in tasks.map_index(
+      2,
+      _ => run_command("decode -o out", input: flood + lines.join("")),
+    ) {
+      expect result == CommandResult { stdout: printed(names), stderr: flood_report }
+    }
+
+    expect saved_names() == names and names.all(name => read_file("out/{name}") == "ok")
   })
 }

@@ -1,7 +1,7 @@
 // What to tell the user about frames that haven't come through.
 
 import ./decoder { Decoder }
-import ./frame { Header }
+import ./frame { Header, Name }
 import ./slot { Slot }
 
 // A channel that's always on has no end to report at, so this is asked for news at regular times.
@@ -48,6 +48,10 @@ pub fn mismatched(header: Header) -> Text {
 
 pub fn too_large(header: Header) -> Text {
   "frame {header.name.text()} was dropped, because it needs --slot-size {header.size}"
+}
+
+pub fn unsaved(name: Name) -> Text {
+  "frame {name.text()} was dropped, because of an earlier frame's failure"
 }
 
 pub fn evicted(slot: Slot) -> Text {

@@ -1,5 +1,3 @@
-import ./frame { Name }
-
 // The pattern has an x for each piece that has come.
 fn missing_from(pattern: Str) -> Text {
   header = Header { name: Name { id: 0, checksum: 0 }, size: pattern.size, count: pattern.size }

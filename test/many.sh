@@ -28,3 +28,25 @@ wait
 code=0
 "$PROGRAM" encode in??? > /dev/full 2> errors || code=$?
 test "$code" -eq 2
+
+# With --sync there are no savers. They print and save the same, with the warnings in their places,
+# both in a new folder and over the same files. One frame is too large for a parcel, and one for a
+# slot, and some are pushed out.
+head -c 300000 /dev/urandom > in250
+"$PROGRAM" encode in??? | awk 'NR % 5000 != 0' > lines
+decode() {
+  code=0
+  "$PROGRAM" decode --slots 2 --slot-size 300000 "$@" 2>&1 || code=$?
+  test "$code" -eq 1
+}
+decode --out plain --sync < lines > expected
+grep -q 'to free a slot' expected
+for cores in 1 4; do
+  export STET_CORES=$cores
+  decode --out "new$cores" < lines > printed
+  cmp expected printed
+  diff -r plain "new$cores"
+  cat lines | decode --out "new$cores" > printed
+  cmp expected printed
+  diff -r plain "new$cores"
+done

@@ -1,0 +1,141 @@
+// Saves frames and prints their names: one by itself, or a parcel of many.
+//
+// A parcel is saved in two steps. Its frames are first written as drafts, in a hidden folder of its
+// own, so that several parcels can be written at once. Then each is renamed into place, in order.
+// Whatever goes wrong on that way is left to `save_frame`, so the errors are the same as its, and
+// so is the way that a file is replaced.
+
+import codec
+import io
+import ./frame { Name }
+import ./report
+
+const max_bytes = 256 * 1024
+const max_items = 64
+
+// A frame, and where it is in its parcel's bytes.
+type Packed { name: Name, start: Size, end: Size }
+type Item = frame(Packed) | warning(Text)
+
+type Drafts { name: Text, inside: io.Folder, parent: io.Folder }
+
+pub type Parcel {
+  items: List<Item> = [],
+  bytes: List<u8> = [],
+  drafts: Drafts? = none,
+  file_names: List<Text> = [],  // One for each of the first items, whose drafts have been written.
+}
+
+pub fn Parcel.new() -> Parcel { Parcel {} }
+
+pub fn Parcel.is_empty(self) -> Bool { @items.is_empty() }
+
+pub fn Parcel.has_room(self, size: Size) -> Bool {
+  @items.size < max_items and @bytes.size + size <= max_bytes
+}
+
+pub fn Parcel.add_frame(edit self, name: Name, bytes: [u8]) {
+  require @has_room(bytes.size)
+
+  @bytes.reserve(max_bytes - @bytes.size)
+  @items.push(:frame(Packed { name, start: @bytes.size, end: @bytes.size + bytes.size }))
+  @bytes.extend(bytes)
+}
+
+pub fn Parcel.add_warning(edit self, message: Str) { @items.push(:warning(message)) }
+
+// A draft is named by its item's position. This stops at the first that can't be written.
+pub fn Parcel.write_drafts(edit self, folder: Path) {
+  if @drafts is none {
+    @drafts = make_drafts(folder) catch _ { return }
+  }
+
+  some(drafts) = @drafts else return
+  for position, item in @items {
+    if item is :frame(packed) {
+      write_draft(drafts.inside, "{position}", @bytes[packed.start..packed.end]) catch _ { return }
+      @file_names.push(file_name(packed.name))
+    } else {
+      @file_names.push("")
+    }
+  }
+}
+
+fn make_drafts(folder: Path) -> Drafts {
+  parent = io.Folder.open_to_edit(folder)
+  name = ".drafts-{codec.hex(Random.bytes(8))}"
+  parent.make_folders(name, mode: 0o700, durable: false)
+  Drafts { name, inside: parent.subfolder(name), parent }
+}
+
+fn write_draft(drafts: io.Folder, name: Str, bytes: [u8]) {
+  file = drafts.create_new(name, none)
+  file.write_at(0, bytes)
+  file.close()
+}
+
+// Saves the frames and prints their names and the warnings, all in order, and leaves the parcel
+// empty. Once there's a failure, from this parcel or an earlier one, it only reports.
+pub fn Parcel.deliver(edit self, folder: Path, edit failure: io.Error?) {
+  var names = ""
+  opened: io.Folder? = io.Folder.open_to_edit(folder) catch _ { none }
+  for position, item in @items {
+    if item is :frame(_)
+        and failure is none
+        and opened is some(into)
+        and @move_draft(position, into) {
+      names.add("{@file_names[position]}\n")
+      continue
+    }
+
+    print_names(edit names, edit failure)
+    match item {
+      :warning(message) => warn(message)
+      :frame(packed) if failure is not none => warn(report.unsaved(packed.name))
+      :frame(packed) => save_frame(
+        folder,
+        packed.name,
+        @bytes[packed.start..packed.end],
+        sync: false,
+      ) catch e {
+        failure = e
+      }
+    }
+  }
+
+  print_names(edit names, edit failure)
+  @items.clear()
+  @bytes.clear()
+  @file_names.clear()
+}
+
+// Returns false if the item has no draft, or its file's name is taken.
+fn Parcel.move_draft(self, position: Size, folder: io.Folder) -> Bool {
+  (some(drafts), some(name)) = (@drafts, @file_names.get(position)) else return false
+  drafts.inside.rename_new("{position}", name, durable: false, into: folder) catch _ {
+    drafts.inside.remove("{position}", durable: false) catch _ {}
+    return false
+  }
+
+  true
+}
+
+pub fn Parcel.remove_drafts(self) {
+  some(drafts) = @drafts else return
+  drafts.parent.remove_tree(drafts.name, durable: false) catch e { warn("{e}") }
+}
+
+fn print_names(edit names: Text, edit failure: io.Error?) {
+  if names.is_empty() { return }
+  io.write_stdout(names) catch e { failure = e }
+  names.clear()
+}
+
+pub fn save_frame(folder: Path, name: Name, bytes: [u8], sync: Bool) {
+  io.save("{folder}/{file_name(name)}", bytes, durable: sync)
+  io.write_stdout("{file_name(name)}\n")
+}
+
+pub fn warn(message: Str) { io.print_error("chunker: {message}") }
+
+fn file_name(name: Name) -> Text { "{name.text()}.bin" }
