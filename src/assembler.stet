@@ -2,7 +2,7 @@
 
 import ./counter
 import ./directory { Directory }
-import ./frame { Header, Name, Piece }
+import ./frame { Fields, Header, Name, Piece }
 import ./history { History }
 import ./slot { Slot, Slots }
 
@@ -59,7 +59,7 @@ pub fn Assembler.lost_count(self) -> Int { @losses - @recoveries }
 // Whether every frame that a piece came for has been released.
 pub fn Assembler.has_released_all(self) -> Bool { @open_count == 0 and @lost_count() == 0 }
 
-pub inline fn Assembler.add(edit self, piece: Piece) -> Outcome {
+pub fn Assembler.add(edit self, piece: Piece) -> Outcome {
   // A frame is released only with all its pieces, and with the checksum that its lines give.
   tested claim if result is :released {
     @closed_slot().header == piece.header
@@ -74,6 +74,17 @@ pub inline fn Assembler.add(edit self, piece: Piece) -> Outcome {
   if @slots.get(number).missing_count > 0 { return :stored }
   @close(number)
   @finish()
+}
+
+// Does what `add` would, if the piece's frame is open and is missing more than one piece. Otherwise
+// it changes nothing, and returns false.
+pub inline fn Assembler.add_middle(edit self, fields: Fields) -> Bool {
+  number = @directory.find(fields.name, open => fields.has_header(@slots.get(open).header))
+    else return false
+  if not @slots.add_middle(number, fields) { return false }
+  @piece_count = counter.next(@piece_count)
+  @slots.mark_used(number, @piece_count)
+  true
 }
 
 // Adds a piece that no open slot is waiting for.

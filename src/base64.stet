@@ -76,7 +76,7 @@ pub fn decode(text: [u8], edit out: [u8]) -> Int? {
   codec.from_base64_exact_into(text, unpadded, edit out)
 }
 
-pub const block_size = 32
+pub const block_size = 64
 
 // A byte is outside the alphabet if its two halves' entries in these tables share a bit. This way
 // of decoding is Muła and Lemire's.
@@ -90,32 +90,32 @@ inline fn value_of(character: u8) -> u8 {
   (character +% offsets[((character >> 4) -% u8(character == '/')) & 15]) & 63
 }
 
-// Decodes 32 characters into the first 24 bytes of `out`, and spoils the rest. Returns a bit for
+// Decodes 64 characters into the first 48 bytes of `out`, and spoils the rest. Returns a bit for
 // each character that's outside the alphabet. The bits that the others stand for are right.
-pub inline fn decode_block(text: [u8], edit out: [u8]) -> u32 {
+inline fn decode_block(text: [u8], edit out: [u8]) -> u64 {
   require text.size == block_size, out.size == block_size
 
-  var row = [u8(0); 32], gaps = [u8(0); 32], values = [u8(0); 32]
-  for k in 0..32 { row[k] = text[k] }
-  for k in 0..32 {
+  var row = [u8(0); 64], gaps = [u8(0); 64], values = [u8(0); 64]
+  for k in 0..64 { row[k] = text[k] }
+  for k in 0..64 {
     gaps[k] = gaps_by_low_half[row[k] & 15] & gaps_by_high_half[row[k] >> 4]
   }
 
-  for k in 0..32 { values[k] = value_of(row[k]) }
+  for k in 0..64 { values[k] = value_of(row[k]) }
 
-  var pairs = [i16(0); 16], groups = [u32(0); 8], packed = [u8(0); 32]
-  for k in 0..16 {
+  var pairs = [i16(0); 32], groups = [u32(0); 16], packed = [u8(0); 64]
+  for k in 0..32 {
     pairs[k] = i16.wrap(i32(values[2 * k]) * 64 + i32(values[2 * k + 1]))
   }
 
-  for k in 0..8 {
+  for k in 0..16 {
     groups[k] = u32.wrap(i32(pairs[2 * k]) * 4096 + i32(pairs[2 * k + 1]))
   }
 
-  for k in 0..8 { row.store_le32(4 * k, groups[k]) }
-  for k in 0..32 { packed[k] = row[(k / 3 * 4 + 2 - k % 3) % 32] }
-  for k in 0..32 { out[k] = packed[k] }
-  masks.bitmask_x32(k => gaps[k] != 0)
+  for k in 0..16 { row.store_le32(4 * k, groups[k]) }
+  for k in 0..64 { packed[k] = row[(k / 3 * 4 + 2 - k % 3) % 64] }
+  for k in 0..64 { out[k] = packed[k] }
+  masks.bitmask_x64(k => gaps[k] != 0)
 }
 
 // For each character, bit n says whether a text can end with it when its size is n modulo 4.
@@ -131,8 +131,26 @@ fn make_endings() -> [u8; 256] {
 }
 
 // Whether some characters of the alphabet end as `encode` would end them, with no stray bits.
-pub inline fn ends_exactly(text: [u8]) -> Bool {
+inline fn ends_exactly(text: [u8]) -> Bool {
   require text.size > 0
 
   (endings[text[text.size - 1]] >> (text.size % 4)) & 1 == 1
+}
+
+// Decodes the first `size` characters of the text, which is read and written in whole blocks.
+// Returns false if they aren't exactly what `encode` would write.
+pub inline fn decode_in_blocks(text: [u8], size: Size, edit out: [u8]) -> Bool {
+  require size > 0, size + block_size <= text.size, size + block_size <= out.size
+
+  var at: Size = 0, to: Size = 0
+  loop {
+    others = decode_block(text[at..at + block_size], edit out[to..to + block_size])
+    if at + block_size >= size {
+      return at + others.trailing_zeros() >= size and ends_exactly(text[..size])
+    }
+
+    if others != 0 { return false }
+    at += block_size
+    to += block_size / 4 * 3
+  }
 }

@@ -1,55 +1,92 @@
-// Turns a run of ordinary lines into records, with vector instructions. An ordinary line has
-// nothing but base64, exactly as the encoder writes it. The decoder reads any other by itself.
+// Turns a run of lines into checked records. Each step is a short loop over all the lines, in which
+// the processor can work on several at once.
 
 import masks
 import ./base64 { block_size }
+import ./line
 
 const max_count = 64
-const space = 8192
+
+// A batch's lines come from this much of the input, and it reads up to a block past them.
+const window = 5120
 
 pub type Batch {
   pub readonly count: Size = 0,
-  bytes: List<u8>,
+  bytes: List<u8>,                 // Each record starts at the offset that its line did.
   spans: [(u16, u16); max_count],  // Where each record starts and ends.
-} where count <= max_count, bytes.size == space
+} where count <= max_count, bytes.size == window + block_size
 
 pub fn Batch.new() -> Batch {
-  Batch { bytes: List.filled(space, u8(0)), spans: [(0, 0); max_count] }
+  Batch { bytes: List.filled(window + block_size, u8(0)), spans: [(0, 0); max_count] }
 }
 
+// What a line's base64 decodes to. It's empty if the line has been found to be damaged.
 pub inline fn Batch.record(self, i: Size) -> [u8] {
   require i < @count
 
   @bytes[@spans[i].0..@spans[i].1]
 }
 
-// Fills the batch from the lines at the start of the input, and returns how many bytes they took.
-// It skips empty lines. It stops at a line that isn't ordinary, doesn't fit, or is near the end.
+// Fills the batch from the lines at the start of the input, apart from blank ones, and returns how
+// many bytes they took. It leaves a line that's longer than the window, or near the input's end.
 pub simd fn Batch.fill(edit self, input: [u8]) -> Size {
-  edit bytes = @bytes[..space]
-  var line_start: Size = 0, at: Size = 0, record_start: Size = 0, to: Size = 0, count: Size = 0
-  while at + block_size <= input.size and to + block_size <= space and count < max_count {
-    text = input[at..at + block_size]
-    endings = masks.bitmask_x32(k => text[k] <= '\r')
-    others = base64.decode_block(text, edit bytes[to..to + block_size])
-    to += block_size / 4 * 3
-    if others == 0 {
-      at += block_size
-      continue
+  var ends = [u16(0); max_count]
+  end_count = find_endings(input[..(input.size - block_size).clamp(0, window)], edit ends)
+
+  edit bytes = @bytes[..window + block_size]
+  var start: Size = 0, count: Size = 0
+  for end in ends[..end_count] {
+    size = end - start
+    if size > 0 {
+      if base64.decode_in_blocks(input[start..], size, edit bytes[start..]) {
+        @spans[count] = (u16(start), u16(start + size * 3 / 4))
+        count += 1
+      } else if decode_unusual(input[start..end], edit bytes[start..end]) is some(record_size) {
+        @spans[count] = (u16(start), u16(start + record_size))
+        count += 1
+      }
     }
 
-    // `others` takes longer to work out, so the next line's start doesn't wait for it.
-    end = at + endings.trailing_zeros()
-    if end != at + others.trailing_zeros() or input[end] is not '\n' | '\r' { break }
-    if end > line_start {
-      if not base64.ends_exactly(input[line_start..end]) { break }
-      @spans[count] = (u16(record_start), u16(record_start + (end - line_start) * 3 / 4))
-      count += 1
-    }
-
-    (line_start, at, record_start) = (end + 1, end + 1, to)
+    start = end + 1
   }
 
   @count = count
-  line_start
+  start
+}
+
+// For a line that has spaces around it, or is damaged. Returns none if it's blank.
+fn decode_unusual(text: [u8], edit record: [u8]) -> Size? {
+  if text.trim().is_empty() { none } else { Size(base64.decode(text.trim(), edit record) else 0) }
+}
+
+// Notes where the first lines end, and returns how many. It ignores a last part of under 64 bytes.
+inline fn find_endings(text: [u8], edit ends: [u16; max_count]) -> Size {
+  require text.size <= window
+
+  var count: Size = 0, at: Size = 0
+  while at + 64 <= text.size and count < max_count {
+    block = text[at..at + 64]
+    var found = masks.bitmask_x64(k => (block[k] == '\n') | (block[k] == '\r'))
+
+    // Whether a block has one ending or none is hard to predict, so the first takes no branch.
+    ends[count] = u16(at + masks.first_set_bit(found))
+    count += Int(found != 0)
+    found = masks.clear_first_set_bit(found)
+    while found != 0 and count < max_count {
+      ends[count] = u16(at + masks.first_set_bit(found))
+      count += 1
+      found = masks.clear_first_set_bit(found)
+    }
+
+    at += 64
+  }
+
+  count
+}
+
+// Empties each record whose CRC is wrong.
+pub fn Batch.check(edit self) {
+  for edit span in @spans[..@count] {
+    if not line.passes_crc(@bytes[span.0..span.1]) { span.1 = span.0 }
+  }
 }

@@ -1,5 +1,5 @@
 // Keeps the last line from being too near the end.
-const margin = "................................"
+const margin = ".".repeat(2 * block_size)
 
 fn records_in(input: [u8]) -> (List<List<u8>>, Size) {
   var batch = Batch()
@@ -23,23 +23,25 @@ test "lines of every size are read, whatever ends them, and empty ones are skipp
 }
 
 test "with any byte at its start, its end or a block's edge, a line is read as the plain decoder does" {
-  var text = text_of(each(24, 25, 26)), expected = [u8(0); 32]
-  at = each(0, 31, text.size - 1)
+  var text = text_of(each(48, 49, 50)), expected = [u8(0); 64]
+  at = each(0, 63, text.size - 1)
   for byte in 0..256 {
     if byte is '\n' | '\r' { continue }
     text[at] = u8(byte)
     found = records_in(concat([text, "\n"]))
-    if base64.decode(text, edit expected) is some(size) {
-      expect found == ([copy expected[..size]], text.size + 1)
-    } else {
-      expect found == ([], 0)
-    }
+    size = base64.decode(text.trim(), edit expected) else 0
+    expect found == ([copy expected[..size]], text.size + 1)
   }
 }
 
-test "it stops before a line that isn't ordinary, or doesn't fit" {
-  other = each("A", "AAAAA", " AAAA", "AAAA\t", "AA==", "A".repeat(12_000))
-  expect records_in("Zm9v\n{other}\nZm9v\n") == ([copy "foo".bytes], 5)
+test "spaces around a line are ignored, and a line that isn't base64 has an empty record" {
+  (text, record) = each(("A", ""), ("AAAAA", ""), ("AA==", ""), (" YmFy", "bar"), ("YmFy\t", "bar"))
+  expect records_in("Zm9v\n \n{text}\nZm9v\n").0
+    == ["foo", record, "foo"].map(each_one => copy each_one.bytes)
+}
+
+test "it stops before a line that doesn't fit" {
+  expect records_in("Zm9v\n{"A".repeat(window)}\nZm9v\n") == ([copy "foo".bytes], 5)
 }
 
 test "it takes only so many lines" {

@@ -39,6 +39,7 @@ pub fn Decoder.feed<E>(edit self, input: [u8], handle: fn(Outcome, Slot) fails E
     batched = if @text_size == 0 { @batch.fill(input[at..]) } else { 0 }
     if batched > 0 {
       at += batched
+      @batch.check()
       var next: Size = 0
       while @add_batched(edit next) is some(outcome) { handle(outcome, @assembler.closed_slot()) }
     } else {
@@ -50,20 +51,29 @@ pub fn Decoder.feed<E>(edit self, input: [u8], handle: fn(Outcome, Slot) fails E
 }
 
 // Adds the batch's pieces from `next` on, and stops after one whose outcome is news.
-simd fn Decoder.add_batched(edit self, edit next: Size) -> Outcome? {
-  for i in next..@batch.count {
-    if line.unpack(@batch.record(i)) is some(piece) {
+fn Decoder.add_batched(edit self, edit next: Size) -> Outcome? {
+  loop {
+    next = add_middles(@batch, next, edit @assembler)
+    if next >= @batch.count { return none }
+    next += 1
+    if line.fields_of(@batch.record(next - 1))?.piece() is some(piece) {
       outcome = @assembler.add(piece)
-      if outcome.is_news() {
-        next = i + 1
-        return outcome
-      }
+      if outcome.is_news() { return outcome }
     } else {
       @damaged_count = counter.next(@damaged_count)
     }
   }
+}
 
-  none
+// Nearly every piece neither starts nor ends its frame. This loop, which calls nothing, adds a run
+// of those, and returns where it ends.
+simd fn add_middles(batch: Batch, first: Size, edit assembler: Assembler) -> Size {
+  for i in first..batch.count {
+    some(fields) = line.fields_of(batch.record(i)) else return i
+    if not assembler.add_middle(fields) { return i }
+  }
+
+  batch.count
 }
 
 // Reads up to the end of the first line in the input, or all of it if no line ends there. Returns

@@ -135,7 +135,20 @@ test "batches have the effect of reading each line by itself" (seed: u32, chunk_
 
   expected = effects_of(input, 1)
   expect effects_of(input, input.size) == expected
-  expect effects_of(input, 32 + Int(chunk_size)) == expected
+  expect effects_of(input, 128 + Int(chunk_size)) == expected
 }
 
 fn one_of<T: Copy>(edit rng: random.Rng, choices: [T]) -> T { choices[rng.below(choices.size)] }
+
+test "a line that has a right CRC and an open frame's header, but doesn't fit it, is damaged" {
+  lines = lines_of("abcdefgh", length: 27)
+  (index, piece) = each((1, "c"), (1, "cde"), (4, "ij"), (65_535, "ij"))
+  var record = (try codec.from_base64(lines[1].trim()))[..13] + piece.bytes
+  record.store_be16(5, u16(index))
+  record.put_be32(crc.crc32c(0, record))
+  forged = codec.base64(record).trim_end_chars("=")
+
+  var decoder = Decoder(1, 8)
+  input = concat([lines[0], "{forged}\n", lines.flatten(), "\n".repeat(200)])
+  expect decoder.released_by(input) == [(0, copy "abcdefgh".bytes)] and decoder.damaged_count == 1
+}

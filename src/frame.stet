@@ -19,6 +19,23 @@ pub data Header { name: Name, size: FrameSize, count: PieceCount } where count <
 pub data Piece { header: Header, index: Int, bytes: [u8] }
   where 0 <= index < header.count, bytes.size == header.start(index + 1) - header.start(index)
 
+// What a line says. Anyone can make a CRC match, so these may not agree with each other.
+pub data Fields { name: Name, size: Size, count: Size, index: Size, bytes: [u8] }
+
+pub fn Fields.piece(self) -> Piece? {
+  if @size > max_size or @count > max_pieces or @index >= @count or @count > max(@size, 1) {
+    return none
+  }
+
+  header = Header { name: @name, size: @size, count: @count }
+  if @bytes.size != header.start(@index + 1) - header.start(@index) { return none }
+  Piece { header, index: @index, bytes: @bytes }
+}
+
+pub inline fn Fields.has_header(self, header: Header) -> Bool {
+  @name == header.name and @size == header.size and @count == header.count
+}
+
 // This isn't a CRC, because many frames end with a CRC of their own. All such frames of one size
 // have the same CRC as a whole, so they'd be taken for duplicates of each other.
 pub fn checksum(bytes: [u8]) -> u32 { xxh.xxh32(bytes) }
@@ -38,6 +55,10 @@ pub fn Header.start(self, index: Int) -> Int {
 
   index * @size / @count
 }
+
+// A piece's average size, in units of 2^-32 and rounded up. That's close enough that a multiple of
+// it, rounded down, is exactly where a piece starts, and it takes no division.
+pub fn Header.step(self) -> Size { (@size * (1 << 32)).ceil_div(@count) }
 
 pub fn Header.piece(self, frame: [u8], index: Int) -> Piece {
   require frame.size == @size, 0 <= index < @count
@@ -71,6 +92,14 @@ test "a frame's pieces are even, and cover it in order" {
   header = Header { name: Name { id: 0, checksum: 0 }, size: 10, count: 4 }
   for index, expected in ["01", "234", "56", "789"] {
     expect header.piece("0123456789", index).bytes == expected.bytes
+  }
+}
+
+test "a multiple of the step is where a piece starts" {
+  size = each(65_535, 65_536, 131_069, max_size - 1, max_size)
+  header = Header { name: Name { id: 0, checksum: 0 }, size, count: each(1, 3, 65_534, max_pieces) }
+  for index in [0, 1, header.count / 2, header.count - 1, header.count] {
+    expect (index * header.step()) >> 32 == header.start(index)
   }
 }
 

@@ -16,7 +16,7 @@ part proofs/line
 import codec
 import crc
 import ./base64
-import ./frame { Header, Name, Piece }
+import ./frame { Fields, Name, Piece }
 
 const header_size = 13
 const crc_size = 4
@@ -95,22 +95,27 @@ pub inline fn seal(edit record: [u8]) {
 
 // Reads the record that a line's base64 decodes to. Returns none if it's damaged, or isn't one of
 // ours.
-pub inline fn unpack(record: [u8]) -> Piece? {
+pub fn unpack(record: [u8]) -> Piece? {
   claim if result is some(piece) { is_record_of(record, piece) }
 
-  if record.size < overhead { return none }
+  if passes_crc(record) { (try fields_of(record)).piece() } else { none }
+}
+
+pub inline fn passes_crc(record: [u8]) -> Bool {
   end = record.size - crc_size
-  if record.load_be32(end) != crc.crc32c(0, record[..end]) { return none }
+  end >= 0 and record.load_be32(end) == crc.crc32c(0, record[..end])
+}
 
-  // Anyone can make a CRC match, so the fields still have to agree with each other.
-  size = Int(record[0]) * 65_536 + record.load_be16(1)
-  index = Int(record.load_be16(5))
-  count = Int(record.load_be16(7))
-  if size > frame.max_size or index >= count or count > max(size, 1) { return none }
-
-  name = Name { id: record.load_be16(3), checksum: record.load_be32(9) }
-  header = Header { name, size, count }
-  bytes = record[header_size..end]
-  if bytes.size != header.start(index + 1) - header.start(index) { return none }
-  Piece { header, index, bytes }
+// Returns none if the record is too short. This doesn't check its CRC.
+pub inline fn fields_of(record: [u8]) -> Fields? {
+  if record.size < overhead { return none }
+  front = record.load_be64(0)
+  back = record.load_be64(5)
+  Fields {
+    name: Name { id: u16.wrap(front >> 24), checksum: u32.wrap(back) },
+    size: Int(front >> 40),
+    count: Int((back >> 32) & 0xffff),
+    index: Int(back >> 48),
+    bytes: record[header_size..record.size - crc_size],
+  }
 }

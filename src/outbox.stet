@@ -11,7 +11,7 @@ import ./savers { Crew, Post }
 const max_savers = 3
 
 // The decoder waits if this many parcels are undelivered, which bounds the memory.
-const max_under_way = 4
+const max_under_way = 8
 
 pub type Outbox { folder: Path, sync: Bool, saver_count: Size = 0, parcel: Parcel = Parcel() }
 

@@ -2,12 +2,12 @@
 
 part proofs/slot
 
-import ./frame { Header, Name, Piece }
+import ./frame { Fields, Header, Name, Piece }
 
 pub type Capacity = Int where 1 <= it <= frame.max_size
 pub type Count = Int where 1 <= it <= 65_537
 
-data State { header: Header, missing_count: Size, last_used: Size }
+data State { header: Header, step: Size, missing_count: Size, last_used: Size }
 
 // The slots are numbered from 0. They share two long lists of zeros, whose pages the system only
 // supplies once they're written to.
@@ -25,6 +25,7 @@ pub type Slots {
   claim @present.size == @count * words_for(min(@capacity, frame.max_pieces))
   tested claim every number, state in @states {
     state.header.size <= @capacity
+      and state.step == state.header.step()
       and state.missing_count == clear_bit_count(@present, @count, number, state.header.count)
   }
 
@@ -56,7 +57,7 @@ pub fn Slots.new(count: Count, capacity: Capacity) -> Slots {
   Slots {
     count,
     capacity,
-    states: List.filled(count, State { header, missing_count: 1, last_used: 0 }),
+    states: List.filled(count, State { header, step: 0, missing_count: 1, last_used: 0 }),
     bytes: List.filled(count * capacity, u8(0)),
     present: List.filled(count * words_for(min(capacity, frame.max_pieces)), u64(0)),
   }
@@ -65,7 +66,7 @@ pub fn Slots.new(count: Count, capacity: Capacity) -> Slots {
 pub inline fn Slots.get(self, number: Size) -> Slot {
   require number < @count
 
-  State { header, missing_count, last_used } = @states[number]
+  State { header, missing_count, last_used, .. } = @states[number]
   Slot { header, missing_count, last_used, slots: self, number }
 }
 
@@ -76,6 +77,7 @@ pub fn Slots.begin(edit self, number: Size, header: Header) {
     and every index in 0..header.count { not @get(number).has(index) }
 
   @states[number].header = header
+  @states[number].step = header.step()
   @states[number].missing_count = header.count
   for word in 0..words_for(header.count) { @present[word * @count + number] = 0 }
 }
@@ -95,12 +97,30 @@ pub inline fn Slots.add(edit self, number: Size, piece: Piece) -> Bool {
     @get(number).has(index) == ((old self).get(number).has(index) or index == piece.index)
   }
 
-  edit word = @present[piece.index / 64 * @count + number]
-  if word & bit_for(piece.index) != 0 { return false }
-  word |= bit_for(piece.index)
+  @put(number, piece.index, piece.header.start(piece.index), piece.bytes)
+}
+
+// Does what `add` would, if the fields are a piece of the slot's frame, and it's missing more than
+// one. Otherwise it changes nothing, and returns false.
+pub inline fn Slots.add_middle(edit self, number: Size, fields: Fields) -> Bool {
+  require number < @count, fields.has_header(@states[number].header)
+
+  State { missing_count, step, .. } = @states[number]
+  if missing_count <= 1 or fields.index >= fields.count { return false }
+  scaled = fields.index * step
+  start = scaled >> 32
+  if fields.bytes.size != ((scaled + step) >> 32) - start { return false }
+  _ = @put(number, fields.index, start, fields.bytes)
+  true
+}
+
+inline fn Slots.put(edit self, number: Size, index: Size, start: Size, bytes: [u8]) -> Bool {
+  edit word = @present[index / 64 * @count + number]
+  if word & bit_for(index) != 0 { return false }
+  word |= bit_for(index)
   @states[number].missing_count -= 1
-  start = number * @capacity + piece.header.start(piece.index)
-  frame.copy_piece(piece.bytes, edit @bytes[start..start + piece.bytes.size])
+  at = number * @capacity + start
+  frame.copy_piece(bytes, edit @bytes[at..at + bytes.size])
   true
 }
 
