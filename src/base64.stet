@@ -51,15 +51,18 @@ pub fn encode_plainly(bytes: [u8], edit out: [u8]) {
   proof is_standard(bytes, out)
 }
 
-// Writes the same text in groups of three bytes. They share no state, so they're vectorized.
+// Writes the same text in groups of three bytes, which share no state, and 16 groups at a time.
 pub simd fn encode(bytes: [u8], edit out: [u8]) {
   require out.size == text_size(bytes.size)
-  claim same as encode_plainly
+  tested claim same as encode_plainly
+
+  blocks = max(bytes.size - 16, 0) / 48
+  for block in 0..blocks {
+    encode_block(bytes[48 * block..48 * block + 64], edit out[64 * block..64 * block + 64])
+  }
 
   groups = bytes.size / 3
-  for group in 0..groups {
-    invariant out == encode_plainly.after(3 * group).out
-
+  for group in 16 * blocks..groups {
     (a, b, c) = (bytes[3 * group], bytes[3 * group + 1], bytes[3 * group + 2])
     out[4 * group] = alphabet[a / 4]
     out[4 * group + 1] = alphabet[a % 4 * 16 + b / 16]
@@ -68,6 +71,27 @@ pub simd fn encode(bytes: [u8], edit out: [u8]) {
   }
 
   encode_plainly(bytes[3 * groups..], edit out[4 * groups..])
+}
+
+// Writes the text for the first 48 of the bytes.
+inline fn encode_block(bytes: [u8], edit out: [u8]) {
+  require bytes.size == 64, out.size == 64
+
+  var row = [u8(0); 64], spread = [u8(0); 64], groups = [u32(0); 16], sixes = [u8(0); 64]
+  for k in 0..64 { row[k] = bytes[k] }
+  for k in 0..64 { spread[k] = row[k / 4 * 3 + 2 - k % 4 % 3] }
+  for k in 0..16 { groups[k] = spread.load_le32(4 * k) }
+  for k in 0..16 {
+    g = groups[k]
+    groups[k] = ((g >> 18) & 0x3f)
+      | ((g >> 4) & 0x3f00)
+      | ((g <<% 10) & 0x3f_0000)
+      | ((g <<% 24) & 0x3f00_0000)
+  }
+
+  for k in 0..16 { sixes.store_le32(4 * k, groups[k]) }
+  for k in 0..64 { row[k] = alphabet[sixes[k] & 63] }
+  for k in 0..64 { out[k] = row[k] }
 }
 
 // Decodes into the start of `out`, and returns how many bytes that took. Returns none if they don't

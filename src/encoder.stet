@@ -3,7 +3,7 @@
 must only panic explicitly
 
 import ./base64
-import ./frame { Header, Name, Piece }
+import ./frame { Header, Name }
 import ./line
 
 // Lines are made a batch at a time, of about this many bytes, which stay in the nearest cache.
@@ -50,15 +50,17 @@ pub simd fn encode<E>(bytes: [u8], id: u16, length: line.Length, emit: fn([u8]) 
   var cells = List.filled(batch_size * cell_size, u8(0))
   var text = List.filled(batch_size * text_size, u8(0)), sizes = List.filled(batch_size, u16(0))
 
+  step = header.step()
   var start = 0
+  for i in 0..batch_size { line.pack_header(header, edit cells.chunk(i, cell_size)) }
   for first in 0..header.count by batch_size {
     count = min(batch_size, header.count - first)
     for i in 0..count {
-      end = header.start(first + i + 1)
+      end = ((first + i + 1) * step) >> 32
       size = line.overhead + end - start
       edit cell = cells.chunk(i, cell_size)
       cell.store_le32(cell_size - 4, 0)
-      line.pack(Piece { header, index: first + i, bytes: bytes[start..end] }, edit cell[..size])
+      line.pack_piece(first + i, bytes[start..end], edit cell[..size])
       sizes[i] = u16(size)
       start = end
     }

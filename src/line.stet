@@ -16,7 +16,7 @@ part proofs/line
 import codec
 import crc
 import ./base64
-import ./frame { Fields, Name, Piece }
+import ./frame { Fields, Header, Name, Piece }
 
 const header_size = 13
 const crc_size = 4
@@ -65,24 +65,30 @@ pub fn write(piece: Piece, edit scratch: [u8], edit out: [u8]) {
     == codec.base64_encoded(scratch[..overhead + piece.bytes.size], base64.unpadded) + ['\n']
 
   size = overhead + piece.bytes.size
-  pack(piece, edit scratch[..size])
+  pack_header(piece.header, edit scratch[..size])
+  pack_piece(piece.index, piece.bytes, edit scratch[..size])
   seal(edit scratch[..size])
   base64.encode(scratch[..size], edit out[..out.size - 1])
   out[out.size - 1] = '\n'
 }
 
-// Fills in all of the piece's record but its CRC.
-pub inline fn pack(piece: Piece, edit record: [u8]) {
-  require record.size == overhead + piece.bytes.size
+// Fills in what all of a frame's records have in common.
+pub inline fn pack_header(header: Header, edit record: [u8]) {
+  require record.size >= overhead
 
-  header = piece.header
   record[0] = u8(header.size / 65_536)
   record.store_be16(1, u16(header.size % 65_536))
   record.store_be16(3, header.name.id)
-  record.store_be16(5, u16(piece.index))
   record.store_be16(7, u16(header.count))
   record.store_be32(9, header.name.checksum)
-  frame.copy_piece(piece.bytes, edit record[header_size..record.size - crc_size])
+}
+
+// Fills in the rest, apart from the CRC.
+pub inline fn pack_piece(index: Int, bytes: [u8], edit record: [u8]) {
+  require 0 <= index < frame.max_pieces, record.size == overhead + bytes.size
+
+  record.store_be16(5, u16(index))
+  frame.copy_piece(bytes, edit record[header_size..record.size - crc_size])
 }
 
 // Ends a record with the CRC of the rest of it.

@@ -1,5 +1,4 @@
 import codec
-import ./frame { Header }
 
 fn sample_header(size: frame.FrameSize, count: frame.PieceCount) -> Header {
   Header { name: Name { id: 0x0102, checksum: 0xdead_beef }, size, count }
