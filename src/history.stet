@@ -31,7 +31,8 @@ pub type History {
   }
 
 pub fn History.new(capacity: Capacity) -> History {
-  unused = Entry { name: Name { id: 0, checksum: 0 }, fate: :lost, previous: 0 }
+  // This is all zeros, so the system only supplies the ring's pages as they're written to.
+  unused = Entry { name: Name { id: 0, checksum: 0 }, fate: :released, previous: 0 }
   History { ring: List.filled(capacity, unused), latest: List.filled(bucket_count, 0), count: 0 }
 }
 
