@@ -20,9 +20,9 @@ pub type Outcome =
 // Whether a frame was released or given up.
 pub fn Outcome.is_news(self) -> Bool { self is not :stored | :ignored }
 
-// There's one slot more than may stay open, so a new frame can be
-// started before an old one is given up. That way a frame of one piece pushes nothing out, and the
-// frame that was given up can still be reported.
+// There's one slot more than may stay open, so a new frame can be started before an old one is
+// given up. That way a frame of one piece pushes nothing out, and the frame that was given up can
+// still be reported.
 pub type Assembler {
   slots: Slots,
   order: List<u32>,      // The slots' numbers. The open ones come first.
@@ -34,7 +34,10 @@ pub type Assembler {
   losses: Size = 0,
   recoveries: Size = 0,
 }
-  tested claim @open_count < @slots.count, 2 <= @slots.count
+  claim @open_count < @slots.count, 2 <= @slots.count
+  claim @order.size == @positions.size == @directory.slot_count() == @slots.count
+  claim every at, number in @order { number < @order.size and @positions[number] == at }
+  claim every number, at in @positions { at < @order.size and @order[at] == number }
 
 pub fn Assembler.new(slot_count: SlotCount, capacity: slot.Capacity) -> Assembler {
   Assembler {
@@ -61,23 +64,25 @@ pub fn Assembler.has_released_all(self) -> Bool { @open_count == 0 and @lost_cou
 
 pub fn Assembler.add(edit self, piece: Piece) -> Outcome {
   // A frame is released only with all its pieces, and with the checksum that its lines give.
-  tested claim if result is :released {
+  claim if result is :released {
     @closed_slot().header == piece.header
       and (every index in 0..piece.header.count { @closed_slot().has(index) })
       and frame.checksum(@closed_slot().frame()) == piece.header.name.checksum
   }
 
   header = piece.header
-  number = @directory.find(header.name, open => @slots.get(open).header == header)
-    else return @add_first(piece)
+  number = @directory.find(
+    header.name,
+    open => @is_open(open) and @slots.get(open).header == header,
+  ) else return @add_first(piece)
   if not @store(number, piece) { return :ignored }
   if @slots.get(number).missing_count > 0 { return :stored }
   @close(number)
   @finish()
 }
 
-// Does what `add` would, if the piece's frame is open and is missing more than one piece. Otherwise
-// it changes nothing, and returns false.
+// Does what `add` would, if the fields are a piece of an open frame that's missing more than one.
+// Otherwise it changes nothing, and returns false.
 pub inline fn Assembler.add_middle(edit self, fields: Fields) -> Bool {
   number = @directory.find(fields.name, open => fields.has_header(@slots.get(open).header))
     else return false
@@ -131,8 +136,8 @@ fn Assembler.open_spare(edit self) -> Outcome {
 
 // Decides on the frame in the first closed slot, which has all its pieces.
 fn Assembler.finish(edit self) -> Outcome {
-  tested claim (result is :released) == (old self).closed_slot().is_whole()
-  tested claim identical(@slots, old @slots) and @order[@open_count] == old @order[@open_count]
+  claim (result is :released) == (old self).closed_slot().is_whole()
+  claim identical(@slots, old @slots) and @order[@open_count] == old @order[@open_count]
 
   name = @closed_slot().header.name
   if not @closed_slot().is_whole() {
@@ -156,9 +161,11 @@ fn Assembler.finish(edit self) -> Outcome {
   :released
 }
 
+fn Assembler.is_open(self, number: Size) -> Bool { @positions[number] < @open_count }
+
 // Makes an open slot the first closed one.
 fn Assembler.close(edit self, number: Size) {
-  require number < @slots.count, @positions[number] < @open_count
+  require number < @slots.count, @is_open(number)
 
   @directory.remove(@slots.get(number).header.name, number)
   @open_count -= 1

@@ -54,15 +54,27 @@ pub fn encode_plainly(bytes: [u8], edit out: [u8]) {
 // Writes the same text in groups of three bytes, which share no state, and 16 groups at a time.
 pub simd fn encode(bytes: [u8], edit out: [u8]) {
   require out.size == text_size(bytes.size)
-  tested claim same as encode_plainly
+  claim same as encode_plainly
 
   blocks = max(bytes.size - 16, 0) / 48
   for block in 0..blocks {
+    invariant out == encode_plainly.after(48 * block).out
+
+    spec before = out
     encode_block(bytes[48 * block..48 * block + 64], edit out[64 * block..64 * block + 64])
+    prove every k in 64 * block..64 * block + 64 { out[k] == alphabet[six_bits(bytes, k)] } by {
+      block_is_in_step(bytes, block, k - 64 * block)
+    }
+
+    prove every group in 16 * block..16 * block + 17 {
+      encode_plainly.after(3 * group).out == out[..4 * group] + before[4 * group..]
+    }
   }
 
   groups = bytes.size / 3
   for group in 16 * blocks..groups {
+    invariant out == encode_plainly.after(3 * group).out
+
     (a, b, c) = (bytes[3 * group], bytes[3 * group + 1], bytes[3 * group + 2])
     out[4 * group] = alphabet[a / 4]
     out[4 * group + 1] = alphabet[a % 4 * 16 + b / 16]
@@ -76,6 +88,7 @@ pub simd fn encode(bytes: [u8], edit out: [u8]) {
 // Writes the text for the first 48 of the bytes.
 inline fn encode_block(bytes: [u8], edit out: [u8]) {
   require bytes.size == 64, out.size == 64
+  claim every k in 0..64 { out[k] == alphabet[six_bits(bytes, k)] }
 
   var row = [u8(0); 64], spread = [u8(0); 64], groups = [u32(0); 16], sixes = [u8(0); 64]
   for k in 0..64 { row[k] = bytes[k] }
@@ -165,6 +178,8 @@ inline fn ends_exactly(text: [u8]) -> Bool {
 // Returns false if they aren't exactly what `encode` would write.
 pub inline fn decode_in_blocks(text: [u8], size: Size, edit out: [u8]) -> Bool {
   require size > 0, size + block_size <= text.size, size + block_size <= out.size
+  tested claim codec.base64_decoded_strict(text[..size], unpadded)
+    == if result { some(copy out[..size * 3 / 4]) } else { none }
 
   var at: Size = 0, to: Size = 0
   loop {

@@ -15,6 +15,7 @@ pub type Batch {
   bytes: List<u8>,                 // Each record starts at the offset that its line did.
   spans: [(u16, u16); max_count],  // Where each record starts and ends.
 } where count <= max_count, bytes.size == window + block_size
+  claim every span in @spans { span.0 <= span.1 <= window }
 
 pub fn Batch.new() -> Batch {
   Batch { bytes: List.filled(window + block_size, u8(0)), spans: [(0, 0); max_count] }
@@ -30,6 +31,12 @@ pub inline fn Batch.record(self, i: Size) -> [u8] {
 // Fills the batch from the lines at the start of the input, apart from blank ones, and returns how
 // many bytes they took. It leaves a line that's longer than the window, or near the input's end.
 pub simd fn Batch.fill(edit self, input: [u8]) -> Size {
+  claim never allocates
+  claim never frees
+  claim never panics
+  claim terminates
+  claim result <= input.size
+
   var ends = [u16(0); max_count]
   end_count = find_endings(input[..(input.size - block_size).clamp(0, window)], edit ends)
 
@@ -62,9 +69,12 @@ fn decode_unusual(text: [u8], edit record: [u8]) -> Size? {
 // Notes where the first lines end, and returns how many. It ignores a last part of under 64 bytes.
 inline fn find_endings(text: [u8], edit ends: [u16; max_count]) -> Size {
   require text.size <= window
+  claim result <= max_count and every i in 0..result { ends[i] < text.size }
 
   var count: Size = 0, at: Size = 0
   while at + 64 <= text.size and count < max_count {
+    invariant count <= max_count and every i in 0..count { ends[i] < text.size }
+
     block = text[at..at + 64]
     var found = masks.bitmask_x64(k => (block[k] == '\n') | (block[k] == '\r'))
 
@@ -73,6 +83,8 @@ inline fn find_endings(text: [u8], edit ends: [u16; max_count]) -> Size {
     count += Int(found != 0)
     found = masks.clear_first_set_bit(found)
     while found != 0 and count < max_count {
+      invariant count <= max_count and every i in 0..count { ends[i] < text.size }
+
       ends[count] = u16(at + masks.first_set_bit(found))
       count += 1
       found = masks.clear_first_set_bit(found)
@@ -86,6 +98,12 @@ inline fn find_endings(text: [u8], edit ends: [u16; max_count]) -> Size {
 
 // Empties each record whose CRC is wrong.
 pub fn Batch.check(edit self) {
+  claim never allocates
+  claim never frees
+  claim never panics
+  claim terminates
+  claim every i in 0..@count { @record(i).is_empty() or line.has_right_crc(@record(i)) }
+
   for edit span in @spans[..@count] {
     if not line.passes_crc(@bytes[span.0..span.1]) { span.1 = span.0 }
   }

@@ -52,7 +52,14 @@ pub fn Decoder.feed<E>(edit self, input: [u8], handle: fn(Outcome, Slot) fails E
 
 // Adds the batch's pieces from `next` on, and stops after one whose outcome is news.
 fn Decoder.add_batched(edit self, edit next: Size) -> Outcome? {
+  claim never allocates
+  claim never frees
+  claim never panics except [counter.next]
+  claim terminates
+
   loop {
+    decreases @batch.count - next
+
     next = add_middles(@batch, next, edit @assembler)
     if next >= @batch.count { return none }
     next += 1
@@ -68,6 +75,8 @@ fn Decoder.add_batched(edit self, edit next: Size) -> Outcome? {
 // Nearly every piece neither starts nor ends its frame. This loop, which calls nothing, adds a run
 // of those, and returns where it ends.
 simd fn add_middles(batch: Batch, first: Size, edit assembler: Assembler) -> Size {
+  claim result >= min(first, batch.count)
+
   for i in first..batch.count {
     some(fields) = line.fields_of(batch.record(i)) else return i
     if not assembler.add_middle(fields) { return i }
@@ -81,7 +90,7 @@ simd fn add_middles(batch: Batch, first: Size, edit assembler: Assembler) -> Siz
 fn Decoder.feed_line(edit self, input: [u8]) -> (Size, Outcome?) {
   claim never allocates
   claim never frees
-  tested claim never panics except [counter.next]
+  claim never panics except [counter.next]
   claim terminates
 
   // It always gets further, and nothing but a good line changes a slot.

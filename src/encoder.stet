@@ -32,7 +32,7 @@ fn piece_count(size: frame.FrameSize, length: line.Length) -> Int {
 // lines as the length allows.
 pub simd fn encode<E>(bytes: [u8], id: u16, length: line.Length, emit: fn([u8]) fails E) {
   // Every line fits, header and line feed included.
-  tested claim before send(text, _) { text.size <= length }
+  claim before send(text, _) { text.size <= length }
 
   if bytes.size > max_frame_size(length) { fail TooLarge { max_size: max_frame_size(length) } }
 
@@ -44,18 +44,29 @@ pub simd fn encode<E>(bytes: [u8], id: u16, length: line.Length, emit: fn([u8]) 
 
   // Each record has a cell of its own, in whole groups of base64, and ends with at least one 0. So
   // a cell's text starts with the record's, and has room for the line feed.
-  cell_size = (line.overhead + header.size.ceil_div(header.count) + 1).round_up(3)
+  longest = line.overhead + header.size.ceil_div(header.count)
+  prove longest <= line.max_record_size(length)
+  cell_size = (longest + 1).round_up(3)
   text_size = cell_size / 3 * 4
   batch_size = min(batch_bytes.ceil_div(cell_size), header.count)
   var cells = List.filled(batch_size * cell_size, u8(0))
-  var text = List.filled(batch_size * text_size, u8(0)), sizes = List.filled(batch_size, u16(0))
+  var text = List.filled(batch_size * text_size, u8(0))
+  var sizes = List.filled(batch_size, u16(line.overhead))
 
   step = header.step()
   var start = 0
   for i in 0..batch_size { line.pack_header(header, edit cells.chunk(i, cell_size)) }
   for first in 0..header.count by batch_size {
+    invariant start == header.start(first)
+    invariant every size in sizes { line.overhead <= size <= longest }
+
     count = min(batch_size, header.count - first)
     for i in 0..count {
+      invariant start == header.start(first + i)
+      invariant every size in sizes { line.overhead <= size <= longest }
+
+      proof frame.step_is_exact(header, first + i + 1)
+      proof frame.pieces_are_even(header, first + i)
       end = ((first + i + 1) * step) >> 32
       size = line.overhead + end - start
       edit cell = cells.chunk(i, cell_size)

@@ -60,6 +60,27 @@ pub fn Header.start(self, index: Int) -> Int {
 // it, rounded down, is exactly where a piece starts, and it takes no division.
 pub fn Header.step(self) -> Size { (@size * (1 << 32)).ceil_div(@count) }
 
+pub proof fn step_is_exact(header: Header, index: Int) {
+  require 0 <= index <= header.count
+  claim (index * header.step()) >> 32 == header.start(index)
+
+  spec step = header.step()
+  spec start = index * header.size / header.count
+  spec excess = step * header.count - header.size * (1 << 32)
+  prove 0 <= excess < header.count
+  prove 0 <= index * excess < 1 << 32
+  prove start * header.count <= index * header.size < (start + 1) * header.count
+  prove index * step * header.count == index * header.size * (1 << 32) + index * excess
+  prove start * (1 << 32) * header.count <= index * step * header.count
+  prove index * step * header.count < (start + 1) * (1 << 32) * header.count
+  prove start * (1 << 32) <= index * step < (start + 1) * (1 << 32)
+}
+
+pub proof fn pieces_are_even(header: Header, index: Int) {
+  require 0 <= index < header.count
+  claim 0 <= header.start(index + 1) - header.start(index) <= header.size.ceil_div(header.count)
+}
+
 pub fn Header.piece(self, frame: [u8], index: Int) -> Piece {
   require frame.size == @size, 0 <= index < @count
   from frame
@@ -71,7 +92,7 @@ pub fn Header.piece(self, frame: [u8], index: Int) -> Piece {
 // call.
 pub inline fn copy_piece(from: [u8], edit to: [u8]) {
   require to.size == from.size
-  tested claim to == from
+  claim to == from
 
   if 32 <= from.size <= 64 {
     to[..32].copy_from(from[..32])

@@ -60,7 +60,7 @@ spec fn is_record_of(record: [u8], piece: Piece) -> Bool {
 // batch of lines at a time.
 pub fn write(piece: Piece, edit scratch: [u8], edit out: [u8]) {
   require overhead + piece.bytes.size <= scratch.size, out.size == length_for(piece.bytes.size)
-  tested claim is_record_of(scratch[..overhead + piece.bytes.size], piece)
+  claim is_record_of(scratch[..overhead + piece.bytes.size], piece)
   claim out
     == codec.base64_encoded(scratch[..overhead + piece.bytes.size], base64.unpadded) + ['\n']
 
@@ -108,12 +108,24 @@ pub fn unpack(record: [u8]) -> Piece? {
 }
 
 pub inline fn passes_crc(record: [u8]) -> Bool {
+  claim result == has_right_crc(record)
+
   end = record.size - crc_size
   end >= 0 and record.load_be32(end) == crc.crc32c(0, record[..end])
 }
 
 // Returns none if the record is too short. This doesn't check its CRC.
 pub inline fn fields_of(record: [u8]) -> Fields? {
+  claim (result is none) == (record.size < overhead)
+  claim if result is some(fields) {
+    big_endian(record[0..3]) == fields.size
+      and big_endian(record[3..5]) == fields.name.id
+      and big_endian(record[5..7]) == fields.index
+      and big_endian(record[7..9]) == fields.count
+      and big_endian(record[9..13]) == fields.name.checksum
+      and record[header_size..record.size - crc_size] == fields.bytes
+  }
+
   if record.size < overhead { return none }
   front = record.load_be64(0)
   back = record.load_be64(5)

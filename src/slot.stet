@@ -23,7 +23,7 @@ pub type Slots {
 }
   claim @states.size == @count and @bytes.size == @count * @capacity
   claim @present.size == @count * words_for(min(@capacity, frame.max_pieces))
-  tested claim every number, state in @states {
+  claim every number, state in @states {
     state.header.size <= @capacity
       and state.step == state.header.step()
       and state.missing_count == clear_bit_count(@present, @count, number, state.header.count)
@@ -32,7 +32,7 @@ pub type Slots {
 spec fn is_set(words: [u64], stride: Int, number: Int, index: Int) -> Bool {
   0 <= index
     and words.get(index / 64 * stride + number) is some(word)
-    and word & bit_for(index) != 0
+    and word & (u64(1) << (index % 64)) != 0
 }
 
 spec fn clear_bit_count(words: [u64], stride: Int, number: Int, count: Int) -> Int {
@@ -73,13 +73,28 @@ pub inline fn Slots.get(self, number: Size) -> Slot {
 // Drops whatever the slot held, and starts on another frame.
 pub fn Slots.begin(edit self, number: Size, header: Header) {
   require number < @count, header.size <= @capacity
-  tested claim @get(number).header == header
+  claim @get(number).header == header
     and every index in 0..header.count { not @get(number).has(index) }
 
   @states[number].header = header
   @states[number].step = header.step()
   @states[number].missing_count = header.count
-  for word in 0..words_for(header.count) { @present[word * @count + number] = 0 }
+  clear_bits(edit @present, @count, number, header.count)
+  proof others_are_unchanged(old @present, @present, @count, number, @states)
+}
+
+fn clear_bits(edit words: [u64], stride: Count, number: Size, count: frame.PieceCount) {
+  require number < stride, words_for(count) * stride <= words.size
+  claim every index in 0..count { not is_set(words, stride, number, index) }
+  claim differ_only_in(old words, words, stride, number)
+
+  for row in 0..words_for(count) {
+    invariant every done in 0..row { words[done * stride + number] == 0 }
+    invariant differ_only_in(old words, words, stride, number)
+
+    proof column_of(row, stride, number)
+    words[row * stride + number] = 0
+  }
 }
 
 // The assembler keeps this time, to choose which frame to give up.
@@ -92,8 +107,8 @@ pub inline fn Slots.mark_used(edit self, number: Size, time: Size) {
 // Returns false, and changes nothing, if the slot already has that piece.
 pub inline fn Slots.add(edit self, number: Size, piece: Piece) -> Bool {
   require number < @count, piece.header == @states[number].header
-  tested claim @get(number).header == piece.header
-  tested claim every index in 0..piece.header.count {
+  claim @get(number).header == piece.header
+  claim every index in 0..piece.header.count {
     @get(number).has(index) == ((old self).get(number).has(index) or index == piece.index)
   }
 
@@ -104,9 +119,13 @@ pub inline fn Slots.add(edit self, number: Size, piece: Piece) -> Bool {
 // one. Otherwise it changes nothing, and returns false.
 pub inline fn Slots.add_middle(edit self, number: Size, fields: Fields) -> Bool {
   require number < @count, fields.has_header(@states[number].header)
+  claim result == (fields.piece() is not none and old @states[number].missing_count > 1)
+  claim result or identical(self, old self)
 
   State { missing_count, step, .. } = @states[number]
   if missing_count <= 1 or fields.index >= fields.count { return false }
+  proof frame.step_is_exact(@states[number].header, fields.index)
+  proof frame.step_is_exact(@states[number].header, fields.index + 1)
   scaled = fields.index * step
   start = scaled >> 32
   if fields.bytes.size != ((scaled + step) >> 32) - start { return false }
@@ -115,9 +134,16 @@ pub inline fn Slots.add_middle(edit self, number: Size, fields: Fields) -> Bool 
 }
 
 inline fn Slots.put(edit self, number: Size, index: Size, start: Size, bytes: [u8]) -> Bool {
+  proved require number < @count, index < @states[number].header.count
+  proved require start == @states[number].header.start(index)
+  proved require start + bytes.size == @states[number].header.start(index + 1)
+
+  proof word_is_there(index, @count, number, words_for(min(@capacity, frame.max_pieces)))
   edit word = @present[index / 64 * @count + number]
   if word & bit_for(index) != 0 { return false }
   word |= bit_for(index)
+  proof one_bit_is_set(old @present, @present, @count, number, index, @states[number].header.count)
+  proof others_are_unchanged(old @present, @present, @count, number, @states)
   @states[number].missing_count -= 1
   at = number * @capacity + start
   frame.copy_piece(bytes, edit @bytes[at..at + bytes.size])
@@ -132,7 +158,7 @@ pub fn Slot.has(self, index: Int) -> Bool {
 
 // Whether every piece is here, and together they match the frame's checksum.
 pub fn Slot.is_whole(self) -> Bool {
-  tested claim result
+  claim result
     == ((every index in 0..@header.count { @has(index) })
       and frame.checksum(@frame()) == @header.name.checksum)
 

@@ -60,3 +60,8 @@ proof fn standard_splits(bytes: [u8]) {
   claim codec.base64_encoded(bytes, unpadded)
     == codec.base64_encoded(bytes[..3], unpadded) + codec.base64_encoded(bytes[3..], unpadded)
 }
+
+proof fn block_is_in_step(bytes: [u8], block: Int, k: Int) {
+  require 0 <= block, 48 * block + 64 <= bytes.size, 0 <= k < 64
+  claim six_bits(bytes[48 * block..48 * block + 64], k) == six_bits(bytes, 64 * block + k)
+}
