@@ -83,8 +83,6 @@ inline fn find_endings(text: [u8], edit ends: [u16; max_count]) -> Size {
     count += Int(found != 0)
     found = masks.clear_first_set_bit(found)
     while found != 0 and count < max_count {
-      invariant count <= max_count and every i in 0..count { ends[i] < text.size }
-
       ends[count] = u16(at + masks.first_set_bit(found))
       count += 1
       found = masks.clear_first_set_bit(found)

@@ -58,7 +58,6 @@ pub simd fn encode<E>(bytes: [u8], id: u16, length: line.Length, emit: fn([u8]) 
   for i in 0..batch_size { line.pack_header(header, edit cells.chunk(i, cell_size)) }
   for first in 0..header.count by batch_size {
     invariant start == header.start(first)
-    invariant every size in sizes { line.overhead <= size <= longest }
 
     count = min(batch_size, header.count - first)
     for i in 0..count {

@@ -64,6 +64,7 @@ pub proof fn step_is_exact(header: Header, index: Int) {
   require 0 <= index <= header.count
   claim (index * header.step()) >> 32 == header.start(index)
 
+  // Rounding up adds less than 1 / count to a multiple, which never carries it to the next byte.
   spec step = header.step()
   spec start = index * header.size / header.count
   spec excess = step * header.count - header.size * (1 << 32)

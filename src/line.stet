@@ -68,6 +68,7 @@ pub fn write(piece: Piece, edit scratch: [u8], edit out: [u8]) {
   pack_header(piece.header, edit scratch[..size])
   pack_piece(piece.index, piece.bytes, edit scratch[..size])
   seal(edit scratch[..size])
+  prove is_record_of(scratch[..size], piece)
   base64.encode(scratch[..size], edit out[..out.size - 1])
   out[out.size - 1] = '\n'
 }
@@ -94,6 +95,8 @@ pub inline fn pack_piece(index: Int, bytes: [u8], edit record: [u8]) {
 // Ends a record with the CRC of the rest of it.
 pub inline fn seal(edit record: [u8]) {
   require record.size >= crc_size
+  claim has_right_crc(record)
+  claim record[..record.size - crc_size] == (old record)[..record.size - crc_size]
 
   end = record.size - crc_size
   record.store_be32(end, crc.crc32c(0, record[..end]))

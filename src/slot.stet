@@ -88,13 +88,7 @@ fn clear_bits(edit words: [u64], stride: Count, number: Size, count: frame.Piece
   claim every index in 0..count { not is_set(words, stride, number, index) }
   claim differ_only_in(old words, words, stride, number)
 
-  for row in 0..words_for(count) {
-    invariant every done in 0..row { words[done * stride + number] == 0 }
-    invariant differ_only_in(old words, words, stride, number)
-
-    proof column_of(row, stride, number)
-    words[row * stride + number] = 0
-  }
+  for row in 0..words_for(count) { words[row * stride + number] = 0 }
 }
 
 // The assembler keeps this time, to choose which frame to give up.

@@ -30,6 +30,7 @@ proof fn is_standard(bytes: [u8], text: [u8]) {
   if bytes.size <= 3 {
     group_is_standard(bytes, text)
   } else {
+    // Both the spelling and the standard's text come apart after the first group.
     spelling_splits(bytes, text)
     standard_splits(bytes)
 

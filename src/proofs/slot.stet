@@ -66,11 +66,6 @@ spec fn differ_only_in(before: [u64], after: [u64], stride: Int, number: Int) ->
     and every at in 0..before.size { before[at] == after[at] or at % stride == number }
 }
 
-proof fn column_of(row: Int, stride: Int, number: Int) {
-  require 0 <= row, 0 <= number < stride
-  claim (row * stride + number) % stride == number and (row * stride + number) / stride == row
-}
-
 proof fn word_is_there(index: Int, stride: Int, number: Int, rows: Int) {
   require 0 <= index < rows * 64, 0 <= number < stride
   claim 0 <= index / 64 * stride + number < stride * rows
@@ -112,7 +107,6 @@ proof fn count_stays(
 
   if count > 0 {
     count_stays(before, after, stride, number, other, count - 1)
-    column_of((count - 1) / 64, stride, other)
     prove is_set(after, stride, other, count - 1) == is_set(before, stride, other, count - 1)
   }
 }
@@ -139,14 +133,6 @@ proof fn one_bit_is_set(
 
   claim clear_bit_count(after, stride, number, count)
     == clear_bit_count(before, stride, number, count) - 1
-
-  column_of(index / 64, stride, number)
-  prove every other in 0..count {
-    is_set(after, stride, number, other)
-      == (is_set(before, stride, number, other) or other == index)
-  } by {
-    column_of(other / 64, stride, number)
-  }
 
   count_falls(before, after, stride, number, index, count)
 }
