@@ -316,6 +316,18 @@ test "decode stops in a backlog if it can't print the names" with scenarios {
   })
 }
 
+test "a backlog stops at a full disk, and leaves no draft or part of a frame" with scenarios {
+  with_tool(() => {
+    (lines, names) = short_frames(3)
+    write_file("out/other", "")
+    scenarios.main_host().edit_disk(disk => { disk.free_bytes = 3 })
+    result = run_command("decode -o out", input: flood + lines.join(""))
+    expect result.exit_code == 2 and result.stdout == printed(names[..1])
+    expect result.stderr.ends_with("\"out/{names[1]}\": the disk is full\n")
+    expect saved_names() == [names[0], "other"]
+  })
+}
+
 test "two decoders may save backlogs to one folder at once" with scenarios {
   with_tool(() => {
     (lines, names) = short_frames(5)

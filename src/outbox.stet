@@ -56,7 +56,7 @@ pub fn Outbox.save(edit self, name: Name, bytes: [u8]) {
 
 pub fn Outbox.warn(edit self, message: Str) {
   if not @has_savers() { return parcel.warn(message) }
-  if not @parcel.has_room(0) { @hand_over() }
+  if not @parcel.has_room(message.size) { @hand_over() }
   @parcel.add_warning(message)
 }
 

@@ -22,6 +22,7 @@ type Drafts { name: Text, inside: io.Folder, parent: io.Folder }
 pub type Parcel {
   items: List<Item> = [],
   bytes: List<u8> = [],
+  size: Size = 0,  // This counts the warnings too, since one that lists many gaps is long.
   drafts: Drafts? = none,
   file_names: List<Text> = [],  // One for each of the first items, whose drafts have been written.
 }
@@ -31,7 +32,7 @@ pub fn Parcel.new() -> Parcel { Parcel {} }
 pub fn Parcel.is_empty(self) -> Bool { @items.is_empty() }
 
 pub fn Parcel.has_room(self, size: Size) -> Bool {
-  @items.size < max_items and @bytes.size + size <= max_bytes
+  @items.size < max_items and @size + size <= max_bytes
 }
 
 pub fn Parcel.add_frame(edit self, name: Name, bytes: [u8]) {
@@ -40,9 +41,13 @@ pub fn Parcel.add_frame(edit self, name: Name, bytes: [u8]) {
   @bytes.reserve(max_bytes - @bytes.size)
   @items.push(:frame(Packed { name, start: @bytes.size, end: @bytes.size + bytes.size }))
   @bytes.extend(bytes)
+  @size += bytes.size
 }
 
-pub fn Parcel.add_warning(edit self, message: Str) { @items.push(:warning(message)) }
+pub fn Parcel.add_warning(edit self, message: Str) {
+  @items.push(:warning(message))
+  @size += message.size
+}
 
 // A draft is named by its item's position. This stops at the first that can't be written.
 pub fn Parcel.write_drafts(edit self, folder: Path) {
@@ -107,6 +112,7 @@ pub fn Parcel.deliver(edit self, folder: Path, edit failure: io.Error?) {
   @items.clear()
   @bytes.clear()
   @file_names.clear()
+  @size = 0
 }
 
 // Returns false if the item has no draft, or its file's name is taken.
@@ -139,3 +145,10 @@ pub fn save_frame(folder: Path, name: Name, bytes: [u8], sync: Bool) {
 pub fn warn(message: Str) { io.print_error("chunker: {message}") }
 
 fn file_name(name: Name) -> Text { "{name.text()}.bin" }
+
+test "long warnings fill a parcel, as frames do" {
+  var parcel = Parcel()
+  parcel.add_frame(Name { id: 0, checksum: 0 }, "abc")
+  parcel.add_warning("x".repeat(max_bytes - 4))
+  expect parcel.has_room(1) and not parcel.has_room(2)
+}
