@@ -25,6 +25,7 @@ pub type Parcel {
   size: Size = 0,  // This counts the warnings too, since one that lists many gaps is long.
   drafts: Drafts? = none,
   file_names: List<Text> = [],  // One for each of the first items, whose drafts have been written.
+  has_missed: Bool = false,     // Whether any frame has had to go by way of `save_frame`.
 }
 
 pub fn Parcel.new() -> Parcel { Parcel {} }
@@ -56,6 +57,13 @@ pub fn Parcel.write_drafts(edit self, folder: Path) {
   }
 
   some(drafts) = @drafts else return
+
+  // A draft can't replace a file, so don't write them for frames that are likely to be there.
+  if @has_missed and @items.first() is some(:frame(first)) {
+    is_there = drafts.parent.exists(file_name(first.name)) catch _ { return }
+    if is_there { return }
+  }
+
   for position, item in @items {
     if item is :frame(packed) {
       write_draft(drafts.inside, "{position}", @bytes[packed.start..packed.end]) catch _ { return }
@@ -93,6 +101,7 @@ pub fn Parcel.deliver(edit self, folder: Path, edit failure: io.Error?) {
       continue
     }
 
+    if item is :frame(_) { @has_missed = true }
     print_names(edit names, edit failure)
     match item {
       :warning(message) => warn(message)
