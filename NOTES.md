@@ -4,6 +4,7 @@
 - **What should happen when more frames are unfinished than there are slots?** The spec asks both for any order and for a fixed number of slots, and no decoder of a stream can give both. Here the frame that has gone longest without a line is given up and reported, and sending it again in full recovers it. `--slots` raises the number.
 - **How late can a duplicate be?** Fixed memory can't remember every frame. The decoder remembers the last 65,536 that it released or lost, which is as many as one run of `encode` can send. It forgets them when it's restarted.
 - **Does the length limit count the line's ending?** Here it counts the line feed, so a line fits under either reading.
+- **How soon must `decode` stop when a save fails during a backlog?** It reads ahead of its saves, so it stops up to some 2 MB of frames later. Here it saves and names nothing after the frame that failed, reports each later frame that it had finished as dropped, and lists the missing pieces as they stood when it stopped reading.
 
 ## Rules that must always hold
 1. Every line that `encode` prints, header included, fits the length limit.
@@ -17,6 +18,7 @@
 ## Other rules that a user would notice
 - An empty file is a frame, and takes one line.
 - `encode` stops at the first file that it can't send. The frames before it have been printed whole.
+- `encode` may read a regular file before the earlier ones have been printed. It opens a pipe or a device only in its turn.
 - `encode` refuses a run whose ids would go past 65,535.
 - `decode` takes CR, LF or both as a line's ending, and the last line needs none. It ignores blank lines and the spaces around a line. Any other text counts as a damaged line.
 - Damaged lines are counted in the reports, but don't by themselves make the exit code 1.
@@ -26,4 +28,6 @@
 - If two good lines disagree about a piece, the first is kept. If the frame's checksum then fails, all its pieces are dropped, so that it can be sent again.
 - Lines of different lengths for one frame don't combine. Each cut takes a slot, and the first to finish frees them all.
 - `decode` makes the folder if it's missing, and replaces a file that has a frame's name. It stops if it can't save a frame or print its name.
+- A frame's file appears whole or not at all, and files appear in the order that their frames were finished.
+- A read of 32 KiB or more starts a backlog, which lasts until 10 to 20 ms pass without one. During it, a frame may wait 10 ms to be saved, and names are printed up to 64 at a time, after their files are in place. So if printing fails, up to 64 frames are saved but not named.
 - A frame's printed name is its file's name within the folder.
