@@ -61,16 +61,28 @@ pub fn evicted(slot: Slot) -> Text {
 // For example, "3 of 9 pieces: 2, 5-6". Pieces are counted from 1 here, so that their numbers are
 // those of the frame's lines.
 fn missing_pieces(slot: Slot) -> Text {
-  var runs = List<(Int, Int)>()
-  for number in 1..=slot.header.count {
-    if slot.has(number - 1) { continue }
-    if edit runs.last() is some(run) and run.1 == number - 1 {
-      run.1 = number
-    } else {
-      runs.push((number, number))
-    }
+  listed = gaps(slot).map(((from, to)) => if from + 1 == to { "{to}" } else { "{from + 1}-{to}" })
+  "{slot.missing_count} of {slot.header.count} pieces: {listed.join(", ")}"
+}
+
+// Where each run of missing pieces starts and ends.
+fn gaps(slot: Slot) -> List<(Size, Size)> {
+  // They cover just the pieces that are missing.
+  claim every index in 0..slot.header.count {
+    slot.has(index) == every gap in result { index < gap.0 or gap.1 <= index }
   }
 
-  listed = runs.map(((first, last)) => if first == last { "{first}" } else { "{first}-{last}" })
-  "{slot.missing_count} of {slot.header.count} pieces: {listed.join(", ")}"
+  var found = List<(Size, Size)>(), at: Size = 0
+  while at < slot.header.count {
+    invariant at <= slot.header.count and every gap in found { gap.1 <= at }
+    invariant every index in 0..at {
+      slot.has(index) == every gap in found { index < gap.0 or gap.1 <= index }
+    }
+
+    end = slot.run_end(at)
+    if not slot.has(at) { found.push((at, end)) }
+    at = end
+  }
+
+  found
 }

@@ -2,6 +2,7 @@
 
 part proofs/slot
 
+import masks
 import ./frame { Fields, Header, Name, Piece }
 
 pub type Capacity = Int where 1 <= it <= frame.max_size
@@ -147,7 +148,34 @@ inline fn Slots.put(edit self, number: Size, index: Size, start: Size, bytes: [u
 pub fn Slot.has(self, index: Int) -> Bool {
   require 0 <= index < @header.count
 
-  @slots.present[index / 64 * @slots.count + @number] & bit_for(index) != 0
+  @word_for(index) & bit_for(index) != 0
+}
+
+// Where the run of pieces from `first` ends, which are all here or all missing. It passes over 64
+// at a time, since one short line can start a frame that's missing tens of thousands.
+pub fn Slot.run_end(self, first: Size) -> Size {
+  require first < @header.count
+  claim first < result <= @header.count
+  claim every index in first..result { @has(index) == @has(first) }
+  claim result == @header.count or @has(result) != @has(first)
+
+  flip = if @has(first) { u64.max_value() } else { 0 }
+  var at = first
+  while at < @header.count {
+    invariant first <= at
+      and every index in first..min(at, @header.count) { @has(index) == @has(first) }
+
+    others = (@word_for(at) ^ flip) >> (at % 64)
+    proof run_in_word(@word_for(at), @has(first), at % 64)
+    if others != 0 { return min(at + masks.first_set_bit(others), @header.count) }
+    at = (at / 64 + 1) * 64
+  }
+
+  @header.count
+}
+
+inline fn Slot.word_for(self, index: Size) -> u64 {
+  @slots.present[index / 64 * @slots.count + @number]
 }
 
 // Whether every piece is here, and together they match the frame's checksum.

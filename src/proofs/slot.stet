@@ -156,3 +156,11 @@ proof fn count_falls(
 
   if count > 0 { count_falls(before, after, stride, number, index, count - 1) }
 }
+
+proof fn run_in_word(word: u64, is_here: Bool, from: Int) {
+  require 0 <= from < 64
+  claim every k in 0..64 {
+    has_bit((word ^ if is_here { u64.max_value() } else { 0 }) >> from, k)
+      == (from + k < 64 and (word & (u64(1) << ((from + k) % 64)) != 0) != is_here)
+  }
+}

@@ -1,0 +1,65 @@
+#!/usr/bin/env python3
+"""Checks that the built program, $PROGRAM, keeps pace with the input that costs it most.
+
+It runs in an empty folder. It goes by the CPU's time, which other work on the machine affects less.
+"""
+
+import base64
+import os
+import resource
+import struct
+import subprocess
+import sys
+
+# In characters a second. This is over 40 times a line at 115,200 baud.
+MIN_PACE = 500_000
+
+
+def crc_of_byte(crc):
+    for _ in range(8):
+        crc = crc >> 1 ^ (0x82F63B78 if crc & 1 else 0)
+    return crc
+
+
+CRC_TABLE = [crc_of_byte(byte) for byte in range(256)]
+
+
+def line(frame_id, checksum, count, index=0):
+    """A line of 25 characters, from a frame of `count` bytes in as many pieces."""
+    record = count.to_bytes(3, "big") + struct.pack(">HHHI", frame_id, index, count, checksum) + b"x"
+    crc = 0xFFFFFFFF
+    for byte in record:
+        crc = crc >> 8 ^ CRC_TABLE[(crc ^ byte) & 255]
+    return base64.b64encode(record + struct.pack(">I", crc ^ 0xFFFFFFFF)) + b"\n"
+
+
+def check(title, lines, report, report_count, slots=64, min_pace=MIN_PACE):
+    """Decodes the lines, which have to cause so many reports with these words in them."""
+    with open("lines", "wb") as file:
+        size = file.write(b"".join(lines))
+
+    before = resource.getrusage(resource.RUSAGE_CHILDREN)
+    with open("lines", "rb") as stdin, open("errors", "wb") as stderr:
+        command = [os.environ["PROGRAM"], "decode", "--out", "frames", "--slots", str(slots)]
+        code = subprocess.run(command, stdin=stdin, stderr=stderr, timeout=120).returncode
+    after = resource.getrusage(resource.RUSAGE_CHILDREN)
+    pace = size / max(after.ru_utime + after.ru_stime - before.ru_utime - before.ru_stime, 0.001)
+    print(f"{title}: {pace / 1e6:.2f} MB/s")
+
+    with open("errors") as errors:
+        found = errors.read().count(report)
+    if code not in (0, 1) or found != report_count or os.listdir("frames"):
+        sys.exit(f"{title}: exit code {code}, and {found} reports in place of {report_count}")
+    if pace < min_pace:
+        sys.exit(f"{title}: too slow")
+
+
+check(
+    "each line pushes out a frame of 65,535 pieces",
+    (line(n, 7, 65_535, index=n * 3) for n in range(20_000)),
+    "65534 of 65535 pieces",
+    20_000,
+)
+check("lines of one character", [b"A\n" * 2_000_000], "dropped 2,000,000 damaged lines", 1)
+check("blank lines", [b" \r\n" * 2_000_000], "dropped", 0)
+check("lines that just miss a batch", [b"A" * 5120 + b"\nA\n"] * 1000, "dropped 2,000 damaged lines", 1)
