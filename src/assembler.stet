@@ -2,7 +2,7 @@
 
 import ./counter
 import ./directory { Directory }
-import ./frame { Fields, Header, Name, Piece }
+import ./frame { Fields, Hasher, Header, Name, Piece }
 import ./history { History }
 import ./slot { Slot, Slots }
 
@@ -40,12 +40,13 @@ pub type Assembler {
   claim every number, at in @positions { at < @order.size and @order[at] == number }
 
 pub fn Assembler.new(slot_count: SlotCount, capacity: slot.Capacity) -> Assembler {
+  hasher = Hasher.random()
   Assembler {
     slots: Slots(slot_count + 1, capacity),
     order: List.filled_by(slot_count + 1, number => u32(number)),
     positions: List.filled_by(slot_count + 1, number => u32(number)),
-    directory: Directory(slot_count + 1),
-    history: History(history.full_size),
+    directory: Directory(slot_count + 1, hasher),
+    history: History(history.full_size, hasher),
   }
 }
 

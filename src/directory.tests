@@ -1,12 +1,15 @@
 type Few = Int where 0 <= it < 5
 
+// This goes by the low bits of a name's checksum.
+const crowding = Hasher { multiplier: u64.max_value() / u64(frame.bucket_count) + 1 }
+
 // These five names fall in two buckets.
 fn crowded_name(which: Few) -> Name {
   Name { id: 0, checksum: u32(which * frame.bucket_count / 2) }
 }
 
 test "it finds just the slots that are listed" (steps: List<(Few, Few)>) {
-  var directory = Directory(5), listed = Map<Int, Name>()
+  var directory = Directory(5, crowding), listed = Map<Int, Name>()
   for (number, which) in steps {
     if listed.swap_remove(number) is some(name) {
       directory.remove(name, number)
@@ -17,7 +20,8 @@ test "it finds just the slots that are listed" (steps: List<(Few, Few)>) {
 
     for wanted in 0..5 {
       for name in [crowded_name(0), crowded_name(1)] {
-        is_listed = listed.get(wanted) is some(other) and other.bucket() == name.bucket()
+        is_listed =
+          listed.get(wanted) is some(other) and crowding.bucket(other) == crowding.bucket(name)
         expect (directory.find(name, found => found == wanted) == wanted) == is_listed
       }
     }

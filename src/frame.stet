@@ -42,10 +42,20 @@ pub fn checksum(bytes: [u8]) -> u32 { xxh.xxh32(bytes) }
 
 pub fn Name.text(self) -> Text { "{@id.zero_pad(5)}-{@checksum.hex(8)}" }
 
-// For hash tables. The id spreads out copies of one frame, and the checksum spreads out frames that
-// share an id.
-pub const bucket_count = 16_384
-pub fn Name.bucket(self) -> Size { Int(@checksum ^ u32(@id)) % bucket_count }
+const bucket_bits = 14
+pub const bucket_count = 1 << bucket_bits
+
+// Spreads names over a hash table's buckets. A sender who could tell which names share a bucket
+// could make every line search the whole table, so each decoder draws its own multiplier.
+pub data Hasher { multiplier: u64 }
+
+pub fn Hasher.random() -> Hasher {
+  Hasher { multiplier: u64(Random.below(Int.max_value())) * 2 + 1 }
+}
+
+pub fn Hasher.bucket(self, name: Name) -> Size {
+  Int((((u64(name.id) << 32) | u64(name.checksum)) *% @multiplier) >> (64 - bucket_bits))
+}
 
 // Where a piece starts in its frame. The pieces are as even as they can be, so any one of them can
 // be put in its place without seeing another.

@@ -8,7 +8,7 @@
 part proofs/history
 
 import ./counter
-import ./frame { Name, bucket_count }
+import ./frame { Hasher, Name, bucket_count }
 
 // As many as there are ids, so it covers any one run of the encoder.
 pub const full_size = 65_536
@@ -19,21 +19,27 @@ pub type Capacity = Int where 1 <= it <= full_size
 data Entry { name: Name, fate: Fate, previous: Size }
 
 pub type History {
+  hasher: Hasher,
   ring: List<Entry>,
   latest: List<Size>,  // For each bucket, the number of its newest entry, or 0.
   count: Size,
   added: ProofOnly<List<(Name, Fate)>> = proof_only([]),  // Every entry, even the forgotten ones.
 } where ring.size >= 1, latest.size == bucket_count
   claim @added.size == @count
-  claim every bucket, number in @latest { number == newest_in(bucket, @added, @count) }
+  claim every bucket, number in @latest { number == newest_in(@hasher, bucket, @added, @count) }
   claim every number in max(@count - @ring.size, 0) + 1..@count + 1 {
-    is_entry(@ring[number % @ring.size], @added, number)
+    is_entry(@hasher, @ring[number % @ring.size], @added, number)
   }
 
-pub fn History.new(capacity: Capacity) -> History {
+pub fn History.new(capacity: Capacity, hasher: Hasher) -> History {
   // This is all zeros, so the system only supplies the ring's pages as they're written to.
   unused = Entry { name: Name { id: 0, checksum: 0 }, fate: :released, previous: 0 }
-  History { ring: List.filled(capacity, unused), latest: List.filled(bucket_count, 0), count: 0 }
+  History {
+    hasher,
+    ring: List.filled(capacity, unused),
+    latest: List.filled(bucket_count, 0),
+    count: 0,
+  }
 }
 
 // If the ring is full, this forgets the oldest entry.
@@ -41,8 +47,8 @@ pub fn History.add(edit self, name: Name, fate: Fate) {
   claim @added == old @added + [(name, fate)]
 
   @count = counter.next(@count)
-  @ring[@count % @ring.size] = Entry { name, fate, previous: @latest[name.bucket()] }
-  @latest[name.bucket()] = @count
+  @ring[@count % @ring.size] = Entry { name, fate, previous: @latest[@hasher.bucket(name)] }
+  @latest[@hasher.bucket(name)] = @count
   @added = proof_only(@added + [(name, fate)])
 }
 
@@ -50,16 +56,16 @@ pub fn History.add(edit self, name: Name, fate: Fate) {
 pub fn History.fate(self, name: Name) -> Fate? {
   claim result == last_fate(name, @added, max(@count - @ring.size, 0), @count)
 
-  var number = @latest[name.bucket()]
-  proof other_buckets_are_skipped(name, @added, max(@count - @ring.size, 0), @count)
+  var number = @latest[@hasher.bucket(name)]
+  proof other_buckets_are_skipped(@hasher, name, @added, max(@count - @ring.size, 0), @count)
   while number > max(@count - @ring.size, 0) {
     invariant number <= @count
     invariant last_fate(name, @added, max(@count - @ring.size, 0), number)
       == last_fate(name, @added, max(@count - @ring.size, 0), @count)
-    invariant number == 0 or @added[number - 1].0.bucket() == name.bucket()
+    invariant number == 0 or @hasher.bucket(@added[number - 1].0) == @hasher.bucket(name)
     decreases number
 
-    proof other_buckets_are_skipped(name, @added, max(@count - @ring.size, 0), number - 1)
+    proof other_buckets_are_skipped(@hasher, name, @added, max(@count - @ring.size, 0), number - 1)
     entry = @ring[number % @ring.size]
     if entry.name == name { return entry.fate }
     number = entry.previous

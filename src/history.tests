@@ -1,6 +1,9 @@
 type Few = Int where 0 <= it < 3
 type SmallCapacity = Int where 1 <= it <= 6
 
+// This goes by the low bits of a name's checksum.
+const crowding = Hasher { multiplier: u64.max_value() / u64(bucket_count) + 1 }
+
 // These nine names fall in two buckets.
 fn crowded_name(a: Few, b: Few) -> Name {
   Name { id: u16(a * bucket_count), checksum: u32(b * bucket_count / 2) }
@@ -10,7 +13,7 @@ test "it answers as a list of the last few entries does" (
   capacity: SmallCapacity,
   steps: List<(Few, Few, Fate)>,
 ) {
-  var history = History(capacity), added = List<(Name, Fate)>()
+  var history = History(capacity, crowding), added = List<(Name, Fate)>()
   for (a, b, fate) in steps {
     history.add(crowded_name(a, b), fate)
     added.push((crowded_name(a, b), fate))
@@ -23,11 +26,11 @@ test "it answers as a list of the last few entries does" (
 }
 
 test "a new history knows no frame, not even the one that its ring is filled with" {
-  expect History(4).fate(Name { id: 0, checksum: 0 }) is none
+  expect History(4, crowding).fate(Name { id: 0, checksum: 0 }) is none
 }
 
 test "a full history remembers a frame for every id" {
-  var history = History(full_size)
+  var history = History(full_size, Hasher.random())
   for id in 0..65_536 { history.add(Name { id: u16(id), checksum: 7 }, :released) }
   for id in 0..65_536 {
     expect history.fate(Name { id: u16(id), checksum: 7 }) == :released

@@ -33,7 +33,7 @@ def line(frame_id, checksum, count, index=0):
     return base64.b64encode(record + struct.pack(">I", crc ^ 0xFFFFFFFF)) + b"\n"
 
 
-def check(title, lines, report, report_count, slots=64, min_pace=MIN_PACE):
+def check(title, lines, report, report_count, slots=64):
     """Decodes the lines, which have to cause so many reports with these words in them."""
     with open("lines", "wb") as file:
         size = file.write(b"".join(lines))
@@ -50,7 +50,7 @@ def check(title, lines, report, report_count, slots=64, min_pace=MIN_PACE):
         found = errors.read().count(report)
     if code not in (0, 1) or found != report_count or os.listdir("frames"):
         sys.exit(f"{title}: exit code {code}, and {found} reports in place of {report_count}")
-    if pace < min_pace:
+    if pace < MIN_PACE:
         sys.exit(f"{title}: too slow")
 
 
@@ -60,6 +60,23 @@ check(
     "65534 of 65535 pieces",
     20_000,
 )
+check(
+    "each line is another cut of one frame, and searches 256 slots",
+    (line(0, 7, 2 + n % 1000) for n in range(20_000)),
+    "pieces",
+    20_000,
+    slots=256,
+)
+
+# A hash that ignored some of a name's bits, or only mixed its halves, would crowd one of these.
+for title, name in [
+    ("names that differ in their ids", lambda n: (n, 0)),
+    ("names that differ in their checksums' low bits", lambda n: (0, n)),
+    ("names that differ in their checksums' high bits", lambda n: (0, n << 16)),
+    ("names whose ids equal their checksums", lambda n: (n, n)),
+]:
+    check(title, (line(*name(n), 1) for n in range(65_536)), "match its checksum", 65_536)
+
 check("lines of one character", [b"A\n" * 2_000_000], "dropped 2,000,000 damaged lines", 1)
 check("blank lines", [b" \r\n" * 2_000_000], "dropped", 0)
 check("lines that just miss a batch", [b"A" * 5120 + b"\nA\n"] * 1000, "dropped 2,000 damaged lines", 1)

@@ -3,29 +3,35 @@
 part of history
 
 // The number of the bucket's newest entry among the first `count`, or 0.
-spec fn newest_in(bucket: Int, added: [(Name, Fate)], count: Int) -> Int {
+spec fn newest_in(hasher: Hasher, bucket: Int, added: [(Name, Fate)], count: Int) -> Int {
   require 0 <= count <= added.size
   claim 0 <= result <= count
-  claim result == 0 or added[result - 1].0.bucket() == bucket
+  claim result == 0 or hasher.bucket(added[result - 1].0) == bucket
 
-  if count == 0 or added[count - 1].0.bucket() == bucket {
+  if count == 0 or hasher.bucket(added[count - 1].0) == bucket {
     count
   } else {
-    newest_in(bucket, added, count - 1)
+    newest_in(hasher, bucket, added, count - 1)
   }
 }
 
-spec fn is_entry(entry: Entry, added: [(Name, Fate)], number: Int) -> Bool {
+spec fn is_entry(hasher: Hasher, entry: Entry, added: [(Name, Fate)], number: Int) -> Bool {
   1 <= number <= added.size
     and entry.name == added[number - 1].0
     and entry.fate == added[number - 1].1
-    and entry.previous == newest_in(entry.name.bucket(), added, number - 1)
+    and entry.previous == newest_in(hasher, hasher.bucket(entry.name), added, number - 1)
 }
 
-proof fn other_buckets_are_skipped(name: Name, added: [(Name, Fate)], from: Int, to: Int) {
+proof fn other_buckets_are_skipped(
+  hasher: Hasher,
+  name: Name,
+  added: [(Name, Fate)],
+  from: Int,
+  to: Int,
+) {
   require 0 <= from, 0 <= to <= added.size
   claim last_fate(name, added, from, to)
-    == last_fate(name, added, from, newest_in(name.bucket(), added, to))
+    == last_fate(name, added, from, newest_in(hasher, hasher.bucket(name), added, to))
 
-  if to > 0 { other_buckets_are_skipped(name, added, from, to - 1) }
+  if to > 0 { other_buckets_are_skipped(hasher, name, added, from, to - 1) }
 }
