@@ -1,6 +1,6 @@
 // The text that lines are written in: standard base64 (RFC 4648), without padding.
 
-part proofs/base64
+part proofs/base64, proofs/base64_blocks
 
 import codec
 import masks
@@ -131,6 +131,8 @@ inline fn value_of(character: u8) -> u8 {
 // each character that's outside the alphabet. The bits that the others stand for are right.
 inline fn decode_block(text: [u8], edit out: [u8]) -> u64 {
   require text.size == block_size, out.size == block_size
+  claim every k in 0..64 { has_bit(result, k) == not is_in_alphabet(text[k]) }
+  claim every at in 0..48 { out[at] == eight_bits(text, at) }
 
   var row = [u8(0); 64], gaps = [u8(0); 64], values = [u8(0); 64]
   for k in 0..64 { row[k] = text[k] }
@@ -152,6 +154,10 @@ inline fn decode_block(text: [u8], edit out: [u8]) -> u64 {
   for k in 0..16 { row.store_le32(4 * k, groups[k]) }
   for k in 0..64 { packed[k] = row[(k / 3 * 4 + 2 - k % 3) % 64] }
   for k in 0..64 { out[k] = packed[k] }
+  prove every k in 0..64 { (gaps[k] == 0) == is_in_alphabet(text[k]) } by {
+    gaps_are_right(text[k])
+  }
+
   masks.bitmask_x64(k => gaps[k] != 0)
 }
 
@@ -170,7 +176,9 @@ fn make_endings() -> [u8; 256] {
 // Whether some characters of the alphabet end as `encode` would end them, with no stray bits.
 inline fn ends_exactly(text: [u8]) -> Bool {
   require text.size > 0
+  claim if is_in_alphabet(text[text.size - 1]) { result == has_exact_end(text) }
 
+  proof endings_are_right(text[text.size - 1])
   (endings[text[text.size - 1]] >> (text.size % 4)) & 1 == 1
 }
 
@@ -178,14 +186,25 @@ inline fn ends_exactly(text: [u8]) -> Bool {
 // Returns false if they aren't exactly what `encode` would write.
 pub inline fn decode_in_blocks(text: [u8], size: Size, edit out: [u8]) -> Bool {
   require size > 0, size + block_size <= text.size, size + block_size <= out.size
-  tested claim codec.base64_decoded_strict(text[..size], unpadded)
-    == if result { some(copy out[..size * 3 / 4]) } else { none }
+  claim codec.base64_decoded_strict(text[..size], unpadded)
+    == if result { some(out[..size * 3 / 4]) } else { none }
 
+  proof only_exact_text_is_read(text[..size])
   var at: Size = 0, to: Size = 0
   loop {
+    invariant at < size, at % 64 == 0, to == at / 4 * 3
+    invariant every k in 0..at { is_in_alphabet(text[k]) }
+    invariant every k in 0..to { out[k] == eight_bits(text, k) }
+
     others = decode_block(text[at..at + block_size], edit out[to..to + block_size])
+    prove every k in 0..to + 48 { out[k] == eight_bits(text, k) } by {
+      if k >= to { text_block_is_in_step(text, at, k - to) }
+    }
+
+    prove every k in at..at + 64 { has_bit(others, k - at) == not is_in_alphabet(text[k]) }
     if at + block_size >= size {
-      return at + others.trailing_zeros() >= size and ends_exactly(text[..size])
+      proof exact_text_is_read(text, size, out[..size * 3 / 4])
+      return at + masks.first_set_bit(others) >= size and ends_exactly(text[..size])
     }
 
     if others != 0 { return false }
