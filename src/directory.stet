@@ -1,49 +1,98 @@
 // Finds a frame's open slots by its name, so that a line costs the same however many are open.
 
+part proofs/directory
+
 import ./frame { Hasher, Name }
 
 // A link is a slot's number plus 1, or 0 at the end of a chain.
 pub type Directory {
   hasher: Hasher,
   first: List<u32>,  // For each bucket, the link to the slot that was added last.
-  next: List<u32>,   // For each slot, the link to the one that was added before it.
+  next: List<u32>,  // For each slot, the link to the one that was added before it.
+  pub readonly names: ProofOnly<List<Name?>>,  // What each slot is listed under, if it is.
+  places: ProofOnly<List<Place>>,
 } where first.size == frame.bucket_count, next.size < u32.max_value()
   claim every link in @first { link <= @next.size }
   claim every link in @next { link <= @next.size }
+  claim @names.size == @places.size == @next.size
+  claim every number, name in @names {
+    @places[number].bucket == if name is some(listed) { @hasher.bucket(listed) } else { -1 }
+  }
+  claim are_linked(@first, @next, @places)
 
 pub fn Directory.new(slot_count: Size, hasher: Hasher) -> Directory {
+  claim result.names.size == slot_count and every name in result.names { name is none }
+
   Directory {
     hasher,
     first: List.filled(frame.bucket_count, u32(0)),
     next: List.filled(slot_count, u32(0)),
+    names: proof_only(range_list(0, slot_count).map(_ => unlisted().0)),
+    places: proof_only(range_list(0, slot_count).map(_ => unlisted().1)),
   }
 }
 
 pub fn Directory.slot_count(self) -> Size { @next.size }
 
-// Lists a slot that isn't listed yet.
 pub fn Directory.add(edit self, name: Name, number: Size) {
   require number < @slot_count()
+  proved require @names[number] is none
+  claim @names == (old @names).with_item_at(number, some(name))
 
-  @next[number] = replace(edit @first[@hasher.bucket(name)], u32(number + 1))
+  bucket = @hasher.bucket(name)
+  @places = proof_only(
+    @places.with_item_at(number, Place { bucket, rank: rank_of(@places, @first[bucket]) + 1 })
+  )
+  @names = proof_only(@names.with_item_at(number, some(name)))
+  @next[number] = replace(edit @first[bucket], u32(number + 1))
 }
 
-// Takes out a slot that was added under this name.
 pub fn Directory.remove(edit self, name: Name, number: Size) {
   require number < @slot_count()
+  proved require @names[number] == name
+  claim @names == (old @names).with_item_at(number, unlisted().0)
 
-  if @find(name, other => @next[other] == number + 1) is some(before) {
-    @next[before] = @next[number]
+  bucket = @hasher.bucket(name)
+  var link = @first[bucket]
+  if link == number + 1 {
+    @first[bucket] = @next[number]
   } else {
-    @first[@hasher.bucket(name)] = @next[number]
+    while @next[link - 1] != number + 1 {
+      invariant 0 < link <= @next.size and @places[link - 1].bucket == bucket
+      invariant rank_of(@places, link) > @places[number].rank
+      decreases rank_of(@places, link)
+
+      link = @next[link - 1]
+    }
+
+    @next[link - 1] = @next[number]
   }
+
+  @places = proof_only(@places.with_item_at(number, unlisted().1))
+  @names = proof_only(@names.with_item_at(number, unlisted().0))
 }
 
-// Returns a slot that passes the test. It tries all that have this name, and maybe some others.
+// Returns a listed slot that passes the test. It tries all that have this name, and maybe others.
 pub inline fn Directory.find(self, name: Name, is_wanted: fn(Size) -> Bool) -> Size? {
+  claim if result is some(number) {
+    number < @names.size and @names[number] is not none and is_wanted(number)
+  }
+
+  claim if result is none {
+    every number in 0..@slot_count() { @names[number] != name or not is_wanted(number) }
+  }
+
   var link = @first[@hasher.bucket(name)]
-  for _ in 0..@slot_count() {
-    if link == 0 { break }
+  while link != 0 {
+    invariant link <= @next.size and (link == 0 or @places[link - 1].bucket == @hasher.bucket(name))
+    invariant every number in 0..@slot_count() {
+      @names[number] != name
+        or @places[number].rank <= rank_of(@places, link)
+        or not is_wanted(number)
+    }
+
+    decreases rank_of(@places, link)
+
     if is_wanted(link - 1) { return link - 1 }
     link = @next[link - 1]
   }

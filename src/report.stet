@@ -17,7 +17,7 @@ pub fn Reporter.new() -> Reporter { Reporter {} }
 // Names each frame whose lines stopped before the last report, unless an earlier report named it.
 pub fn Reporter.next_report(edit self, decoder: Decoder) -> List<Text> {
   (after, until) = (@count_at_report_before, @count_at_last_report)
-  (@count_at_report_before, @count_at_last_report) = (until, decoder.assembler.piece_count)
+  (@count_at_report_before, @count_at_last_report) = (until, decoder.assembler.pool.piece_count)
   @report(decoder, slot => after < slot.last_used <= until)
 }
 

@@ -6,7 +6,8 @@ import masks
 import ./frame { Fields, Header, Name, Piece }
 
 pub type Capacity = Int where 1 <= it <= frame.max_size
-pub type Count = Int where 1 <= it <= 65_537
+pub const max_count = 65_537
+pub type Count = Int where 1 <= it <= max_count
 
 data State { header: Header, step: Size, missing_count: Size, last_used: Size }
 
@@ -62,6 +63,12 @@ pub fn Slots.new(count: Count, capacity: Capacity) -> Slots {
     bytes: List.filled(count * capacity, u8(0)),
     present: List.filled(count * words_for(min(capacity, frame.max_pieces)), u64(0)),
   }
+}
+
+pub spec fn Slots.header(self, number: Int) -> Header {
+  require 0 <= number < @count
+
+  @states[number].header
 }
 
 pub inline fn Slots.get(self, number: Size) -> Slot {
