@@ -1,6 +1,6 @@
 // The fixed space in which frames are put together, one at a time in each slot.
 
-part proofs/slot
+part proofs/slot, proofs/slot_contents
 
 import masks
 import ./frame { Fields, Header, Name, Piece }
@@ -10,6 +10,30 @@ pub const max_count = 65_537
 pub type Count = Int where 1 <= it <= max_count
 
 data State { header: Header, step: Size, missing_count: Size, last_used: Size }
+
+// What a slot holds, for claims: its frame, and each of that frame's pieces that it has.
+pub spec data Contents { header: Header, pieces: List<Piece?> }
+
+pub spec fn Contents.empty(header: Header) -> Contents {
+  claim result.header == header and result.pieces.size == header.count
+  claim every piece in result.pieces { piece is none }
+
+  Contents { header, pieces: range_list(0, header.count).map(_ => no_piece()) }
+}
+
+// The first copy of a piece is the one that's kept.
+pub spec fn Contents.adding(self, piece: Piece) -> Contents {
+  claim result.missing_count() == @missing_count() - Int(@pieces.get(piece.index) is some(none))
+
+  if @pieces.get(piece.index) is not some(none) { return self }
+  Contents { ..self, pieces: @pieces.with_item_at(piece.index, some(piece)) }
+}
+
+pub spec fn Contents.missing_count(self) -> Int { @pieces.count(piece => piece is none) }
+
+pub spec fn Contents.is_complete(self) -> Bool {
+  every piece in @pieces { piece is not none }
+}
 
 // The slots are numbered from 0. They share two long lists of zeros, whose pages the system only
 // supplies once they're written to.
@@ -22,23 +46,25 @@ pub type Slots {
   // One bit for each piece. Every slot's first word comes first, then every slot's second, and so
   // on, which keeps the words that are in use close together.
   present: List<u64>,
+  pub readonly contents: ProofOnly<List<Contents>>,
 }
   claim @states.size == @count and @bytes.size == @count * @capacity
   claim @present.size == @count * words_for(min(@capacity, frame.max_pieces))
+  claim @contents.size == @count
   claim every number, state in @states {
-    state.header.size <= @capacity
+    state.header == @contents[number].header
+      and state.header.size <= @capacity
       and state.step == state.header.step()
-      and state.missing_count == clear_bit_count(@present, @count, number, state.header.count)
+      and state.missing_count == @contents[number].missing_count()
   }
+  claim every contents in @contents { is_in_order(contents) }
+  // The shared lists have each slot's pieces, in their places.
+  claim are_marked(@contents, @present) and are_stored(@contents, @bytes, @capacity)
 
 spec fn is_set(words: [u64], stride: Int, number: Int, index: Int) -> Bool {
   0 <= index
     and words.get(index / 64 * stride + number) is some(word)
     and word & (u64(1) << (index % 64)) != 0
-}
-
-spec fn clear_bit_count(words: [u64], stride: Int, number: Int, count: Int) -> Int {
-  range_list(0, count).count(index => not is_set(words, stride, number, index))
 }
 
 // One of the slots, to look at.
@@ -62,17 +88,21 @@ pub fn Slots.new(count: Count, capacity: Capacity) -> Slots {
     states: List.filled(count, State { header, step: 0, missing_count: 1, last_used: 0 }),
     bytes: List.filled(count * capacity, u8(0)),
     present: List.filled(count * words_for(min(capacity, frame.max_pieces)), u64(0)),
+    contents: proof_only(range_list(0, count).map(_ => Contents.empty(header))),
   }
 }
 
 pub spec fn Slots.header(self, number: Int) -> Header {
   require 0 <= number < @count
 
-  @states[number].header
+  @contents[number].header
 }
+
+pub spec fn Slot.contents(self) -> Contents { @slots.contents[@number] }
 
 pub inline fn Slots.get(self, number: Size) -> Slot {
   require number < @count
+  claim (result.missing_count == 0) == @contents[number].is_complete()
 
   State { header, missing_count, last_used, .. } = @states[number]
   Slot { header, missing_count, last_used, slots: self, number }
@@ -83,12 +113,15 @@ pub fn Slots.begin(edit self, number: Size, header: Header) {
   require number < @count, header.size <= @capacity
   claim @get(number).header == header
     and every index in 0..header.count { not @get(number).has(index) }
+  claim @contents == (old @contents).with_item_at(number, Contents.empty(header))
 
+  @contents = proof_only(@contents.with_item_at(number, Contents.empty(header)))
   @states[number].header = header
   @states[number].step = header.step()
   @states[number].missing_count = header.count
   clear_bits(edit @present, @count, number, header.count)
-  proof others_are_unchanged(old @present, @present, @count, number, @states)
+  proof marks_follow(old @contents, old @present, @present, number, Contents.empty(header))
+  proof emptying_needs_no_bytes(old @contents, @bytes, @capacity, number, header)
 }
 
 fn clear_bits(edit words: [u64], stride: Count, number: Size, count: frame.PieceCount) {
@@ -102,6 +135,7 @@ fn clear_bits(edit words: [u64], stride: Count, number: Size, count: frame.Piece
 // The assembler keeps this time, to choose which frame to give up.
 pub inline fn Slots.mark_used(edit self, number: Size, time: Size) {
   require number < @count
+  claim @contents == old @contents
 
   @states[number].last_used = time
 }
@@ -114,7 +148,10 @@ pub inline fn Slots.add(edit self, number: Size, piece: Piece) -> Bool {
     @get(number).has(index) == ((old self).get(number).has(index) or index == piece.index)
   }
 
-  @put(number, piece.index, piece.header.start(piece.index), piece.bytes)
+  claim result == ((old @contents)[number].pieces[piece.index] is none)
+  claim @contents == (old @contents).with_item_at(number, (old @contents)[number].adding(piece))
+
+  @put(number, piece.index, piece.header.start(piece.index), piece.bytes, proof_only(piece))
 }
 
 // Does what `add` would, if the fields are a piece of the slot's frame, and it's missing more than
@@ -123,6 +160,10 @@ pub inline fn Slots.add_middle(edit self, number: Size, fields: Fields) -> Bool 
   require number < @count, fields.has_header(@states[number].header)
   claim result == (fields.piece() is not none and old @states[number].missing_count > 1)
   claim result or identical(self, old self)
+  claim if result and fields.piece() is some(piece) {
+    @contents == (old @contents).with_item_at(number, (old @contents)[number].adding(piece))
+      and not @contents[number].is_complete()
+  }
 
   State { missing_count, step, .. } = @states[number]
   if missing_count <= 1 or fields.index >= fields.count { return false }
@@ -131,29 +172,45 @@ pub inline fn Slots.add_middle(edit self, number: Size, fields: Fields) -> Bool 
   scaled = fields.index * step
   start = scaled >> 32
   if fields.bytes.size != ((scaled + step) >> 32) - start { return false }
-  _ = @put(number, fields.index, start, fields.bytes)
+  spec piece = Piece { header: @states[number].header, index: fields.index, bytes: fields.bytes }
+  _ = @put(number, fields.index, start, fields.bytes, proof_only(piece))
   true
 }
 
-inline fn Slots.put(edit self, number: Size, index: Size, start: Size, bytes: [u8]) -> Bool {
-  proved require number < @count, index < @states[number].header.count
-  proved require start == @states[number].header.start(index)
-  proved require start + bytes.size == @states[number].header.start(index + 1)
+inline fn Slots.put(
+  edit self,
+  number: Size,
+  index: Size,
+  start: Size,
+  bytes: [u8],
+  piece: ProofOnly<Piece>,
+) -> Bool {
+  proved require number < @count, piece.header == @states[number].header
+  proved require index == piece.index, start == piece.header.start(index), bytes == piece.bytes
+  claim @contents == (old @contents).with_item_at(number, (old @contents)[number].adding(piece))
+  claim result == ((old @contents)[number].pieces[index] is none)
+  claim @states[number].missing_count == (old @states)[number].missing_count - Int(result)
 
   proof word_is_there(index, @count, number, words_for(min(@capacity, frame.max_pieces)))
   edit word = @present[index / 64 * @count + number]
   if word & bit_for(index) != 0 { return false }
+  prove @contents[number].pieces[index] is none
   word |= bit_for(index)
   proof one_bit_is_set(old @present, @present, @count, number, index, @states[number].header.count)
-  proof others_are_unchanged(old @present, @present, @count, number, @states)
   @states[number].missing_count -= 1
   at = number * @capacity + start
   frame.copy_piece(bytes, edit @bytes[at..at + bytes.size])
+  @contents = proof_only(@contents.with_item_at(number, @contents[number].adding(piece)))
+  prove @states[number].missing_count == @contents[number].missing_count()
+  prove every other, state in @states { state.missing_count == @contents[other].missing_count() }
+  proof marks_follow(old @contents, old @present, @present, number, @contents[number])
+  proof bytes_follow(old @contents, old @bytes, @bytes, @capacity, number, piece)
   true
 }
 
 pub fn Slot.has(self, index: Int) -> Bool {
   require 0 <= index < @header.count
+  claim result == (@contents().pieces[index] is not none)
 
   @word_for(index) & bit_for(index) != 0
 }
@@ -196,6 +253,10 @@ pub fn Slot.is_whole(self) -> Bool {
 
 pub fn Slot.frame(self) -> [u8] {
   require @missing_count == 0
+  claim result.size == @header.size
+  claim every index in 0..@header.count {
+    @contents().pieces[index] == @header.piece(result, index)
+  }
 
   @slots.bytes.chunk(@number, @slots.capacity)[..@header.size]
 }

@@ -21,42 +21,38 @@ pub fn reassembles(
   slots.begin(number, header)
   for done, index in order {
     invariant number < slots.count and slots.capacity == old slots.capacity
-    invariant slots.states[number].header == header and slots.agrees_with(number, original)
-    invariant every earlier in 0..done {
-      is_set(slots.present, slots.count, number, order[earlier])
+    invariant slots.contents[number].header == header
+    invariant every held in slots.contents[number].pieces {
+      if held is some(piece) { piece == header.piece(original, piece.index) }
     }
+
+    invariant every earlier in 0..done { slots.contents[number].pieces[order[earlier]] is not none }
 
     _ = slots.add(number, header.piece(original, index))
   }
 
-  prove every index in 0..header.count { is_set(slots.present, slots.count, number, index) }
-  proof pieces_cover(header, slots.bytes, number * slots.capacity, original, header.count)
-  slots.get(number).is_whole() and slots.get(number).frame() == original
+  prove every index in 0..header.count { slots.contents[number].pieces[index] is not none }
+  slot = slots.get(number)
+  proof pieces_make_one_frame(header, slot.frame(), original)
+  slot.is_whole() and slot.frame() == original
 }
 
 spec fn start(header: Header, index: Int) -> Int { index * header.size / header.count }
 
-// Whether the frame that's at `base` in `a` has the same bytes as `b` in one of their pieces.
-spec fn share_piece(header: Header, a: [u8], base: Int, b: [u8], index: Int) -> Bool {
-  every at in start(header, index)..start(header, index + 1) { a.get(base + at) == b.get(at) }
-}
+pub proof fn pieces_make_one_frame(header: Header, a: [u8], b: [u8]) {
+  require a.size == b.size == header.size
+  require every index in 0..header.count { header.piece(a, index) == header.piece(b, index) }
+  claim a == b
 
-spec fn Slots.agrees_with(self, number: Int, original: [u8]) -> Bool {
-  require 0 <= number < @states.size
-
-  every index in 0..@states[number].header.count {
-    if is_set(@present, @count, number, index) {
-      share_piece(@states[number].header, @bytes, number * @capacity, original, index)
+  prove every index in 0..header.count + 1 {
+    a[..start(header, index)] == b[..start(header, index)]
+  } by {
+    if index > 0 {
+      prove header.piece(a, index - 1) == header.piece(b, index - 1)
     }
   }
-}
 
-proof fn pieces_cover(header: Header, a: [u8], base: Int, b: [u8], count: Int) {
-  require 0 <= count <= header.count
-  require every index in 0..count { share_piece(header, a, base, b, index) }
-  claim every at in 0..start(header, count) { a.get(base + at) == b.get(at) }
-
-  if count > 0 { pieces_cover(header, a, base, b, count - 1) }
+  prove start(header, header.count) == a.size
 }
 
 // Whether all the words that differ are one slot's.
@@ -69,46 +65,6 @@ spec fn differ_only_in(before: [u64], after: [u64], stride: Int, number: Int) ->
 proof fn word_is_there(index: Int, stride: Int, number: Int, rows: Int) {
   require 0 <= index < rows * 64, 0 <= number < stride
   claim 0 <= index / 64 * stride + number < stride * rows
-}
-
-proof fn others_are_unchanged(
-  before: [u64],
-  after: [u64],
-  stride: Int,
-  number: Int,
-  states: [State],
-) {
-  require differ_only_in(before, after, stride, number), states.size == stride
-  claim every other, state in states {
-    other == number
-      or clear_bit_count(after, stride, other, state.header.count)
-        == clear_bit_count(before, stride, other, state.header.count)
-  } by {
-    if other != number {
-      count_stays(before, after, stride, number, other, state.header.count)
-    }
-  }
-}
-
-proof fn count_stays(
-  before: [u64],
-  after: [u64],
-  stride: Int,
-  number: Int,
-  other: Int,
-  count: Int,
-) {
-  require differ_only_in(before, after, stride, number),
-    0 <= other < stride,
-    other != number,
-    0 <= count
-  claim clear_bit_count(after, stride, other, count)
-    == clear_bit_count(before, stride, other, count)
-
-  if count > 0 {
-    count_stays(before, after, stride, number, other, count - 1)
-    prove is_set(after, stride, other, count - 1) == is_set(before, stride, other, count - 1)
-  }
 }
 
 proof fn one_bit_is_set(
@@ -130,31 +86,6 @@ proof fn one_bit_is_set(
     is_set(after, stride, number, other)
       == (is_set(before, stride, number, other) or other == index)
   }
-
-  claim clear_bit_count(after, stride, number, count)
-    == clear_bit_count(before, stride, number, count) - 1
-
-  count_falls(before, after, stride, number, index, count)
-}
-
-proof fn count_falls(
-  before: [u64],
-  after: [u64],
-  stride: Int,
-  number: Int,
-  index: Int,
-  count: Int,
-) {
-  require 0 <= index, 0 <= count, not is_set(before, stride, number, index)
-  require every other in 0..count {
-    is_set(after, stride, number, other)
-      == (is_set(before, stride, number, other) or other == index)
-  }
-
-  claim clear_bit_count(after, stride, number, count)
-    == clear_bit_count(before, stride, number, count) - Int(index < count)
-
-  if count > 0 { count_falls(before, after, stride, number, index, count - 1) }
 }
 
 proof fn run_in_word(word: u64, is_here: Bool, from: Int) {
