@@ -44,7 +44,7 @@ pub fn Assembler.closed_slot(self) -> Slot { @pool.closed_slot() }
 pub fn Assembler.lost_count(self) -> Int { @losses - @recoveries }
 
 // Whether every frame that a piece came for has been released.
-pub fn Assembler.has_released_all(self) -> Bool { @pool.open_count == 0 and @lost_count() == 0 }
+pub fn Assembler.has_released_all(self) -> Bool { @pool.is_empty() and @lost_count() == 0 }
 
 pub fn Assembler.add(edit self, piece: Piece) -> Outcome {
   // A frame is released only with all its pieces, and with the checksum that its lines give.

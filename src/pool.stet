@@ -3,7 +3,7 @@
 import ./counter
 import ./directory { Directory }
 import ./frame { Fields, Hasher, Header, Piece }
-import ./slot { Slot, Slots }
+import ./slot { Contents, Slot, Slots }
 
 // After the last two of these, `closed_slot` has the frame, until the next piece is added.
 pub type Change =
@@ -41,9 +41,55 @@ pub type Pool {
   claim every header, number in @numbers {
     number < @slots.count and @positions[number] < @open_count and @slots.header(number) == header
   }
+  claim every method {
+    @limit() == (old self).limit() and @capacity() == (old self).capacity()
+  }
+
+// What there is of this frame, if it has an open slot.
+pub spec fn Pool.unfinished(self, header: Header) -> Contents? {
+  claim if result is some(contents) { contents.header == header and slot.is_in_order(contents) }
+
+  @slots.contents[try @numbers.get(header)]
+}
+
+// What there would be of the piece's frame, with the piece.
+pub spec fn Pool.with_piece(self, piece: Piece) -> Contents {
+  (@unfinished(piece.header) else Contents.empty(piece.header)).adding(piece)
+}
+
+// Whether the piece has joined its own frame, and every other frame is as it was, or was pushed
+// out.
+pub spec fn Pool.has_taken(self, before: Pool, piece: Piece, change: Change) -> Bool {
+  contents = before.with_piece(piece)
+  closed = @closed_contents()
+  (change is :completed) == contents.is_complete()
+    and (if change is :completed { closed == contents } else { true })
+    and @unfinished(piece.header) == (if change is :completed { none } else { some(contents) })
+    and (if change is :evicted {
+      closed.header != piece.header and before.unfinished(closed.header) == closed
+    } else {
+      true
+    })
+    and every other: Header {
+      other == piece.header
+        or @unfinished(other)
+          == if change is :evicted and other == closed.header {
+            none
+          } else {
+            before.unfinished(other)
+          }
+    }
+}
+
+pub spec fn Pool.closed_contents(self) -> Contents { @slots.contents[@order[@open_count]] }
+
+// How many frames may be unfinished at once.
+pub spec fn Pool.limit(self) -> Int { @slots.count - 1 }
 
 pub fn Pool.new(slot_count: Size, capacity: slot.Capacity, hasher: Hasher) -> Pool {
   require 1 <= slot_count < slot.max_count
+  claim result.limit() == slot_count and result.capacity() == capacity
+  claim every header: Header { result.unfinished(header) is none }
 
   Pool {
     slots: Slots(slot_count + 1, capacity),
@@ -57,20 +103,44 @@ pub fn Pool.capacity(self) -> slot.Capacity { @slots.capacity }
 
 // The frames that are still missing pieces.
 pub fn Pool.open_slots(self) -> List<Slot> {
+  claim every header: Header {
+    if @unfinished(header) is some(contents) {
+      any open in result { open.contents() == contents }
+    }
+  }
+
   @order[..@open_count].map(number => @slots.get(number))
 }
 
-pub fn Pool.closed_slot(self) -> Slot { @slots.get(@order[@open_count]) }
+pub fn Pool.closed_slot(self) -> Slot {
+  claim result.contents() == @closed_contents() and result.header == @closed_contents().header
+
+  @slots.get(@order[@open_count])
+}
+
+pub fn Pool.is_empty(self) -> Bool {
+  claim if result {
+    every header: Header { @unfinished(header) is none }
+  }
+
+  @open_count == 0
+}
 
 // Returns none, and changes nothing, if no open slot has the piece's frame.
 pub fn Pool.add(edit self, piece: Piece) -> Change? {
-  claim (result is none) == not (old @numbers).has(piece.header)
-  claim if result is none { identical(self, old self) }
-  claim if result is some(:completed) { @closed_slot().header == piece.header }
+  claim (result is none) == ((old self).unfinished(piece.header) is none)
+  claim if result is some(change) {
+    change is not :evicted and @has_taken(old self, piece, change)
+  } else {
+    identical(self, old self)
+  }
 
   number = try @directory.find(piece.header.name, open => @slots.get(open).header == piece.header)
-  if not @store(number, piece) { return :duplicate }
-  if @slots.get(number).missing_count > 0 { return :stored }
+  is_new = @store(number, piece)
+  if @slots.get(number).missing_count > 0 {
+    return if is_new { :stored } else { :duplicate }
+  }
+
   @close(number)
   :completed
 }
@@ -78,6 +148,14 @@ pub fn Pool.add(edit self, piece: Piece) -> Change? {
 // Does what `add` would, if the fields are a piece of an open frame that's missing more than one.
 // Otherwise it changes nothing, and returns false.
 pub inline fn Pool.add_middle(edit self, fields: Fields) -> Bool {
+  claim if result {
+    fields.piece() is some(piece)
+      and (old self).unfinished(piece.header) is not none
+      and @has_taken(old self, piece, :stored)
+  } else {
+    identical(self, old self)
+  }
+
   number = @directory.find(fields.name, open => fields.has_header(@slots.get(open).header))
     else return false
   if not @slots.add_middle(number, fields) { return false }
@@ -89,8 +167,11 @@ pub inline fn Pool.add_middle(edit self, fields: Fields) -> Bool {
 // Adds a piece that no open slot is waiting for.
 pub fn Pool.start(edit self, piece: Piece) -> Change {
   require piece.header.size <= @capacity()
-  proved require not @numbers.has(piece.header)
-  claim if result is :completed { @closed_slot().header == piece.header }
+  proved require @unfinished(piece.header) is none
+  claim @has_taken(old self, piece, result)
+
+  // A frame is pushed out only when there's no other way.
+  claim (result is :evicted) == (piece.header.count > 1 and old @open_count == @limit())
 
   spare = @order[@open_count]
   @slots.begin(spare, piece.header)
@@ -100,10 +181,15 @@ pub fn Pool.start(edit self, piece: Piece) -> Change {
 
 // Frees the slots that have the closed slot's frame at another line length.
 pub fn Pool.close_other_cuts(edit self) {
-  claim identical(@slots, old @slots) and @order[@open_count] == old @order[@open_count]
+  claim @closed_contents() == (old self).closed_contents()
+    and identical(@closed_slot(), (old self).closed_slot())
   claim every header: Header {
-    @numbers.get(header)
-      == if header.name == @closed_slot().header.name { none } else { (old @numbers).get(header) }
+    @unfinished(header)
+      == if header.name == @closed_contents().header.name {
+        none
+      } else {
+        (old self).unfinished(header)
+      }
   }
 
   name = @closed_slot().header.name
@@ -125,6 +211,10 @@ pub fn Pool.close_other_cuts(edit self) {
 
 // Returns false for a duplicate.
 inline fn Pool.store(edit self, number: Size, piece: Piece) -> Bool {
+  proved require number < @slots.count, @slots.header(number) == piece.header
+  claim @slots.contents
+    == (old @slots.contents).with_item_at(number, (old @slots.contents)[number].adding(piece))
+
   @piece_count = counter.next(@piece_count)
   @slots.mark_used(number, @piece_count)
   @slots.add(number, piece)
@@ -132,7 +222,23 @@ inline fn Pool.store(edit self, number: Size, piece: Piece) -> Bool {
 
 // Opens the first closed slot, in which a frame has just been started.
 fn Pool.open_spare(edit self) -> Change {
-  proved require not @numbers.has(@closed_slot().header)
+  spec started = (old self).closed_contents()
+  proved require @unfinished(started.header) is none
+  claim result == if old @open_count == @limit() { :evicted } else { :stored }
+  claim if result is :evicted {
+    (old self).unfinished(@closed_contents().header) == @closed_contents()
+  }
+
+  claim every header: Header {
+    @unfinished(header)
+      == if header == started.header {
+        some(started)
+      } else if result is :evicted and header == @closed_contents().header {
+        none
+      } else {
+        (old self).unfinished(header)
+      }
+  }
 
   spare = @order[@open_count]
   header = @closed_slot().header
