@@ -21,42 +21,74 @@ data Entry { name: Name, fate: Fate, previous: Size }
 pub type History {
   hasher: Hasher,
   ring: List<Entry>,
-  latest: List<Size>,  // For each bucket, the number of its newest entry, or 0.
+  newest: List<Size>,  // For each bucket, the number of its newest entry, or 0.
   count: Size,
-  added: ProofOnly<List<(Name, Fate)>> = proof_only([]),  // Every entry, even the forgotten ones.
-} where ring.size >= 1, latest.size == bucket_count
+
+  // Every entry, even the forgotten ones.
+  pub readonly added: ProofOnly<List<(Name, Fate)>> = proof_only([]),
+} where ring.size >= 1, newest.size == bucket_count
   claim @added.size == @count
-  claim every bucket, number in @latest { number == newest_in(@hasher, bucket, @added, @count) }
+  claim every bucket, number in @newest { number == newest_in(@hasher, bucket, @added, @count) }
   claim every number in max(@count - @ring.size, 0) + 1..@count + 1 {
     is_entry(@hasher, @ring[number % @ring.size], @added, number)
   }
 
+pub spec fn History.capacity(self) -> Int { @ring.size }
+
+// The last fate that was added for this frame, however long ago.
+pub spec fn History.latest(self, name: Name) -> Fate? { last_fate(name, @added, 0, @added.size) }
+
+// The same, unless it has been forgotten.
+pub spec fn History.remembered(self, name: Name) -> Fate? {
+  claim result is none or result == @latest(name)
+  claim if @added.size <= @capacity() { result == @latest(name) }
+
+  from = max(@added.size - @capacity(), 0)
+  looking_further_back(name, @added, 0, from, @added.size)
+  last_fate(name, @added, from, @added.size)
+}
+
+// Whether this frame's fate is all that has been learned since `before`.
+pub spec fn History.has_noted(self, before: History, name: Name, fate: Fate) -> Bool {
+  (@added == before.added + [(name, fate)] or (fate is :lost and @added == before.added))
+    and @remembered(name) == fate
+    and every other: Name {
+      other == name
+        or (@latest(other) == before.latest(other)
+          and (@remembered(other) is none or @remembered(other) == before.remembered(other)))
+    }
+}
+
 pub fn History.new(capacity: Capacity, hasher: Hasher) -> History {
+  claim result.added.is_empty() and result.capacity() == capacity
+
   // This is all zeros, so the system only supplies the ring's pages as they're written to.
   unused = Entry { name: Name { id: 0, checksum: 0 }, fate: :released, previous: 0 }
   History {
     hasher,
     ring: List.filled(capacity, unused),
-    latest: List.filled(bucket_count, 0),
+    newest: List.filled(bucket_count, 0),
     count: 0,
   }
 }
 
 // If the ring is full, this forgets the oldest entry.
 pub fn History.add(edit self, name: Name, fate: Fate) {
-  claim @added == old @added + [(name, fate)]
+  claim @added == old @added + [(name, fate)] and @capacity() == (old self).capacity()
+  claim @has_noted(old self, name, fate)
 
   @count = counter.next(@count)
-  @ring[@count % @ring.size] = Entry { name, fate, previous: @latest[@hasher.bucket(name)] }
-  @latest[@hasher.bucket(name)] = @count
+  @ring[@count % @ring.size] = Entry { name, fate, previous: @newest[@hasher.bucket(name)] }
+  @newest[@hasher.bucket(name)] = @count
   @added = proof_only(@added + [(name, fate)])
+  proof others_are_kept(old @added, name, fate, @ring.size)
 }
 
 // The last fate that was added for this frame, unless it has been forgotten.
 pub fn History.fate(self, name: Name) -> Fate? {
-  claim result == last_fate(name, @added, max(@count - @ring.size, 0), @count)
+  claim result == @remembered(name)
 
-  var number = @latest[@hasher.bucket(name)]
+  var number = @newest[@hasher.bucket(name)]
   proof other_buckets_are_skipped(@hasher, name, @added, max(@count - @ring.size, 0), @count)
   while number > max(@count - @ring.size, 0) {
     invariant number <= @count

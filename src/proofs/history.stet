@@ -35,3 +35,41 @@ proof fn other_buckets_are_skipped(
 
   if to > 0 { other_buckets_are_skipped(hasher, name, added, from, to - 1) }
 }
+
+proof fn looking_further_back(name: Name, added: [(Name, Fate)], earlier: Int, from: Int, to: Int) {
+  require 0 <= earlier <= from, to <= added.size
+  claim last_fate(name, added, from, to) is none
+    or last_fate(name, added, from, to) == last_fate(name, added, earlier, to)
+
+  if to > from { looking_further_back(name, added, earlier, from, to - 1) }
+}
+
+proof fn later_entries_are_ignored(
+  name: Name,
+  added: [(Name, Fate)],
+  entry: (Name, Fate),
+  from: Int,
+  to: Int,
+) {
+  require 0 <= from, to <= added.size
+  claim last_fate(name, added + [entry], from, to) == last_fate(name, added, from, to)
+
+  if to > from { later_entries_are_ignored(name, added, entry, from, to - 1) }
+}
+
+proof fn others_are_kept(added: [(Name, Fate)], name: Name, fate: Fate, capacity: Int) {
+  require capacity >= 1
+
+  spec (size, longer) = (added.size, added + [(name, fate)])
+  spec (from, next_from) = (max(size - capacity, 0), max(size + 1 - capacity, 0))
+  claim every other: Name {
+    other == name
+      or (last_fate(other, longer, 0, size + 1) == last_fate(other, added, 0, size)
+        and (last_fate(other, longer, next_from, size + 1) is none
+          or last_fate(other, longer, next_from, size + 1) == last_fate(other, added, from, size)))
+  } by {
+    later_entries_are_ignored(other, added, (name, fate), 0, size)
+    later_entries_are_ignored(other, added, (name, fate), next_from, size)
+    looking_further_back(other, added, from, next_from, size)
+  }
+}
