@@ -1,5 +1,7 @@
 // Sorts pieces into a fixed number of slots, and says when a frame is done with.
 
+part proofs/assembler
+
 import ./frame { Fields, Hasher, Header, Name, Piece }
 import ./history { Fate }
 import ./ledger { Ledger }
