@@ -36,12 +36,18 @@ pub fn Decoder.new(slot_count: assembler.SlotCount, capacity: slot.Capacity) -> 
 pub fn Decoder.feed<E>(edit self, input: [u8], handle: fn(Outcome, Slot) fails E) {
   var at: Size = 0
   while at < input.size {
+    decreases input.size - at
+
     batched = if @text_size == 0 { @batch.fill(input[at..]) } else { 0 }
     if batched > 0 {
       at += batched
       @batch.check()
       var next: Size = 0
-      while @add_batched(edit next) is some(outcome) { handle(outcome, @assembler.closed_slot()) }
+      while @add_batched(edit next) is some(outcome) {
+        decreases @batch.count - next
+
+        handle(outcome, @assembler.closed_slot())
+      }
     } else {
       (used, found) = @feed_line(input[at..])
       at += used
@@ -50,12 +56,26 @@ pub fn Decoder.feed<E>(edit self, input: [u8], handle: fn(Outcome, Slot) fails E
   }
 }
 
+// Feeds the input, and only counts the frames that are released. Such claims on `feed` itself would
+// take in its caller's `handle`, which may save a frame. Here they cover all of `feed` but that.
+pub fn Decoder.count_released(edit self, input: [u8]) -> Size {
+  claim never allocates
+  claim never frees
+  claim never panics except [counter.next]
+  claim terminates
+
+  var count: Size = 0
+  @feed(input, (outcome, _) => if outcome is :released { count = counter.next(count) })
+  count
+}
+
 // Adds the batch's pieces from `next` on, and stops after one whose outcome is news.
 fn Decoder.add_batched(edit self, edit next: Size) -> Outcome? {
   claim never allocates
   claim never frees
   claim never panics except [counter.next]
   claim terminates
+  claim @batch.count == old @batch.count and (result is none or old next < next <= @batch.count)
 
   loop {
     decreases @batch.count - next

@@ -67,8 +67,7 @@ fn encode_all(frames: [List<u8>], length: line.Length) -> List<u8> {
 
 // Returns how many frames were released.
 fn decode_all(take decoder: Decoder, text: [u8]) -> Int {
-  var released = 0
-  decoder.feed(text, (outcome, _) => if outcome == :released { released += 1 })
+  released = decoder.count_released(text)
   if released != frame_count { panic("every sample frame comes through") }
   released
 }
