@@ -188,7 +188,9 @@ pub inline fn decode_in_blocks(text: [u8], size: Size, edit out: [u8]) -> Bool {
   require size > 0, size + block_size <= text.size, size + block_size <= out.size
   claim codec.base64_decoded_strict(text[..size], unpadded)
     == if result { some(out[..size * 3 / 4]) } else { none }
+  claim if result { text[..size].trim() == text[..size] }
 
+  proof exact_text_has_no_spaces(text[..size])
   proof only_exact_text_is_read(text[..size])
   var at: Size = 0, to: Size = 0
   loop {

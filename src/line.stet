@@ -56,6 +56,28 @@ spec fn is_record_of(record: [u8], piece: Piece) -> Bool {
     and has_right_crc(record)
 }
 
+// The piece that a record carries. It's none if the CRC is wrong, or if the fields disagree.
+pub spec fn piece_of(record: [u8]) -> Piece? {
+  opaque
+
+  claim if result is some(piece) { is_record_of(record, piece) }
+
+  if record.size < overhead or not has_right_crc(record) { return none }
+  name = Name { id: u16(big_endian(record[3..5])), checksum: u32(big_endian(record[9..13])) }
+  (size, index, count) =
+    (big_endian(record[0..3]), big_endian(record[5..7]), big_endian(record[7..9]))
+  if size > frame.max_size or index >= count or count > max(size, 1) { return none }
+  header = Header { name, size, count }
+  bytes = record[header_size..record.size - crc_size]
+  if bytes.size != header.start(index + 1) - header.start(index) { return none }
+  Piece { header, index, bytes }
+}
+
+// The piece that a line carries, without its ending.
+pub spec fn piece_in(text: [u8]) -> Piece? {
+  piece_of(try codec.base64_decoded_strict(text, base64.unpadded))
+}
+
 // Fills `out` with the piece's line, and its line feed. The encoder takes the same steps, but for a
 // batch of lines at a time.
 pub fn write(piece: Piece, edit scratch: [u8], edit out: [u8]) {
@@ -106,6 +128,7 @@ pub inline fn seal(edit record: [u8]) {
 // ours.
 pub fn unpack(record: [u8]) -> Piece? {
   claim if result is some(piece) { is_record_of(record, piece) }
+  claim result == piece_of(record)
 
   if passes_crc(record) { (try fields_of(record)).piece() } else { none }
 }
@@ -128,6 +151,8 @@ pub inline fn fields_of(record: [u8]) -> Fields? {
       and big_endian(record[9..13]) == fields.name.checksum
       and record[header_size..record.size - crc_size] == fields.bytes
   }
+
+  claim if result is some(fields) and has_right_crc(record) { fields.piece() == piece_of(record) }
 
   if record.size < overhead { return none }
   front = record.load_be64(0)

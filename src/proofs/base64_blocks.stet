@@ -93,3 +93,17 @@ proof fn bits_come_back(text: [u8], size: Int, bytes: [u8], k: Int) {
   require every at in 0..bytes.size { bytes[at] == eight_bits(text, at) }
   claim six_bits(bytes, k) == value_of(text[k]) by { cases k % 4, k == size - 1 }
 }
+
+proof fn exact_text_has_no_spaces(text: [u8]) {
+  claim if is_exact(text) {
+    (every byte in text { byte > ' ' }) and text.trim() == text
+  }
+
+  prove every byte in text { byte > ' ' or not is_in_alphabet(byte) } by {
+    alphabet_is_printable(byte)
+  }
+}
+
+proof fn alphabet_is_printable(character: u8) {
+  claim if is_in_alphabet(character) { character > ' ' }
+}

@@ -1,0 +1,40 @@
+// How the meaning of a text follows from that of its parts.
+
+part of channel
+
+// It doesn't matter where a text is cut, so long as the line that's under way is carried over.
+pub proof fn cuts_are_harmless(a: [u8], b: [u8]) {
+  claim readings(a + b) == readings(a) + readings(unended(a) + b)
+  claim unended(a + b) == unended(unended(a) + b)
+  decreases b.size
+
+  if b.is_empty() {
+    no_line_ends([], unended(a))
+  } else {
+    cuts_are_harmless(a, b[..b.size - 1])
+    prove (a + b)[..a.size + b.size - 1] == a + b[..b.size - 1]
+    prove (unended(a) + b)[..unended(a).size + b.size - 1] == unended(a) + b[..b.size - 1]
+  }
+}
+
+pub proof fn no_line_ends(before: [u8], run: [u8]) {
+  require has_no_ending(run)
+  claim readings(before + run) == readings(before)
+  claim unended(before + run) == unended(before) + run
+  decreases run.size
+
+  if not run.is_empty() {
+    no_line_ends(before, run[..run.size - 1])
+    prove (before + run)[..before.size + run.size - 1] == before + run[..run.size - 1]
+  }
+}
+
+pub proof fn one_line_ends(text: [u8], start: Int, end: Int) {
+  require 0 <= start <= end < text.size, has_no_ending(text[start..end]), is_ending(text[end])
+  claim readings(text[..end + 1])
+    == readings(text[..start]) + reading(unended(text[..start]) + text[start..end])
+  claim unended(text[..end + 1]).is_empty()
+
+  no_line_ends(text[..start], text[start..end])
+  prove text[..end + 1][..end] == text[..start] + text[start..end]
+}
