@@ -38,3 +38,29 @@ pub proof fn one_line_ends(text: [u8], start: Int, end: Int) {
   no_line_ends(text[..start], text[start..end])
   prove text[..end + 1][..end] == text[..start] + text[start..end]
 }
+
+// One more part of an input has been read, after the line that was under way at its start.
+pub proof fn reading_goes_on(carried: [u8], input: [u8], from: Int, to: Int) {
+  require 0 <= from <= to <= input.size
+
+  spec done = carried + input[..from]
+  spec part = unended(done) + input[from..][..to - from]
+  claim readings(carried + input[..to]) == readings(done) + readings(part)
+  claim unended(carried + input[..to]) == unended(part)
+  claim readings(carried + input[..to]).is_prefix_of(readings(carried + input))
+
+  prove done + input[from..][..to - from] == carried + input[..to]
+  cuts_are_harmless(done, input[from..][..to - from])
+  prove carried + input[..to] + input[to..] == carried + input
+  cuts_are_harmless(carried + input[..to], input[to..])
+}
+
+pub proof fn pieces_join(a: [Piece?], b: [Piece?]) {
+  claim pieces(a + b) == pieces(a) + pieces(b)
+  decreases b.size
+
+  if not b.is_empty() {
+    pieces_join(a, b[..b.size - 1])
+    prove (a + b)[..a.size + b.size - 1] == a + b[..b.size - 1]
+  }
+}
