@@ -61,6 +61,14 @@ pub fn Decoder.feed<E>(edit self, input: [u8], handle: fn(Outcome, Slot) fails E
 
   claim @readings.is_prefix_of(old @readings + channel.readings(text))
 
+  // Each piece of news is told once, before another piece can take the closed slot.
+  claim tell.calls.size == news_count()
+  claim before tell(outcome, _, _) {
+    last Assembler.add returned found and found == outcome and outcome.is_news()
+  }
+
+  claim before Assembler.add(_, _) { tell.calls.size == news_count() }
+
   proof channel.no_line_ends([], @unended)
   var at: Size = 0
   while at < input.size {
@@ -68,6 +76,7 @@ pub fn Decoder.feed<E>(edit self, input: [u8], handle: fn(Outcome, Slot) fails E
     invariant @readings == old @readings + channel.readings(old @unended + input[..at])
     invariant @assembler.received.size > old @assembler.received.size
       or identical(@assembler, old @assembler)
+    invariant tell.calls.size == news_count()
     decreases input.size - at
 
     spec start = at
@@ -83,16 +92,37 @@ pub fn Decoder.feed<E>(edit self, input: [u8], handle: fn(Outcome, Slot) fails E
         invariant @readings == before + batch.readings[..next]
         invariant @assembler.received.size > old @assembler.received.size
           or identical(@assembler, old @assembler)
+        invariant tell.calls.size == news_count()
         decreases @batch.count - next
 
-        handle(outcome, @assembler.closed_slot())
+        tell(outcome, @assembler, handle)
       }
     } else {
       (used, found) = @feed_line(input[at..])
       at += used
       proof channel.reading_goes_on(old @unended, input, start, at)
-      if found is some(outcome) and outcome.is_news() { handle(outcome, @assembler.closed_slot()) }
+      if found is some(outcome) and outcome.is_news() { tell(outcome, @assembler, handle) }
     }
+  }
+}
+
+// News goes out only through here, so that a claim can name the call.
+fn tell<E>(outcome: Outcome, assembler: Assembler, handle: fn(Outcome, Slot) fails E) {
+  handle(outcome, assembler.closed_slot())
+}
+
+spec fn news_count() -> Int {
+  Assembler.add.calls.count(call => call.result is some(outcome) and outcome.is_news())
+}
+
+// Whether any news has come from the last piece that was added, whose outcome this is.
+spec fn is_all_the_news(found: Outcome?) -> Bool {
+  if found is some(outcome) {
+    news_count() == Int(outcome.is_news())
+      and last Assembler.add returned latest
+      and latest == outcome
+  } else {
+    news_count() == 0
   }
 }
 
@@ -119,8 +149,11 @@ fn Decoder.add_batched(edit self, edit next: Size) -> Outcome? {
   claim identical(@batch, old @batch) and @unended == old @unended
   claim if result is none { next == @batch.count } else { old next < next <= @batch.count }
   claim @readings == old @readings + @batch.readings[old next..next]
+  claim is_all_the_news(result) and if result is some(outcome) { outcome.is_news() }
+  claim before Assembler.add(_, _) { news_count() == 0 }
 
   loop {
+    invariant news_count() == 0
     invariant old next <= next <= @batch.count
       and @readings == old @readings + @batch.readings[old next..next]
     invariant @assembler.received.size > old @assembler.received.size
@@ -178,6 +211,8 @@ fn Decoder.feed_line(edit self, input: [u8]) -> (Size, Outcome?) {
   claim if result.1 is none { identical(@assembler, old @assembler) }
   claim @readings == old @readings + channel.readings(old @unended + input[..result.0])
   claim @unended == channel.unended(old @unended + input[..result.0])
+  claim is_all_the_news(result.1)
+  claim before Assembler.add(_, _) { news_count() == 0 }
 
   end = input.find_in_or_end(line_endings)
   proof channel.no_line_ends([], @unended + input[..end])
