@@ -3,6 +3,8 @@
 
 part proofs/channel
 
+import codec
+import ./base64
 import ./frame { Piece }
 import ./line
 
@@ -32,6 +34,13 @@ pub spec fn readings(text: [u8]) -> [Piece?] {
 pub spec fn reading(text: [u8]) -> [Piece?] {
   if text.size > line.max_length { return [none] }
   if text.trim().is_empty() { [] } else { [line.piece_in(text.trim())] }
+}
+
+// Whether the text is one whole line, which carries this piece.
+pub spec fn is_line_of(text: [u8], piece: Piece) -> Bool {
+  opaque
+
+  text.last() == '\n' and has_no_ending(text[..text.size - 1]) and readings(text) == [some(piece)]
 }
 
 // The pieces of the lines that aren't damaged.

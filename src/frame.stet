@@ -90,6 +90,7 @@ pub proof fn step_is_exact(header: Header, index: Int) {
 pub proof fn pieces_are_even(header: Header, index: Int) {
   require 0 <= index < header.count
   claim 0 <= header.start(index + 1) - header.start(index) <= header.size.ceil_div(header.count)
+  claim header.start(index + 1) - header.start(index) >= header.size.ceil_div(header.count) - 1
 }
 
 pub fn Header.piece(self, frame: [u8], index: Int) -> Piece {

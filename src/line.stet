@@ -45,15 +45,22 @@ pub spec fn has_right_crc(record: [u8]) -> Bool {
 }
 
 // The layout that's described at the top of this file.
-spec fn is_record_of(record: [u8], piece: Piece) -> Bool {
+pub spec fn is_record_of(record: [u8], piece: Piece) -> Bool {
+  has_header(record, piece.header) and has_piece(record, piece) and has_right_crc(record)
+}
+
+pub spec fn has_header(record: [u8], header: Header) -> Bool {
+  record.size >= overhead
+    and big_endian(record[0..3]) == header.size
+    and big_endian(record[3..5]) == header.name.id
+    and big_endian(record[7..9]) == header.count
+    and big_endian(record[9..13]) == header.name.checksum
+}
+
+pub spec fn has_piece(record: [u8], piece: Piece) -> Bool {
   record.size == overhead + piece.bytes.size
-    and big_endian(record[0..3]) == piece.header.size
-    and big_endian(record[3..5]) == piece.header.name.id
     and big_endian(record[5..7]) == piece.index
-    and big_endian(record[7..9]) == piece.header.count
-    and big_endian(record[9..13]) == piece.header.name.checksum
     and record[header_size..record.size - crc_size] == piece.bytes
-    and has_right_crc(record)
 }
 
 // The piece that a record carries. It's none if the CRC is wrong, or if the fields disagree.
@@ -98,6 +105,7 @@ pub fn write(piece: Piece, edit scratch: [u8], edit out: [u8]) {
 // Fills in what all of a frame's records have in common.
 pub inline fn pack_header(header: Header, edit record: [u8]) {
   require record.size >= overhead
+  claim has_header(record, header)
 
   record[0] = u8(header.size / 65_536)
   record.store_be16(1, u16(header.size % 65_536))

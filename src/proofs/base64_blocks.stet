@@ -107,3 +107,31 @@ proof fn exact_text_has_no_spaces(text: [u8]) {
 proof fn alphabet_is_printable(character: u8) {
   claim if is_in_alphabet(character) { character > ' ' }
 }
+
+pub proof fn has_no_spaces(bytes: [u8]) {
+  spec text = codec.base64_encoded(bytes, unpadded)
+  claim (every byte in text { byte > ' ' }) and text.trim() == text
+
+  codec.base64_round_trip(bytes, unpadded)
+  only_exact_text_is_read(text)
+  exact_text_has_no_spaces(text)
+}
+
+// If some bytes start at a group's edge and are followed by a 0, their text is part of the whole's.
+pub proof fn part_keeps_its_text(whole: [u8], group: Int, size: Size) {
+  require 0 <= group, 3 * group + size < whole.size, whole[3 * group + size] == 0
+  claim codec.base64_encoded(whole, unpadded)[4 * group..4 * group + text_size(size)]
+    == codec.base64_encoded(whole[3 * group..3 * group + size], unpadded)
+
+  standard_spells(whole)
+  prove every k in 0..text_size(size) {
+    six_bits(whole[3 * group..3 * group + size], k) == six_bits(whole, 4 * group + k)
+  } by {
+    cases k % 4
+  }
+
+  is_standard(
+    whole[3 * group..3 * group + size],
+    codec.base64_encoded(whole, unpadded)[4 * group..4 * group + text_size(size)],
+  )
+}

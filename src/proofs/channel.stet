@@ -64,3 +64,32 @@ pub proof fn pieces_join(a: [Piece?], b: [Piece?]) {
     prove (a + b)[..a.size + b.size - 1] == a + b[..b.size - 1]
   }
 }
+
+pub proof fn record_makes_a_line(record: [u8], piece: Piece, text: [u8]) {
+  require line.is_record_of(record, piece), text.size <= line.max_length
+  require text == codec.base64_encoded(record, base64.unpadded) + ['\n']
+  claim is_line_of(text, piece)
+
+  line.record_is_read_back(record, piece)
+  base64.has_no_spaces(record)
+  prove text[..text.size - 1] == codec.base64_encoded(record, base64.unpadded)
+  no_line_ends([], text[..text.size - 1])
+}
+
+// Whole lines, in any order and with any repeats, are read as the pieces that they carry.
+pub proof fn lines_are_read_back(lines: [List<u8>], carried: [Piece]) {
+  require lines.size == carried.size, every i in 0..lines.size { is_line_of(lines[i], carried[i]) }
+
+  spec text = lines.flat_map(each_line => each_line)
+  claim pieces(readings(text)) == carried and unended(text).is_empty()
+
+  decreases lines.size
+
+  if lines.last() is some(last) {
+    earlier = lines[..lines.size - 1].flat_map(each_line => each_line)
+    lines_are_read_back(lines[..lines.size - 1], carried[..lines.size - 1])
+    prove text == earlier + last
+    prove readings(last) == [some(carried[lines.size - 1])] and unended(last).is_empty()
+    cuts_are_harmless(earlier, last)
+  }
+}

@@ -14,3 +14,11 @@ pub fn reads_back(piece: Piece) -> Bool {
   var record = List.filled(size, u8(0))
   base64.decode(text[..text.size - 1], edit record) == size and unpack(record) == piece
 }
+
+pub proof fn record_is_read_back(record: [u8], piece: Piece) {
+  require is_record_of(record, piece)
+  claim piece_in(codec.base64_encoded(record, base64.unpadded)) == piece
+
+  codec.base64_round_trip(record, base64.unpadded)
+  unfold piece_of(record)
+}
