@@ -53,24 +53,26 @@ fn decode_all(options: Options) -> u8 {
   var decoder = Decoder(options.slots, options.slot_size), reporter = Reporter()
   var out = Outbox(options.out.path(), options.sync), failure: LogLine? = none
   read_all(edit decoder, edit reporter, edit out, options) catch e { failure = "chunker: {e}" }
-  out.stop_savers() catch e { failure = "chunker: {e}" }
+  out.stop_savers()
+  if out.first_failure() is some(e) { failure = "chunker: {e}" }
   for message in reporter.last_report(decoder) { out.warn(message) }
   if failure is some(reason) { return io.report(2, reason) }
   if decoder.assembler.has_released_all() { 0 } else { 1 }
 }
 
-// Returns at the end of the input, at a signal, or if a saver has failed.
+// Returns at the end of the input, at a signal, or once a frame couldn't be saved or named.
 fn read_all(edit decoder: Decoder, edit reporter: Reporter, edit out: Outbox, options: Options) {
   io.make_folders(options.out.path())
   var buffer = List.filled(128 * 1024, u8(0))
   var next_report = Clock.monotonic() + options.report_every
   var next_tick = Clock.monotonic(), is_behind = false
-  while not tasks.is_canceled() and not out.has_failed() {
+  while not tasks.is_canceled() {
     if Clock.monotonic() >= next_tick {
       if replace(edit is_behind, false) { out.hand_over() } else { out.stop_savers() }
       next_tick = Clock.monotonic() + tick
     }
 
+    if out.first_failure() is not none { return }
     now = Clock.monotonic()
     if now >= next_report {
       for message in reporter.next_report(decoder) { out.warn(message) }

@@ -161,6 +161,24 @@ test "decode stops if it can't save a frame, and still says what's missing" with
   })
 }
 
+test "lines that were read along with a frame that can't be saved are still reported"
+    with scenarios {
+  with_tool(() => {
+    (lines, names) = short_frames(3)
+    write_file("out/{names[1]}/in-the-way", "")
+    input = lines.join("") + greeting_lines()[0]
+    expect run_command("decode -o out {each("", "--sync")}", input: input) == CommandResult {
+      exit_code: 2,
+      stdout: printed(names[..1]),
+      stderr: unsaved_report(names[2])
+        + "chunker: frame {greeting_name} is missing 5 of 6 pieces: 2-6\n"
+        + "chunker: \"out/{names[1]}\": it's a folder\n",
+    }
+
+    expect saved_names() == [names[0], "{names[1]}/in-the-way"]
+  })
+}
+
 test "decode stops if it can't print a frame's name" with scenarios {
   with_tool(() => {
     process = start_command("decode -o out")
@@ -250,6 +268,10 @@ fn short_frames(count: Size) -> (List<Text>, List<Text>) {
 
 fn printed(names: [Text]) -> Text { names.map(name => "{name}\n").join("") }
 
+fn unsaved_report(name: Str) -> Text {
+  "chunker: frame {name.trim_suffix(".bin")} was dropped, because of an earlier frame's failure\n"
+}
+
 // All that's in the folder `out`, hidden or not.
 fn saved_names() -> List<Text> {
   paths = scenarios.main_host().edit_disk(disk => disk.files.keys())
@@ -271,10 +293,7 @@ test "in a backlog, nothing is saved after a frame that can't be, and the rest a
   with_tool(() => {
     (lines, names) = short_frames(70)
     write_file("out/{names[60]}/in-the-way", "")
-    reports = names[61..].map(name => {
-      "chunker: frame {name.trim_suffix(".bin")} was dropped, because of an earlier frame's failure\n"
-    })
-
+    reports = names[61..].map(name => unsaved_report(name))
     expect run_command("decode -o out", input: flood + lines.join("")) == CommandResult {
       exit_code: 2,
       stdout: printed(names[..60]),

@@ -2,6 +2,7 @@
 // backlog they're packed in parcels for other threads, the savers, which deliver them in turn.
 
 import cores
+import io
 import ./frame { Name }
 import ./parcel { Parcel }
 import ./report
@@ -13,7 +14,13 @@ const max_savers = 3
 // The decoder waits if this many parcels are undelivered, which bounds the memory.
 const max_under_way = 8
 
-pub type Outbox { folder: Path, sync: Bool, saver_count: Size = 0, parcel: Parcel = Parcel() }
+pub type Outbox {
+  folder: Path,
+  sync: Bool,
+  saver_count: Size = 0,
+  parcel: Parcel = Parcel(),
+  failure: io.Error? = none,
+}
 
 // Use it inside `cores.with_threads`, with `savers.run` as the work, and end with `stop_savers`.
 pub fn Outbox.new(folder: Path, sync: Bool) -> Outbox { Outbox { folder, sync } }
@@ -22,13 +29,13 @@ pub fn Outbox.has_savers(self) -> Bool { @saver_count > 0 }
 
 // Savers don't sync, so an outbox that has to goes on without them.
 pub fn Outbox.start_savers(edit self) {
-  if @sync or @has_savers() { return }
+  if @sync or @has_savers() or @failure is not none { return }
   for _ in 0..(cores.count() - 1).clamp(1, max_savers) {
     if Crew.start(()) { @saver_count += 1 }
   }
 }
 
-// Returns once everything is delivered. It fails with a saver's failure.
+// Returns once everything is delivered.
 pub fn Outbox.stop_savers(edit self) {
   if not @has_savers() { return }
   @hand_over()
@@ -37,10 +44,12 @@ pub fn Outbox.stop_savers(edit self) {
   var spares = Post.take_spares()
   spares.push(replace(edit @parcel, Parcel()))
   for spare in spares { as_cleanup(() => spare.remove_drafts()) }
-  if Post.failure() is some(failure) { fail failure }
+  @failure = @failure else Post.failure()
 }
 
+// Once a frame has failed, the later ones are only reported.
 pub fn Outbox.save(edit self, name: Name, bytes: [u8]) {
+  if @failure is not none { return @warn(report.unsaved(name)) }
   if @has_savers() {
     if not @parcel.has_room(bytes.size) { @hand_over() }
     if @parcel.has_room(bytes.size) { return @parcel.add_frame(name, bytes) }
@@ -51,7 +60,7 @@ pub fn Outbox.save(edit self, name: Name, bytes: [u8]) {
   }
 
   // A frame that has come through is saved even after a signal.
-  as_cleanup(() => parcel.save_frame(@folder, name, bytes, @sync))
+  as_cleanup(() => parcel.save_frame(@folder, name, bytes, @sync)) catch e { @failure = e }
 }
 
 pub fn Outbox.warn(edit self, message: Str) {
@@ -60,8 +69,10 @@ pub fn Outbox.warn(edit self, message: Str) {
   @parcel.add_warning(message)
 }
 
-// Whether a saver has failed, in which case `stop_savers` says why.
-pub fn Outbox.has_failed(self) -> Bool { @has_savers() and Post.failure() is not none }
+// Why a frame couldn't be saved or named. A saver's may come at any time until `stop_savers`.
+pub fn Outbox.first_failure(self) -> io.Error? {
+  @failure else if @has_savers() { Post.failure() } else { none }
+}
 
 // Passes what has been packed so far to the savers.
 pub fn Outbox.hand_over(edit self) {
