@@ -28,6 +28,7 @@
 - If two good lines disagree about a piece, the first is kept. If the frame's checksum then fails, all its pieces are dropped, so that it can be sent again.
 - Lines of different lengths for one frame don't combine. Each cut takes a slot, and the first to finish frees them all.
 - `decode` makes the folder if it's missing, and replaces a file that has a frame's name. It stops if it can't save a frame or print its name.
+- At a signal, `decode` reads no more, and goes on saving what it has read for up to 5 s. If the disk or the reader of its names holds it up longer, it reports the frames that are left as dropped. It ends within 10 s, and at once at a second Ctrl-C.
 - A frame's file appears whole or not at all, and files appear in the order that their frames were finished.
 - A read of 32 KiB or more starts a backlog, which lasts until 10 to 20 ms pass without one. During it, a frame may wait 10 ms to be saved, and names are printed up to 64 at a time, after their files are in place. So if printing fails, up to 64 frames are saved but not named.
 - A frame's printed name is its file's name within the folder.

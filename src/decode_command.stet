@@ -36,9 +36,13 @@ const backlog_size = 32 * 1024
 // The longest that a frame waits in a parcel. A backlog is over after this long with no such read.
 const tick = 10ms
 
+// After a signal, saving and printing get 5 s, and a write that's under way 2 s more. This leaves
+// time after that to report the frames that were left.
+const grace = 10s
+
 pub fn run(options: Options) -> u8 {
   folder = options.out.path()
-  (exit_code, received) = sockets.until_signal([:int, :term, :hup], 5s, () => {
+  (exit_code, received) = sockets.until_signal([:int, :term, :hup], grace, () => {
     with savers.Crew = cores.Crew<()>.new(), savers.Post = savers.Trays() {
       cores.with_threads(savers.Crew, () => decode_all(options), _ => savers.run(folder))
     }

@@ -3,6 +3,7 @@
 
 import cores
 import io
+import tasks
 import ./frame { Name }
 import ./parcel { Parcel }
 import ./report
@@ -43,7 +44,7 @@ pub fn Outbox.stop_savers(edit self) {
   savers.wait_until_at_most(0)
   var spares = Post.take_spares()
   spares.push(replace(edit @parcel, Parcel()))
-  for spare in spares { as_cleanup(() => spare.remove_drafts()) }
+  for spare in spares { tasks.uncanceled(forever, () => spare.remove_drafts()) }
   @failure = @failure else Post.failure()
 }
 

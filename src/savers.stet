@@ -22,31 +22,34 @@ pub locked port Post = Trays {
   take_spares,
 }
 
-// Waits until no more than this many parcels are undelivered, even after a signal.
+// Waits until no more than this many parcels are undelivered. A signal doesn't cut that short, but
+// it does limit how long a delivery can take.
 pub fn wait_until_at_most(max_left: Size) {
-  _ = as_cleanup(() => delivered.wait_until(() => Post.under_way() <= max_left))
+  _ = tasks.uncanceled(forever, () => delivered.wait_until(() => Post.under_way() <= max_left))
 }
 
-// One saver's work, until it's dismissed. Frames that have come through are saved even after a
-// signal.
+// One saver's work, until it's dismissed. After a signal, frames are saved for as long as cleanups
+// may run, and the rest are reported.
 pub fn run(folder: Path) {
-  as_cleanup(
-    () => while take job_added.wait_for_item(() => Post.next_job()) is :ok(job) {
-      match take job {
-        :draft(number, full) => {
-          var drafted = full
-          drafted.write_drafts(folder)
-          Post.end_draft(number, drafted)
-        }
-        :deliver(drafted) => {
-          var emptied = drafted, failure = Post.failure()
-          emptied.deliver(folder, edit failure)
-          Post.end_delivery(emptied, failure)
-        }
-        :stop => return
+  while take wait_for_job() is :ok(job) {
+    match take job {
+      :draft(number, full) => {
+        var drafted = full
+        as_cleanup(() => drafted.write_drafts(folder))
+        Post.end_draft(number, drafted)
       }
+      :deliver(drafted) => {
+        var emptied = drafted, failure = Post.failure()
+        as_cleanup(() => emptied.deliver(folder, edit failure))
+        Post.end_delivery(emptied, failure)
+      }
+      :stop => return
     }
-  )
+  }
+}
+
+fn wait_for_job() -> tasks.Next<Job> {
+  tasks.uncanceled(forever, () => job_added.wait_for_item(() => Post.next_job()))
 }
 
 // Parcels are numbered from 0, as they're sent.
