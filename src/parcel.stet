@@ -17,6 +17,9 @@ const max_items = 64
 type Packed { name: Name, start: Size, end: Size }
 type Item = frame(Packed) | warning(Text)
 
+// What a parcel has to deliver, for claims.
+pub spec type Delivery = frame(Name, List<u8>) | warning(Text)
+
 type Drafts { name: Text, inside: io.Folder, parent: io.Folder }
 
 pub type Parcel {
@@ -26,11 +29,30 @@ pub type Parcel {
   drafts: Drafts? = none,
   file_names: List<Text> = [],  // One for each of the first items, whose drafts have been written.
   has_missed: Bool = false,     // Whether any frame has had to go by way of `save_frame`.
+  pub readonly load: ProofOnly<List<Delivery>> = proof_only([]),
+}
+  claim @load.size == @items.size
+    and every position, item in @items { stands_for(item, @bytes, @load[position]) }
+
+spec fn stands_for(item: Item, bytes: [u8], delivery: Delivery) -> Bool {
+  match item {
+    :frame(packed) => packed.start <= packed.end <= bytes.size
+      and delivery == :frame(packed.name, bytes[packed.start..packed.end])
+    :warning(message) => delivery == :warning(message)
+  }
 }
 
-pub fn Parcel.new() -> Parcel { Parcel {} }
+pub fn Parcel.new() -> Parcel {
+  claim result.load.is_empty()
 
-pub fn Parcel.is_empty(self) -> Bool { @items.is_empty() }
+  Parcel {}
+}
+
+pub fn Parcel.is_empty(self) -> Bool {
+  claim result == @load.is_empty()
+
+  @items.is_empty()
+}
 
 pub fn Parcel.has_room(self, size: Size) -> Bool {
   @items.size < max_items and @size + size <= max_bytes
@@ -38,7 +60,9 @@ pub fn Parcel.has_room(self, size: Size) -> Bool {
 
 pub fn Parcel.add_frame(edit self, name: Name, bytes: [u8]) {
   require @has_room(bytes.size)
+  claim @load == old @load + [:frame(name, bytes)]
 
+  @load = proof_only(@load + [:frame(name, bytes)])
   @bytes.reserve(max_bytes - @bytes.size)
   @items.push(:frame(Packed { name, start: @bytes.size, end: @bytes.size + bytes.size }))
   @bytes.extend(bytes)
@@ -46,12 +70,17 @@ pub fn Parcel.add_frame(edit self, name: Name, bytes: [u8]) {
 }
 
 pub fn Parcel.add_warning(edit self, message: Str) {
+  claim @load == old @load + [:warning(message)]
+
+  @load = proof_only(@load + [:warning(message)])
   @items.push(:warning(message))
   @size += message.size
 }
 
 // A draft is named by its item's position. This stops at the first that can't be written.
 pub fn Parcel.write_drafts(edit self, folder: Path) {
+  claim @load == old @load
+
   if @drafts is none {
     @drafts = make_drafts(folder) catch _ { return }
   }
@@ -90,31 +119,23 @@ fn write_draft(drafts: io.Folder, name: Str, bytes: [u8]) {
 // Saves the frames and prints their names and the warnings, all in order, and leaves the parcel
 // empty. Once there's a failure, from this parcel or an earlier one, it only reports.
 pub fn Parcel.deliver(edit self, folder: Path, edit failure: io.Error?) {
+  // Each item has its turn, once and in order, and then the names that were held back are printed.
+  claim before Parcel.deliver_item(_, position, _, _, _, _) {
+    position == Parcel.deliver_item.calls.size
+  }
+
+  claim Parcel.deliver_item.calls.size == old @load.size and @load.is_empty()
+  claim after Parcel.deliver_item(_, _, _, _, _, _) returned _ { print_names called }
+  claim old failure is none or failure == old failure
+
   var names = ""
   opened: io.Folder? = io.Folder.open_to_edit(folder) catch _ { none }
-  for position, item in @items {
-    if item is :frame(_)
-        and failure is none
-        and opened is some(into)
-        and @move_draft(position, into) {
-      names.add("{@file_names[position]}\n")
-      continue
-    }
+  for position in 0..@items.size {
+    invariant Parcel.deliver_item.calls.size == position and @load == old @load
+    invariant failure is none or names.is_empty()
+    invariant old failure is none or failure == old failure
 
-    if item is :frame(_) { @has_missed = true }
-    print_names(edit names, edit failure)
-    match item {
-      :warning(message) => warn(message)
-      :frame(packed) if failure is not none => warn(report.unsaved(packed.name))
-      :frame(packed) => save_frame(
-        folder,
-        packed.name,
-        @bytes[packed.start..packed.end],
-        sync: false,
-      ) catch e {
-        failure = e
-      }
-    }
+    @deliver_item(position, folder, opened, edit names, edit failure)
   }
 
   print_names(edit names, edit failure)
@@ -122,6 +143,60 @@ pub fn Parcel.deliver(edit self, folder: Path, edit failure: io.Error?) {
   @bytes.clear()
   @file_names.clear()
   @size = 0
+  @load = proof_only([])
+}
+
+// `names` has those of the frames that are in place, and haven't been printed yet.
+fn Parcel.deliver_item(
+  edit self,
+  position: Size,
+  folder: Path,
+  opened: io.Folder?,
+  edit names: Text,
+  edit failure: io.Error?,
+) {
+  require position < @items.size
+  proved require failure is none or names.is_empty()
+  claim @load == old @load and (failure is none or names.is_empty())
+
+  // A frame is moved into place, or saved, or reported, and only one of those. A warning is
+  // printed.
+  claim Int(Parcel.move_draft returned true) + save_frame.calls.size + warn.calls.size == 1
+  claim before save_frame(_, name, bytes, _) { (old @load)[position] == :frame(name, bytes) }
+  claim before warn(text) {
+    match (old @load)[position] {
+      :frame(name, _) => text == report.unsaved(name)
+      :warning(message) => text == message
+    }
+  }
+
+  // A failure is never lost, and nothing is saved after one.
+  claim if save_frame failed _ { failure is not none }
+  claim if old failure is not none {
+    failure == old failure and save_frame never called and Parcel.move_draft never called
+  }
+
+  if @items[position] is :frame(_) {
+    if failure is none and opened is some(into) and @move_draft(position, into) {
+      return names.add("{@file_names[position]}\n")
+    }
+
+    @has_missed = true
+  }
+
+  print_names(edit names, edit failure)
+  match @items[position] {
+    :warning(message) => warn(message)
+    :frame(packed) if failure is not none => warn(report.unsaved(packed.name))
+    :frame(packed) => save_frame(
+      folder,
+      packed.name,
+      @bytes[packed.start..packed.end],
+      sync: false,
+    ) catch e {
+      failure = e
+    }
+  }
 }
 
 // Returns false if the item has no draft, or its file's name is taken.
@@ -141,12 +216,23 @@ pub fn Parcel.remove_drafts(self) {
 }
 
 fn print_names(edit names: Text, edit failure: io.Error?) {
+  claim names.is_empty()
+  claim if (old names).is_empty() { failure == old failure } else { io.write_stdout called }
+  claim if io.write_stdout failed _ { failure is not none }
+
   if names.is_empty() { return }
   io.write_stdout(names) catch e { failure = e }
   names.clear()
 }
 
 pub fn save_frame(folder: Path, name: Name, bytes: [u8], sync: Bool) {
+  // A name is printed only once its file is in place.
+  claim before io.write_stdout(_) {
+    any io.save(_, saved, _) returned _ { saved == bytes }
+  }
+
+  claim if succeeds { io.write_stdout returned _ }
+
   io.save("{folder}/{file_name(name)}", bytes, durable: sync)
   io.write_stdout("{file_name(name)}\n")
 }
