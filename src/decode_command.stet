@@ -6,12 +6,12 @@ import cores
 import io
 import sockets
 import tasks
-import ./assembler
+import ./assembler { Assembler, Outcome }
 import ./decoder { Decoder }
 import ./outbox { Outbox }
 import ./report { Reporter }
 import ./savers
-import ./slot
+import ./slot { Slot }
 
 type Period = Duration where it > 0s, "must be more than 0s"
 
@@ -54,6 +54,17 @@ pub fn run(options: Options) -> u8 {
 }
 
 fn decode_all(options: Options) -> u8 {
+  // However the reading ends, the savers finish, and then the unfinished frames are listed.
+  claim Reporter.last_report called
+  claim before Reporter.last_report(_, _) { Outbox.stop_savers called }
+
+  // It says that all is well only if every frame was released, and none failed to be saved.
+  claim if result == 0 {
+    Assembler.has_released_all returned true
+      and read_all never failed
+      and last Outbox.first_failure returned none
+  }
+
   var decoder = Decoder(options.slots, options.slot_size), reporter = Reporter()
   var out = Outbox(options.out.path(), options.sync), failure: LogLine? = none
   read_all(edit decoder, edit reporter, edit out, options) catch e { failure = "chunker: {e}" }
@@ -102,11 +113,23 @@ fn read_all(edit decoder: Decoder, edit reporter: Reporter, edit out: Outbox, op
 }
 
 fn decode(input: [u8], edit decoder: Decoder, edit out: Outbox) {
-  decoder.feed(input, (outcome, closed) => match outcome {
+  decoder.feed(input, (outcome, closed) => pass_on(outcome, closed, edit out))
+}
+
+fn pass_on(outcome: Outcome, closed: Slot, edit out: Outbox) {
+  // Only a frame that's released is saved, and one that's given up is reported.
+  claim Outbox.save.calls.size == Int(outcome is :released)
+  claim before Outbox.save(_, name, bytes) {
+    name == closed.header.name and bytes == closed.frame()
+  }
+
+  claim if outcome.is_news() and outcome is not :released { Outbox.warn called }
+
+  match outcome {
     :stored | :ignored => {}
     :released => out.save(closed.header.name, closed.frame())
     :mismatched => out.warn(report.mismatched(closed.header))
     :evicted => out.warn(report.evicted(closed))
     :too_large(header) => out.warn(report.too_large(header))
-  })
+  }
 }

@@ -22,6 +22,7 @@ pub type Outbox {
   parcel: Parcel = Parcel(),
   failure: io.Error? = none,
 }
+  claim @saver_count > 0 or @parcel.load.is_empty()
 
 // Use it inside `cores.with_threads`, with `savers.run` as the work, and end with `stop_savers`.
 pub fn Outbox.new(folder: Path, sync: Bool) -> Outbox { Outbox { folder, sync } }
@@ -38,18 +39,49 @@ pub fn Outbox.start_savers(edit self) {
 
 // Returns once everything is delivered.
 pub fn Outbox.stop_savers(edit self) {
+  claim not @has_savers() and (old @failure is none or @failure == old @failure)
+  claim if (old self).has_savers() { savers.wait_until_at_most(0) returned _ }
+  claim if (old self).has_savers() and @failure is none { last Post.failure returned none }
+  claim before Post.dismiss(_) { Outbox.hand_over called }
+  claim before Post.failure() { savers.wait_until_at_most(0) returned _ }
+
   if not @has_savers() { return }
   @hand_over()
   Post.dismiss(replace(edit @saver_count, 0))
   savers.wait_until_at_most(0)
-  var spares = Post.take_spares()
-  spares.push(replace(edit @parcel, Parcel()))
-  for spare in spares { tasks.uncanceled(forever, () => spare.remove_drafts()) }
-  @failure = @failure else Post.failure()
+  unused = replace(edit @parcel, Parcel())
+  tasks.uncanceled(forever, () => {
+    unused.remove_drafts()
+    for spare in Post.take_spares() { spare.remove_drafts() }
+  })
+
+  if @failure is none { @failure = Post.failure() }
 }
 
 // Once a frame has failed, the later ones are only reported.
 pub fn Outbox.save(edit self, name: Name, bytes: [u8]) {
+  // The frame is packed, or saved, or reported, and only one of those.
+  claim Parcel.add_frame.calls.size
+      + parcel.save_frame.calls.size
+      + Parcel.add_warning.calls.size
+      + parcel.warn.calls.size
+    == 1
+  claim before Parcel.add_frame(_, packed, contents) { packed == name and contents == bytes }
+  claim before Parcel.add_warning(_, text) { text == report.unsaved(name) }
+  claim before parcel.warn(text) { text == report.unsaved(name) }
+  claim if parcel.save_frame failed _ { @failure is not none }
+
+  // It doesn't overtake a frame that's in a parcel, or follow one that has failed.
+  claim before parcel.save_frame(_, saved, contents, _) {
+    saved == name
+      and contents == bytes
+      and old @failure is none
+      and (not (old self).has_savers()
+        or (Outbox.hand_over called
+          and savers.wait_until_at_most(0) returned _
+          and last Post.failure returned none))
+  }
+
   if @failure is not none { return @warn(report.unsaved(name)) }
   if @has_savers() {
     if not @parcel.has_room(bytes.size) { @hand_over() }
@@ -65,6 +97,8 @@ pub fn Outbox.save(edit self, name: Name, bytes: [u8]) {
 }
 
 pub fn Outbox.warn(edit self, message: Str) {
+  claim parcel.warn(message) called or @parcel.load.last() == :warning(message)
+
   if not @has_savers() { return parcel.warn(message) }
   if not @parcel.has_room(message.size) { @hand_over() }
   @parcel.add_warning(message)
@@ -77,6 +111,9 @@ pub fn Outbox.first_failure(self) -> io.Error? {
 
 // Passes what has been packed so far to the savers.
 pub fn Outbox.hand_over(edit self) {
+  claim @parcel.load.is_empty() and Post.send.calls.size == Int(not (old @parcel).load.is_empty())
+  claim before Post.send(full) { full.load == old @parcel.load }
+
   if @parcel.is_empty() { return }
   savers.wait_until_at_most(max_under_way - 1)
   @parcel = Post.send(replace(edit @parcel, Parcel()))

@@ -23,23 +23,23 @@ pub fn Reporter.next_report(edit self, decoder: Decoder) -> List<Text> {
 
 // Names every frame that's still missing pieces.
 pub fn Reporter.last_report(edit self, decoder: Decoder) -> List<Text> {
+  claim every open in decoder.assembler.open_slots() { result.has(unfinished(open)) }
+
   @report(decoder, _ => true)
 }
 
 fn Reporter.report(edit self, decoder: Decoder, is_due: fn(Slot) -> Bool) -> List<Text> {
-  var messages = List<Text>()
-  for slot in decoder.assembler.open_slots() {
-    if is_due(slot) {
-      messages.push("frame {slot.header.name.text()} is missing {missing_pieces(slot)}")
-    }
-  }
-
+  var messages = decoder.assembler.open_slots().filter(is_due).map(unfinished)
   damaged = decoder.damaged_count - replace(edit @damaged_count, decoder.damaged_count)
   if damaged > 0 {
     messages.push("dropped {damaged.with_noun("damaged line", "damaged lines")}")
   }
 
   messages
+}
+
+fn unfinished(slot: Slot) -> Text {
+  "frame {slot.header.name.text()} is missing {missing_pieces(slot)}"
 }
 
 pub fn mismatched(header: Header) -> Text {

@@ -80,11 +80,13 @@ fn work_on(take job: Job, folder: Path) {
 // Parcels are numbered from 0, as they're sent.
 pub type Job = draft(Int, Parcel) | deliver(Parcel) | stop
 
+pub type Spare = Parcel where it.is_empty()
+
 // What the decoder and the savers share.
 pub type Trays {
   waiting: Deque<Parcel> = Deque(),   // The last that were sent, which no saver has taken yet.
   drafted: Map<Int, Parcel> = Map(),  // These are waiting for an earlier one.
-  spares: List<Parcel> = [],
+  spares: List<Spare> = [],
   sent_count: Int = 0,
   delivered_count: Int = 0,
   dismissed_count: Size = 0,  // How many savers have yet to be told to stop.
@@ -109,8 +111,7 @@ pub type Trays {
     }
   }
   claim if @record.savers_behaved {
-    (every number, full in @drafted { @record.sent.get(number) == full.load })
-      and every spare in @spares { spare.load.is_empty() }
+    every number, full in @drafted { @record.sent.get(number) == full.load }
   }
 
 // What has passed through the trays, for claims.
@@ -123,10 +124,8 @@ spec data Record {
 
 pub fn Trays.new() -> Trays { Trays {} }
 
-// Returns an empty parcel in exchange.
-fn Trays.send(edit self, take full: Parcel) -> Parcel {
+fn Trays.send(edit self, take full: Parcel) -> Spare {
   claim @record.sent == old @record.sent + [old full.load]
-  claim if @record.savers_behaved { result.load.is_empty() }
 
   @record = proof_only(Record { ..@record, sent: @record.sent + [full.load] })
   @waiting.push_back(full)
@@ -185,8 +184,8 @@ fn Trays.end_draft(edit self, number: Int, take drafted: Parcel) {
   @drafted[number] = drafted
 }
 
-fn Trays.end_delivery(edit self, take emptied: Parcel, take failure: io.Error?) {
-  spec is_due = @delivered_count < @record.given.size and emptied.load.is_empty()
+fn Trays.end_delivery(edit self, take emptied: Spare, take failure: io.Error?) {
+  spec is_due = @delivered_count < @record.given.size
   @record = proof_only(Record { ..@record, savers_behaved: @record.savers_behaved and is_due })
   @spares.push(emptied)
   @first_failure = failure
@@ -201,4 +200,4 @@ fn Trays.under_way(self) -> Int {
 }
 
 fn Trays.failure(self) -> io.Error? { @first_failure }
-fn Trays.take_spares(edit self) -> List<Parcel> { replace(edit @spares, []) }
+fn Trays.take_spares(edit self) -> List<Spare> { replace(edit @spares, []) }
