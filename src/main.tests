@@ -360,3 +360,91 @@ test "two decoders may save backlogs to one folder at once" with scenarios {
     expect saved_names() == names and names.all(name => read_file("out/{name}") == "ok")
   })
 }
+
+// Four parcels' worth, so that every saver has one.
+const backlog_count = 200
+
+test "however the savers take turns, each frame is named or reported, once and in order"
+    with scenarios {
+  with_tool(() => {
+    (lines, names) = short_frames(backlog_count)
+    write_file("out/{names[130]}/in-the-way", "")
+    result = simulate(only: [], () => run_command("decode -o out", input: flood + lines.join("")))
+    expect result == CommandResult {
+      exit_code: 2,
+      stdout: printed(names[..130]),
+      stderr: names[131..].map(name => unsaved_report(name)).join("")
+        + flood_report
+        + "chunker: \"out/{names[130]}\": it's a folder\n",
+    }
+
+    expect saved_names() == names[..130] + ["{names[130]}/in-the-way"]
+  })
+}
+
+// A report that standard error refuses has nowhere else to go, so this takes that one fault away.
+type SureStderr {}
+
+SureStderr is Stderr {
+  fn write(self, bytes: [u8]) -> Stderr.write {
+    while Stderr.write(bytes) is not :done {}
+    :done
+  }
+}
+
+fn main_with_sure_stderr() -> u8 {
+  with Stderr = SureStderr {} { main() }
+}
+
+test "whatever else fails in a backlog, each frame is named or reported once" with scenarios {
+  scenarios.run(main_with_sure_stderr, autostart: false, () => {
+    (lines, names) = short_frames(66)
+    write_file("out/other", "")
+    result = simulate(
+      only: [:error, :slow],
+      () => run_command("decode -o out", input: flood + lines.join("")),
+    )
+    reports = result.stderr
+    named_count = result.stdout.lines().size
+    expect result.stdout == printed(names[..named_count])
+    expect names[..named_count].all(name => read_file("out/{name}") == "ok")
+    could_not_read = reports.contains("standard input")
+    expect result.exit_code == if named_count == names.size and not could_not_read { 0 } else { 2 }
+
+    // It may have failed before it read anything.
+    if named_count == 0 and not reports.contains(flood_report) {
+      expect could_not_read or reports.starts_with(`chunker: "out": `)
+      expect reports.lines().size == 1 and saved_names() == ["other"]
+      return
+    }
+
+    // If it was the printing that failed, up to 64 more are in place.
+    var done_count = named_count
+    if reports.contains("standard output") {
+      done_count = names.count(name => read_file("out/{name}") == "ok")
+      expect named_count < done_count <= named_count + 64
+    }
+
+    for at, name in names {
+      expect reports.count(name.trim_suffix(".bin")) == Int(at >= done_count)
+      if at > done_count { expect read_file("out/{name}") is none }
+    }
+  })
+}
+
+test "a signal at any point in a backlog's saves loses no frame" (delay: u8) with scenarios {
+  sim.set_max_delay(0ms)  // The input has to be read before the signal comes.
+  with_tool(() => {
+    (lines, names) = short_frames(backlog_count)
+    process = start_command("decode -o out")
+    input = flood + lines.join("") + greeting_lines()[0]
+    _ = tasks.sleep(50ms)
+    process.type_text(input)
+    _ = tasks.sleep(100us * (1 + Int(delay)))
+    process.signal(:term)
+    expect process.wait_for_exit(1s) == 143
+    expect process.stdout() == printed(names) and saved_names() == names
+    expect process.stderr()
+      == "chunker: frame {greeting_name} is missing 5 of 6 pieces: 2-6\n" + flood_report
+  })
+}
