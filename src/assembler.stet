@@ -85,6 +85,11 @@ pub spec fn Assembler.news(self, outcome: Outcome) -> (Name, Fate)? {
   }
 }
 
+// Whether the closed slot has a whole frame, if the outcome says that one was released.
+pub spec fn Assembler.backs(self, outcome: Outcome) -> Bool {
+  outcome is not :released or @closed_slot().is_whole()
+}
+
 pub fn Assembler.add(edit self, piece: Piece) -> Outcome {
   spec before = old self
   spec name = piece.header.name
@@ -101,6 +106,8 @@ pub fn Assembler.add(edit self, piece: Piece) -> Outcome {
       and (every index in 0..piece.header.count { @closed_slot().has(index) })
       and frame.checksum(@closed_slot().frame()) == piece.header.name.checksum
   }
+
+  claim @backs(result)
 
   // A frame isn't released again while it's remembered.
   claim if before.ledger.history.remembered(name) == :released { result is :ignored }

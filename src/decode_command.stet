@@ -7,6 +7,7 @@ import io
 import sockets
 import tasks
 import ./assembler { Assembler, Outcome }
+import ./counter
 import ./decoder { Decoder }
 import ./outbox { Outbox }
 import ./report { Reporter }
@@ -117,6 +118,9 @@ fn decode(input: [u8], edit decoder: Decoder, edit out: Outbox) {
 }
 
 fn pass_on(outcome: Outcome, closed: Slot, edit out: Outbox) {
+  proved require outcome is not :released or closed.is_whole()
+  claim never panics except [counter.next]
+
   // Only a frame that's released is saved, and one that's given up is reported.
   claim Outbox.save.calls.size == Int(outcome is :released)
   claim before Outbox.save(_, name, bytes) {

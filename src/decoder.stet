@@ -108,6 +108,8 @@ pub fn Decoder.feed<E>(edit self, input: [u8], handle: fn(Outcome, Slot) fails E
 
 // News goes out only through here, so that a claim can name the call.
 fn tell<E>(outcome: Outcome, assembler: Assembler, handle: fn(Outcome, Slot) fails E) {
+  proved require assembler.backs(outcome)
+
   handle(outcome, assembler.closed_slot())
 }
 
@@ -149,7 +151,8 @@ fn Decoder.add_batched(edit self, edit next: Size) -> Outcome? {
   claim identical(@batch, old @batch) and @unended == old @unended
   claim if result is none { next == @batch.count } else { old next < next <= @batch.count }
   claim @readings == old @readings + @batch.readings[old next..next]
-  claim is_all_the_news(result) and if result is some(outcome) { outcome.is_news() }
+  claim is_all_the_news(result)
+    and if result is some(outcome) { outcome.is_news() and @assembler.backs(outcome) }
   claim before Assembler.add(_, _) { news_count() == 0 }
 
   loop {
@@ -211,7 +214,7 @@ fn Decoder.feed_line(edit self, input: [u8]) -> (Size, Outcome?) {
   claim if result.1 is none { identical(@assembler, old @assembler) }
   claim @readings == old @readings + channel.readings(old @unended + input[..result.0])
   claim @unended == channel.unended(old @unended + input[..result.0])
-  claim is_all_the_news(result.1)
+  claim is_all_the_news(result.1) and if result.1 is some(outcome) { @assembler.backs(outcome) }
   claim before Assembler.add(_, _) { news_count() == 0 }
 
   end = input.find_in_or_end(line_endings)

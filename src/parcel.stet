@@ -74,7 +74,7 @@ pub fn Parcel.add_warning(edit self, message: Str) {
 
   @load = proof_only(@load + [:warning(message)])
   @items.push(:warning(message))
-  @size += message.size
+  @size = min(@size + message.size, max_bytes + 1)  // Any more is just as full.
 }
 
 // A draft is named by its item's position. This stops at the first that can't be written.

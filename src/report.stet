@@ -16,6 +16,8 @@ pub fn Reporter.new() -> Reporter { Reporter {} }
 
 // Names each frame whose lines stopped before the last report, unless an earlier report named it.
 pub fn Reporter.next_report(edit self, decoder: Decoder) -> List<Text> {
+  claim never panics
+
   (after, until) = (@count_at_report_before, @count_at_last_report)
   (@count_at_report_before, @count_at_last_report) = (until, decoder.assembler.pool.piece_count)
   @report(decoder, slot => after < slot.last_used <= until)
@@ -23,6 +25,7 @@ pub fn Reporter.next_report(edit self, decoder: Decoder) -> List<Text> {
 
 // Names every frame that's still missing pieces.
 pub fn Reporter.last_report(edit self, decoder: Decoder) -> List<Text> {
+  claim never panics
   claim every open in decoder.assembler.open_slots() { result.has(unfinished(open)) }
 
   @report(decoder, _ => true)

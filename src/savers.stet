@@ -4,6 +4,7 @@
 import cores
 import io
 import tasks
+import ./counter
 import ./parcel { Delivery, Parcel }
 
 const job_added = tasks.Notify.new()
@@ -87,8 +88,8 @@ pub type Trays {
   waiting: Deque<Parcel> = Deque(),   // The last that were sent, which no saver has taken yet.
   drafted: Map<Int, Parcel> = Map(),  // These are waiting for an earlier one.
   spares: List<Spare> = [],
-  sent_count: Int = 0,
-  delivered_count: Int = 0,
+  sent_count: Size = 0,
+  delivered_count: Size = 0,
   dismissed_count: Size = 0,  // How many savers have yet to be told to stop.
   first_failure: io.Error? = none,
   record: ProofOnly<Record> = proof_only(Record {}),
@@ -129,7 +130,7 @@ fn Trays.send(edit self, take full: Parcel) -> Spare {
 
   @record = proof_only(Record { ..@record, sent: @record.sent + [full.load] })
   @waiting.push_back(full)
-  @sent_count += 1
+  @sent_count = counter.next(@sent_count)
   job_added.wake_one()
   @spares.pop() else Parcel()
 }
@@ -189,7 +190,7 @@ fn Trays.end_delivery(edit self, take emptied: Spare, take failure: io.Error?) {
   @record = proof_only(Record { ..@record, savers_behaved: @record.savers_behaved and is_due })
   @spares.push(emptied)
   @first_failure = failure
-  @delivered_count += 1
+  @delivered_count = counter.next(@delivered_count)
   delivered.wake_all()
 }
 
