@@ -178,7 +178,6 @@ inline fn ends_exactly(text: [u8]) -> Bool {
   require text.size > 0
   claim if is_in_alphabet(text[text.size - 1]) { result == has_exact_end(text) }
 
-  proof endings_are_right(text[text.size - 1])
   (endings[text[text.size - 1]] >> (text.size % 4)) & 1 == 1
 }
 
@@ -190,11 +189,10 @@ pub inline fn decode_in_blocks(text: [u8], size: Size, edit out: [u8]) -> Bool {
     == if result { some(out[..size * 3 / 4]) } else { none }
   claim if result { text[..size].trim() == text[..size] }
 
-  proof exact_text_has_no_spaces(text[..size])
   proof only_exact_text_is_read(text[..size])
   var at: Size = 0, to: Size = 0
   loop {
-    invariant at < size, at % 64 == 0, to == at / 4 * 3
+    // The blocks so far are all in the alphabet, and have been decoded.
     invariant every k in 0..at { is_in_alphabet(text[k]) }
     invariant every k in 0..to { out[k] == eight_bits(text, k) }
 
@@ -203,7 +201,6 @@ pub inline fn decode_in_blocks(text: [u8], size: Size, edit out: [u8]) -> Bool {
       if k >= to { text_block_is_in_step(text, at, k - to) }
     }
 
-    prove every k in at..at + 64 { has_bit(others, k - at) == not is_in_alphabet(text[k]) }
     if at + block_size >= size {
       proof exact_text_is_read(text, size, out[..size * 3 / 4])
       return at + masks.first_set_bit(others) >= size and ends_exactly(text[..size])

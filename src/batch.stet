@@ -1,7 +1,6 @@
 // Turns a run of lines into checked records. Each step is a short loop over all the lines, in which
 // the processor can work on several at once.
 
-import codec
 import masks
 import ./base64 { block_size }
 import ./channel { has_no_ending, is_ending }
@@ -99,7 +98,6 @@ fn decode_unusual(text: [u8], edit record: [u8]) -> Size? {
     channel.reading(text).is_empty()
   }
 
-  proof codec.base64_strict_is_unique(text.trim(), base64.unpadded)
   if text.trim().is_empty() { none } else { Size(base64.decode(text.trim(), edit record) else 0) }
 }
 
@@ -123,7 +121,6 @@ inline fn find_endings(text: [u8], edit ends: [u16; max_count]) -> Size {
 
   var count: Size = 0, at: Size = 0
   while at + 64 <= text.size and count < max_count {
-    invariant count <= max_count and every i in 0..count { ends[i] < text.size }
     invariant are_first_endings(text, ends, count) and line_start(ends, count) <= at <= text.size
     invariant count == max_count
       or every k in line_start(ends, count)..at { not is_ending(text[k]) }

@@ -189,11 +189,6 @@ simd fn add_middles(batch: Batch, first: Size, edit assembler: Assembler) -> Siz
   claim result > first or identical(assembler, old assembler)
 
   for i in first..batch.count {
-    invariant assembler.received
-      == old assembler.received + channel.pieces(batch.readings[first..i])
-    invariant assembler.received.size == old assembler.received.size + i - first
-    invariant i > first or identical(assembler, old assembler)
-
     some(fields) = line.fields_of(batch.record(i)) else return i
     if not assembler.add_middle(fields) { return i }
   }

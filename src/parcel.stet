@@ -131,10 +131,6 @@ pub fn Parcel.deliver(edit self, folder: Path, edit failure: io.Error?) {
   var names = ""
   opened: io.Folder? = io.Folder.open_to_edit(folder) catch _ { none }
   for position in 0..@items.size {
-    invariant Parcel.deliver_item.calls.size == position and @load == old @load
-    invariant failure is none or names.is_empty()
-    invariant old failure is none or failure == old failure
-
     @deliver_item(position, folder, opened, edit names, edit failure)
   }
 

@@ -78,9 +78,6 @@ fn gaps(slot: Slot) -> List<(Size, Size)> {
   var found = List<(Size, Size)>(), at: Size = 0
   while at < slot.header.count {
     invariant at <= slot.header.count and every gap in found { gap.1 <= at }
-    invariant every index in 0..at {
-      slot.has(index) == every gap in found { index < gap.0 or gap.1 <= index }
-    }
 
     end = slot.run_end(at)
     if not slot.has(at) { found.push((at, end)) }

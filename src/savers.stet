@@ -35,8 +35,6 @@ pub fn run(folder: Path) {
   claim wait_for_job.calls.size == work_on.calls.size + 1
 
   while take wait_for_job() is :ok(job) {
-    invariant wait_for_job.calls.size == work_on.calls.size
-
     if job is :stop { return }
     work_on(job, folder)
   }

@@ -168,7 +168,6 @@ pub inline fn Slots.add_middle(edit self, number: Size, fields: Fields) -> Bool 
   State { missing_count, step, .. } = @states[number]
   if missing_count <= 1 or fields.index >= fields.count { return false }
   proof frame.step_is_exact(@states[number].header, fields.index)
-  proof frame.step_is_exact(@states[number].header, fields.index + 1)
   scaled = fields.index * step
   start = scaled >> 32
   if fields.bytes.size != ((scaled + step) >> 32) - start { return false }
@@ -191,7 +190,6 @@ inline fn Slots.put(
   claim result == ((old @contents)[number].pieces[index] is none)
   claim @states[number].missing_count == (old @states)[number].missing_count - Int(result)
 
-  proof word_is_there(index, @count, number, words_for(min(@capacity, frame.max_pieces)))
   edit word = @present[index / 64 * @count + number]
   if word & bit_for(index) != 0 { return false }
   prove @contents[number].pieces[index] is none
@@ -201,8 +199,6 @@ inline fn Slots.put(
   at = number * @capacity + start
   frame.copy_piece(bytes, edit @bytes[at..at + bytes.size])
   @contents = proof_only(@contents.with_item_at(number, @contents[number].adding(piece)))
-  prove @states[number].missing_count == @contents[number].missing_count()
-  prove every other, state in @states { state.missing_count == @contents[other].missing_count() }
   proof marks_follow(old @contents, old @present, @present, number, @contents[number])
   proof bytes_follow(old @contents, old @bytes, @bytes, @capacity, number, piece)
   true

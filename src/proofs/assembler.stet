@@ -71,12 +71,5 @@ proof fn true_pieces_make_the_frame(closed: Slot, received: [Piece], original: [
   require every piece in received { is_true_to(piece, closed.header, original) }
   claim closed.frame() == original
 
-  prove every index in 0..closed.header.count {
-    closed.header.piece(closed.frame(), index) == closed.header.piece(original, index)
-  } by {
-    prove closed.contents().pieces[index] == closed.header.piece(closed.frame(), index)
-    prove received.has(closed.header.piece(closed.frame(), index))
-  }
-
   slot.pieces_make_one_frame(closed.header, closed.frame(), original)
 }

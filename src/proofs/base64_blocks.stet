@@ -39,13 +39,6 @@ proof fn gaps_are_right(character: u8) {
     == is_in_alphabet(character)
 }
 
-proof fn endings_are_right(character: u8) {
-  claim if is_in_alphabet(character) {
-    endings[character]
-      == 1 + 4 * Int(value_of(character) % 16 == 0) + 8 * Int(value_of(character) % 4 == 0)
-  }
-}
-
 proof fn text_block_is_in_step(text: [u8], at: Int, k: Int) {
   require 0 <= at, at % 64 == 0, at + 64 <= text.size, 0 <= k < 48
   claim eight_bits(text[at..at + 64], k) == eight_bits(text, at / 4 * 3 + k)
@@ -66,8 +59,6 @@ proof fn only_exact_text_is_read(text: [u8]) {
     prove every k in 0..text.size { value_of(text[k]) == six_bits(bytes, k) } by {
       value_undoes_alphabet(six_bits(bytes, k))
     }
-
-    prove has_exact_end(text) by { cases bytes.size % 3 }
   }
 }
 
@@ -91,21 +82,7 @@ proof fn exact_text_is_read(text: [u8], size: Int, bytes: [u8]) {
 proof fn bits_come_back(text: [u8], size: Int, bytes: [u8], k: Int) {
   require 0 <= k < size <= text.size, bytes.size == size * 3 / 4, has_exact_end(text[..size])
   require every at in 0..bytes.size { bytes[at] == eight_bits(text, at) }
-  claim six_bits(bytes, k) == value_of(text[k]) by { cases k % 4, k == size - 1 }
-}
-
-proof fn exact_text_has_no_spaces(text: [u8]) {
-  claim if is_exact(text) {
-    (every byte in text { byte > ' ' }) and text.trim() == text
-  }
-
-  prove every byte in text { byte > ' ' or not is_in_alphabet(byte) } by {
-    alphabet_is_printable(byte)
-  }
-}
-
-proof fn alphabet_is_printable(character: u8) {
-  claim if is_in_alphabet(character) { character > ' ' }
+  claim six_bits(bytes, k) == value_of(text[k])
 }
 
 pub proof fn has_no_spaces(bytes: [u8]) {
@@ -113,8 +90,6 @@ pub proof fn has_no_spaces(bytes: [u8]) {
   claim (every byte in text { byte > ' ' }) and text.trim() == text
 
   codec.base64_round_trip(bytes, unpadded)
-  only_exact_text_is_read(text)
-  exact_text_has_no_spaces(text)
 }
 
 // If some bytes start at a group's edge and are followed by a 0, their text is part of the whole's.
@@ -124,14 +99,4 @@ pub proof fn part_keeps_its_text(whole: [u8], group: Int, size: Size) {
     == codec.base64_encoded(whole[3 * group..3 * group + size], unpadded)
 
   standard_spells(whole)
-  prove every k in 0..text_size(size) {
-    six_bits(whole[3 * group..3 * group + size], k) == six_bits(whole, 4 * group + k)
-  } by {
-    cases k % 4
-  }
-
-  is_standard(
-    whole[3 * group..3 * group + size],
-    codec.base64_encoded(whole, unpadded)[4 * group..4 * group + text_size(size)],
-  )
 }

@@ -8,13 +8,7 @@ pub proof fn cuts_are_harmless(a: [u8], b: [u8]) {
   claim unended(a + b) == unended(unended(a) + b)
   decreases b.size
 
-  if b.is_empty() {
-    no_line_ends([], unended(a))
-  } else {
-    cuts_are_harmless(a, b[..b.size - 1])
-    prove (a + b)[..a.size + b.size - 1] == a + b[..b.size - 1]
-    prove (unended(a) + b)[..unended(a).size + b.size - 1] == unended(a) + b[..b.size - 1]
-  }
+  if b.is_empty() { no_line_ends([], unended(a)) } else { cuts_are_harmless(a, b[..b.size - 1]) }
 }
 
 pub proof fn no_line_ends(before: [u8], run: [u8]) {
@@ -23,10 +17,7 @@ pub proof fn no_line_ends(before: [u8], run: [u8]) {
   claim unended(before + run) == unended(before) + run
   decreases run.size
 
-  if not run.is_empty() {
-    no_line_ends(before, run[..run.size - 1])
-    prove (before + run)[..before.size + run.size - 1] == before + run[..run.size - 1]
-  }
+  if not run.is_empty() { no_line_ends(before, run[..run.size - 1]) }
 }
 
 pub proof fn one_line_ends(text: [u8], start: Int, end: Int) {
@@ -36,7 +27,6 @@ pub proof fn one_line_ends(text: [u8], start: Int, end: Int) {
   claim unended(text[..end + 1]).is_empty()
 
   no_line_ends(text[..start], text[start..end])
-  prove text[..end + 1][..end] == text[..start] + text[start..end]
 }
 
 // One more part of an input has been read, after the line that was under way at its start.
@@ -49,9 +39,7 @@ pub proof fn reading_goes_on(carried: [u8], input: [u8], from: Int, to: Int) {
   claim unended(carried + input[..to]) == unended(part)
   claim readings(carried + input[..to]).is_prefix_of(readings(carried + input))
 
-  prove done + input[from..][..to - from] == carried + input[..to]
   cuts_are_harmless(done, input[from..][..to - from])
-  prove carried + input[..to] + input[to..] == carried + input
   cuts_are_harmless(carried + input[..to], input[to..])
 }
 
@@ -59,10 +47,7 @@ pub proof fn pieces_join(a: [Piece?], b: [Piece?]) {
   claim pieces(a + b) == pieces(a) + pieces(b)
   decreases b.size
 
-  if not b.is_empty() {
-    pieces_join(a, b[..b.size - 1])
-    prove (a + b)[..a.size + b.size - 1] == a + b[..b.size - 1]
-  }
+  if not b.is_empty() { pieces_join(a, b[..b.size - 1]) }
 }
 
 pub proof fn record_makes_a_line(record: [u8], piece: Piece, text: [u8]) {
@@ -88,8 +73,6 @@ pub proof fn lines_are_read_back(lines: [List<u8>], carried: [Piece]) {
   if lines.last() is some(last) {
     earlier = lines[..lines.size - 1].flat_map(each_line => each_line)
     lines_are_read_back(lines[..lines.size - 1], carried[..lines.size - 1])
-    prove text == earlier + last
-    prove readings(last) == [some(carried[lines.size - 1])] and unended(last).is_empty()
     cuts_are_harmless(earlier, last)
   }
 }

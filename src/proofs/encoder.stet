@@ -40,8 +40,6 @@ proof fn other_cells_stay(before: [u8], after: [u8], i: Int, size: Int, count: I
   claim 0 <= i * size <= i * size + size <= after.size
   claim every other in 0..count {
     other == i or cell_at(after, other, size) == cell_at(before, other, size)
-  } by {
-    prove other == i or other * size + size <= i * size or i * size + size <= other * size
   }
 }
 
@@ -68,12 +66,7 @@ proof fn cell_keeps_its_text(
   claim starts_with_text_of(cell_at(text, i, text_size), cell_at(cells, i, cell_size), size)
 
   group = i * (cell_size / 3)
-  prove i * cell_size == 3 * group and i * text_size == 4 * group
-  prove i * cell_size + cell_size <= count * cell_size
-    and i * text_size + text_size <= count * text_size
   base64.part_keeps_its_text(cells[..count * cell_size], group, size)
-  prove cells[..count * cell_size][3 * group..3 * group + size]
-    == cell_at(cells, i, cell_size)[..size]
 }
 
 proof fn cell_makes_a_line(text: [u8], cell: [u8], size: Size, piece: Piece) {

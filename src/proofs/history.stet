@@ -44,19 +44,6 @@ proof fn looking_further_back(name: Name, added: [(Name, Fate)], earlier: Int, f
   if to > from { looking_further_back(name, added, earlier, from, to - 1) }
 }
 
-proof fn later_entries_are_ignored(
-  name: Name,
-  added: [(Name, Fate)],
-  entry: (Name, Fate),
-  from: Int,
-  to: Int,
-) {
-  require 0 <= from, to <= added.size
-  claim last_fate(name, added + [entry], from, to) == last_fate(name, added, from, to)
-
-  if to > from { later_entries_are_ignored(name, added, entry, from, to - 1) }
-}
-
 proof fn others_are_kept(added: [(Name, Fate)], name: Name, fate: Fate, capacity: Int) {
   require capacity >= 1
 
@@ -68,8 +55,6 @@ proof fn others_are_kept(added: [(Name, Fate)], name: Name, fate: Fate, capacity
         and (last_fate(other, longer, next_from, size + 1) is none
           or last_fate(other, longer, next_from, size + 1) == last_fate(other, added, from, size)))
   } by {
-    later_entries_are_ignored(other, added, (name, fate), 0, size)
-    later_entries_are_ignored(other, added, (name, fate), next_from, size)
     looking_further_back(other, added, from, next_from, size)
   }
 }

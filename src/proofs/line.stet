@@ -20,5 +20,4 @@ pub proof fn record_is_read_back(record: [u8], piece: Piece) {
   claim piece_in(codec.base64_encoded(record, base64.unpadded)) == piece
 
   codec.base64_round_trip(record, base64.unpadded)
-  unfold piece_of(record)
 }

@@ -20,7 +20,6 @@ pub fn reassembles(
 
   slots.begin(number, header)
   for done, index in order {
-    invariant number < slots.count and slots.capacity == old slots.capacity
     invariant slots.contents[number].header == header
     invariant every held in slots.contents[number].pieces {
       if held is some(piece) { piece == header.piece(original, piece.index) }
@@ -51,8 +50,6 @@ pub proof fn pieces_make_one_frame(header: Header, a: [u8], b: [u8]) {
       prove header.piece(a, index - 1) == header.piece(b, index - 1)
     }
   }
-
-  prove start(header, header.count) == a.size
 }
 
 // Whether all the words that differ are one slot's.
@@ -60,11 +57,6 @@ spec fn differ_only_in(before: [u64], after: [u64], stride: Int, number: Int) ->
   stride > 0
     and before.size == after.size
     and every at in 0..before.size { before[at] == after[at] or at % stride == number }
-}
-
-proof fn word_is_there(index: Int, stride: Int, number: Int, rows: Int) {
-  require 0 <= index < rows * 64, 0 <= number < stride
-  claim 0 <= index / 64 * stride + number < stride * rows
 }
 
 proof fn one_bit_is_set(

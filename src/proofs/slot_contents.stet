@@ -47,13 +47,6 @@ proof fn marks_follow(
   }
 
   claim are_marked(slots.with_item_at(number, changed), after)
-
-  prove every other, contents in slots {
-    every index in 0..contents.pieces.size {
-      other == number
-        or is_set(after, slots.size, other, index) == is_set(before, slots.size, other, index)
-    }
-  }
 }
 
 proof fn emptying_needs_no_bytes(
@@ -90,7 +83,6 @@ proof fn bytes_follow(
     is_written(before, after, capacity, number, piece)
   claim are_stored(slots.with_item_at(number, slots[number].adding(piece)), after, capacity)
 
-  prove is_stored(piece, after, capacity, number)
   prove every other, contents in slots {
     every held in contents.pieces {
       if held is some(kept) { is_stored(kept, after, capacity, other) }
@@ -116,21 +108,10 @@ proof fn piece_stays(
   require other != number or (kept.header == piece.header and kept.index != piece.index)
   claim is_stored(kept, after, capacity, other)
 
-  prove if other < number { (other + 1) * capacity <= number * capacity }
-  prove if number < other { (number + 1) * capacity <= other * capacity }
-
   pieces_are_in_order(piece.header, kept.index + 1, piece.index)
   pieces_are_in_order(piece.header, piece.index + 1, kept.index)
-  piece_is_inside(piece)
-  piece_is_inside(kept)
 }
 
 proof fn pieces_are_in_order(header: Header, a: Int, b: Int) {
   claim if 0 <= a <= b { start(header, a) <= start(header, b) }
-}
-
-proof fn piece_is_inside(piece: Piece) {
-  claim 0 <= start(piece.header, piece.index)
-  claim start(piece.header, piece.index) + piece.bytes.size == start(piece.header, piece.index + 1)
-  claim start(piece.header, piece.index + 1) <= piece.header.size
 }
