@@ -2,9 +2,10 @@
 
 ## Open questions
 - **What should happen when more frames are unfinished than there are slots?** The spec asks both for any order and for a fixed number of slots, and no decoder of a stream can give both. Here the frame that has gone longest without a line is given up and reported, and sending it again in full recovers it. `--slots` raises the number.
-- **How late can a duplicate be?** Fixed memory can't remember every frame. The decoder remembers the last 65,536 that it released or lost, which is as many as one run of `encode` can send. It forgets them when it's restarted.
+- **How late can a duplicate be?** Fixed memory can't remember every frame. The decoder remembers the last 65,536 that it released or lost, which is as many as one run of `encode` can send. A frame that's lost and then released counts twice. It forgets them when it's restarted.
 - **Does the length limit count the line's ending?** Here it counts the line feed, so a line fits under either reading.
 - **How soon must `decode` stop when a save fails during a backlog?** It reads ahead of its saves, so it stops up to some 2 MB of frames later. Here it saves and names nothing after the frame that failed, decodes the rest of what it has read, reports each later frame that it finishes as dropped, and lists the missing pieces as they stood when it stopped reading.
+- **Must decoding keep pace with any number of slots?** A line that starts a frame can cost a look at every slot. Here that's left as it is, since even 65,536 slots keep pace with 115,200 baud on the machine that was measured. README.md has the figures.
 
 ## Rules that must always hold
 1. Every line that `encode` prints, header included, fits the length limit.
@@ -29,6 +30,7 @@
 - Lines of different lengths for one frame don't combine. Each cut takes a slot, and the first to finish frees them all.
 - `decode` makes the folder if it's missing, and replaces a file that has a frame's name. It stops if it can't save a frame or print its name.
 - At a signal, `decode` reads no more, and goes on saving what it has read for up to 5 s. If the disk or the reader of its names holds it up longer, it reports the frames that are left as dropped. It ends within 10 s, and at once at a second Ctrl-C.
+- Input that `decode` hasn't read when a signal or a failure stops it is left unread, and isn't reported. A report that standard error refuses is lost, and doesn't change the exit code.
 - A frame's file appears whole or not at all, and files appear in the order that their frames were finished.
 - A read of 32 KiB or more starts a backlog, which lasts until 10 to 20 ms pass without one. During it, a frame may wait 10 ms to be saved, and names are printed up to 64 at a time, after their files are in place. So if printing fails, up to 64 frames are saved but not named.
 - A frame's printed name is its file's name within the folder.

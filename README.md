@@ -44,21 +44,43 @@ slow/backlog.py times a backlog of 40,000 frames, 367 MB in all, in lines of 80 
 | Decode in order | 0.43 s | 7 MB |
 | Decode 200 shuffled frames at a time, with duplicates and damage | 0.55 s | 21 MB |
 
+Input that's made to be costly decodes more slowly. The worst that's known, in which each short line starts a frame and pushes another out, goes at over 3 MB/s with 64 slots. Such a line can cost a look at every slot, so that falls to about 1.8 MB/s with 1,024 slots, and 0.13 MB/s with 65,536. Names can't be chosen to crowd the hash tables, because each run draws its own hash.
+
 ## What's proved
-The tool writes and reads most lines in batches. It also has plain versions that take one line at a time, and some proofs are about those.
-- Every line that the encoder makes fits the length that it's given.
-- A piece's line, from the plain writer, is read back as that piece by the plain reader.
-- The batched base64 encoder equals the version that takes one byte at a time, and is standard base64.
-- A frame's pieces, added to a slot in any order and with any duplicates, make that frame byte for byte. The batches' shortcut takes only pieces that fit the slot's frame, and puts each in the same place.
-- A frame is released only when all its pieces are there and its checksum matches.
-- A line that fails its own checksum never changes a slot, in the plain reader. In a batch, a decoded line whose checksum is wrong is emptied.
-- Decoding a line or a batch into the slots never allocates or frees, always ends, and can't panic before a count passes 2^56. Saving a frame and writing a report do use the heap.
-- The table of released and lost frames gives the right answer for its last 65,536 entries.
+These are about the code that runs, batches included. src/channel.stet says what a text's lines carry, and both the encoder and the decoder are proved against it.
+
+**Encoding**
+- The encoder refuses a frame only if it's over the limits. Otherwise it makes one line for each piece, in order, and each is read back as that piece.
+- Every line that it makes fits the length that it's given.
+- The batched base64 encoder equals the version that takes one byte at a time, and is standard base64. The batched decoder gives the standard library's answer.
+
+**Reading lines**
+- However the input is cut into reads, the assembler is given the pieces of the good lines, in order, and nothing else. Every other line that isn't blank is counted as damaged.
+- A line that fails its own checksum never changes a slot.
+- Decoding into the slots never allocates or frees, always ends, and can't panic before a count passes 2^56. Nor can passing on a frame or making a report panic, though those do use the heap.
+
+**Putting frames together**
+- A piece goes to its place in its own frame's slot. Every other frame stays as it was, unless it's pushed out, or is the released frame at another line length. One is pushed out only when all the slots are taken.
+- A frame is released as soon as all its pieces are there, if its checksum matches, and never otherwise.
+- A frame that fits a slot is released byte for byte if all its pieces come, in any order, with any duplicates and among any other frames, unless it's pushed out. This supposes that no other frame or line length has its name.
+- A frame isn't released again while the table of released and lost frames has it. That table gives the right answer for its last 65,536 entries.
+- Every good line's piece is in an open slot, or its frame has been released or lost. The decoder announces each release and loss once, and its last report has a line for every open slot.
+
+**Saving and reporting.** These are proved a step at a time, and not as one claim about the threads together.
+- Only a whole frame is passed on to be saved, and one that's given up causes a warning.
+- Each frame that's passed on is saved, packed in a parcel or reported as dropped, and only one of those.
+- Parcels go out for delivery one at a time, each once and in order, provided that a saver hands back just the job that it took. It's proved that it does.
+- Delivering a parcel moves into place, saves or reports each of its frames, once and in order, and saves nothing after a failure.
+- The exit code is 0 only if every frame that a good line came for was released, and the outbox has no failure.
+
+The proofs take the standard library's CRC, checksum, base64 and file calls as given.
 
 ## What's only tested
-- That the batches write the same lines as the plain writer, and have the same effect as the plain reader. That includes their base64 decoder, that a damaged line in a batch changes no slot, and the loop that hands the input to one reader or the other.
-- That the threads print and save what one thread would.
-- The round trip as a whole: that the encoder takes every frame within the limits and sends all its pieces, that input is split into the right lines, that each piece goes to the right slot, and that each frame is saved once.
-- Which frame is pushed out, the reports, the exit codes and `--sync`.
+- That `encode` reads its files, numbers them and prints the encoder's lines in order, on one thread or several.
+- That `decode` hands all that it reads to the decoder, and prints the reports, and what those say.
+- That the saving steps above fit together: that the threads wake, finish and don't panic, and that a draft has its frame's bytes and name. Tests try that under many orders of the threads, disk faults, signals and a reader that has stalled.
+- Which frame is pushed out, when a stall is reported, the other exit codes and `--sync`.
 - That changing, dropping or doubling any one character of a sample line is caught. Other damage passes a 32-bit checksum about once in 4 billion times, and neither checksum stops a forger.
-- That decoding keeps pace with the line.
+- That decoding keeps pace with the line, on good input and on the floods in test/floods.py, with up to 256 slots.
+
+The savers' memory is bounded by design, and has only been measured by hand.
