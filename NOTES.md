@@ -2,7 +2,7 @@
 
 ## Open questions
 - **What should happen when more frames are unfinished than there are slots?** The spec asks both for any order and for a fixed number of slots, and no decoder of a stream can give both. Here the frame that has gone longest without a line is given up and reported, and sending it again in full recovers it. `--slots` raises the number.
-- **How late can a duplicate be?** Fixed memory can't remember every frame. The decoder remembers the last 65,536 that it released or lost, which is as many as one run of `encode` can send. A frame that's lost and then released counts twice. It forgets them when it's restarted.
+- **How late can a duplicate be?** Fixed memory can't remember every frame. The decoder remembers the last 65,536 that it released or lost, which is as many as one run of `encode` can send. It forgets them when it's restarted. A frame that's lost and then released counts twice.
 - **Does the length limit count the line's ending?** Here it counts the line feed, so a line fits under either reading.
 - **How soon must `decode` stop when a save fails during a backlog?** It reads ahead of its saves, so it stops up to some 2 MB of frames later. Here it saves and names nothing after the frame that failed, decodes the rest of what it has read, reports each later frame that it finishes as dropped, and lists the missing pieces as they stood when it stopped reading.
 - **Must decoding keep pace with any number of slots?** A line that starts a frame can cost a look at every slot. Here that's left as it is, since even 65,536 slots keep pace with 115,200 baud on the machine that was measured. README.md has the figures.

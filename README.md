@@ -62,7 +62,7 @@ These are about the code that runs, batches included. src/channel.stet says what
 **Putting frames together**
 - A piece goes to its place in its own frame's slot. Every other frame stays as it was, unless it's pushed out, or is the released frame at another line length. One is pushed out only when all the slots are taken.
 - A frame is released as soon as all its pieces are there, if its checksum matches, and never otherwise.
-- A frame that fits a slot is released byte for byte if all its pieces come, in any order, with any duplicates and among any other frames, unless it's pushed out. This supposes that no other frame or line length has its name.
+- A frame that fits a slot is released byte for byte if all its pieces come, in any order, with any duplicates and among any other frames, unless it's pushed out. This supposes that every good line with its name is one of its own, at one line length.
 - A frame isn't released again while the table of released and lost frames has it. That table gives the right answer for its last 65,536 entries.
 - Every good line's piece is in an open slot, or its frame has been released or lost. The decoder announces each release and loss once, and its last report has a line for every open slot.
 
@@ -71,7 +71,7 @@ These are about the code that runs, batches included. src/channel.stet says what
 - Each frame that's passed on is saved, packed in a parcel or reported as dropped, and only one of those.
 - Parcels go out for delivery one at a time, each once and in order, provided that a saver hands back just the job that it took. It's proved that it does.
 - Delivering a parcel moves into place, saves or reports each of its frames, once and in order, and saves nothing after a failure.
-- The exit code is 0 only if every frame that a good line came for was released, and the outbox has no failure.
+- `decode` exits with 0 only if every frame that a good line came for was released, and no failure was noted in reading or saving.
 
 The proofs take the standard library's CRC, checksum, base64 and file calls as given.
 
@@ -79,7 +79,7 @@ The proofs take the standard library's CRC, checksum, base64 and file calls as g
 - That `encode` reads its files, numbers them and prints the encoder's lines in order, on one thread or several.
 - That `decode` hands all that it reads to the decoder, and prints the reports, and what those say.
 - That the saving steps above fit together: that the threads wake, finish and don't panic, and that a draft has its frame's bytes and name. Tests try that under many orders of the threads, disk faults, signals and a reader that has stalled.
-- Which frame is pushed out, when a stall is reported, the other exit codes and `--sync`.
+- Which frame is pushed out, when a stall is reported, that `decode` does exit with 0 when all is well, the other exit codes and `--sync`.
 - That changing, dropping or doubling any one character of a sample line is caught. Other damage passes a 32-bit checksum about once in 4 billion times, and neither checksum stops a forger.
 - That decoding keeps pace with the line, on good input and on the floods in test/floods.py, with up to 256 slots.
 

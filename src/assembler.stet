@@ -143,6 +143,7 @@ pub fn Assembler.add(edit self, piece: Piece) -> Outcome {
   }
 
   // No frame is released or lost without an outcome that says so.
+  claim result.is_news() == (@news(result) is not none)
   claim if @news(result) is some((subject, fate)) {
     @ledger.history.has_noted(before.ledger.history, subject, fate)
   } else {

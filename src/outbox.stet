@@ -106,6 +106,8 @@ pub fn Outbox.warn(edit self, message: Str) {
 
 // Why a frame couldn't be saved or named. A saver's may come at any time until `stop_savers`.
 pub fn Outbox.first_failure(self) -> io.Error? {
+  claim @failure is none or result == @failure
+
   @failure else if @has_savers() { Post.failure() } else { none }
 }
 
