@@ -179,6 +179,17 @@ test "lines that were read along with a frame that can't be saved are still repo
   })
 }
 
+test "after a failure, a last line with no ending is still reported" with scenarios {
+  with_tool(() => {
+    (lines, names) = short_frames(2)
+    write_file("out/{names[0]}/in-the-way", "")
+    expect run_command("decode -o out", input: lines.join("").trim_end()) == CommandResult {
+      exit_code: 2,
+      stderr: unsaved_report(names[1]) + "chunker: \"out/{names[0]}\": it's a folder\n",
+    }
+  })
+}
+
 test "decode stops if it can't print a frame's name" with scenarios {
   with_tool(() => {
     process = start_command("decode -o out")
@@ -239,6 +250,19 @@ test "a signal ends decode with a report of what's missing" with scenarios {
     process.signal(:term)
     expect process.wait_for_exit(1s) == 143
     expect process.stderr() == "chunker: frame {greeting_name} is missing 1 of 6 pieces: 1\n"
+  })
+}
+
+test "at a signal, a last line with no ending still completes its frame" with scenarios {
+  with_tool(() => {
+    input = run_command("encode -l {each(35, 100)} greeting").stdout.trim_end()
+    process = start_command("decode -o out")
+    process.type_text(input)
+    _ = tasks.sleep(1s)
+    process.signal(:term)
+    expect process.wait_for_exit(1s) == 143
+    expect process.stdout() == "{greeting_name}.bin\n" and process.stderr() == ""
+    expect read_file("out/{greeting_name}.bin") == greeting
   })
 }
 
