@@ -59,6 +59,9 @@ fn decode_all(options: Options) -> u8 {
   claim Reporter.last_report called
   claim before Reporter.last_report(_, _) { Outbox.stop_savers called }
 
+  // The last report takes in all that was read, so no text is still waiting for its line to end.
+  claim before Reporter.last_report(_, reported) { reported.unended.is_empty() }
+
   // It says that all is well only if every frame was released, and none failed to be saved.
   claim if result == 0 {
     Assembler.has_released_all returned true
