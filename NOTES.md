@@ -21,7 +21,8 @@
 - `encode` stops at the first file that it can't send. The frames before it have been printed whole.
 - `encode` may read a regular file before the earlier ones have been printed. It opens a pipe or a device only in its turn.
 - `encode` refuses a run whose ids would go past 65,535.
-- `decode` takes CR, LF or both as a line's ending, and the last line needs none. It ignores blank lines and the spaces around a line. Any other text counts as a damaged line.
+- `decode` takes CR, LF or both as a line's ending. It ignores blank lines and the spaces around a line. Any other text counts as a damaged line.
+- The last line needs no ending. It's taken when `decode` stops reading, whether at the end of the input, a signal or a failure. If that cuts it short, it counts as damaged.
 - Damaged lines are counted in the reports, but don't by themselves make the exit code 1.
 - A frame that was given up, and later comes through in full, doesn't make the exit code 1 either.
 - A stalled frame is reported one to two periods after its last line, and once for each stall. It keeps its slot.

@@ -7,6 +7,7 @@ import io
 import sockets
 import tasks
 import ./assembler { Assembler, Outcome }
+import ./channel
 import ./counter
 import ./decoder { Decoder }
 import ./outbox { Outbox }
@@ -72,6 +73,7 @@ fn decode_all(options: Options) -> u8 {
   var decoder = Decoder(options.slots, options.slot_size), reporter = Reporter()
   var out = Outbox(options.out.path(), options.sync), failure: LogLine? = none
   read_all(edit decoder, edit reporter, edit out, options) catch e { failure = "chunker: {e}" }
+  decode("\n", edit decoder, edit out)  // The last line may have no ending.
   out.stop_savers()
   if out.first_failure() is some(e) { failure = "chunker: {e}" }
   for message in reporter.last_report(decoder) { out.warn(message) }
@@ -108,7 +110,7 @@ fn read_all(edit decoder: Decoder, edit reporter: Reporter, edit out: Outbox, op
 
         decode(buffer[..size], edit decoder, edit out)
       }
-      :closed => return decode("\n", edit decoder, edit out)  // The last line may have no ending.
+      :closed => return
       :timed_out | :canceled => {}
       :failed(reason) => fail io.error("standard input", reason)
       :malformed => fail NoAnswer {}
@@ -117,6 +119,8 @@ fn read_all(edit decoder: Decoder, edit reporter: Reporter, edit out: Outbox, op
 }
 
 fn decode(input: [u8], edit decoder: Decoder, edit out: Outbox) {
+  claim decoder.unended == channel.unended(old decoder.unended + input)
+
   decoder.feed(input, (outcome, closed) => pass_on(outcome, closed, edit out))
 }
 

@@ -266,6 +266,17 @@ test "at a signal, a last line with no ending still completes its frame" with sc
   })
 }
 
+test "a line that a signal cuts short counts as damaged" with scenarios {
+  with_tool(() => {
+    process = start_command("decode -o out")
+    process.type_text(greeting_lines()[0][..20])
+    _ = tasks.sleep(1s)
+    process.signal(:term)
+    expect process.wait_for_exit(1s) == 143
+    expect process.stderr() == "chunker: dropped 1 damaged line\n"
+  })
+}
+
 test "two decoders may save to one folder at once" with scenarios {
   with_tool(() => {
     input = greeting_lines().join("")

@@ -39,7 +39,9 @@ def check(folder, cores, options, is_stalled):
             process.wait(timeout=60)
         printed += process.stdout.readall()
         assert process.wait(timeout=60) == -signal.SIGTERM, folder
-        read_count = os.lseek(stdin.fileno(), 0, os.SEEK_CUR) // (len(LINES) // FRAME_COUNT)
+
+        # The last line that was read needs no ending.
+        read_count = (os.lseek(stdin.fileno(), 0, os.SEEK_CUR) + 1) // (len(LINES) // FRAME_COUNT)
 
     with open(f"{folder}.errors") as file:
         errors = file.read()
