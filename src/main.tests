@@ -277,6 +277,20 @@ test "a line that a signal cuts short counts as damaged" with scenarios {
   })
 }
 
+test "a line that a failed read cuts short counts as damaged" with scenarios {
+  with_tool(() => {
+    result = simulate(
+      replay: "short_reads(stdin, 1), error(Stdin.read_into, 2, failed(other))",
+      () => run_command("decode -o out", input: "AAAr\n"),
+    )
+    expect result == CommandResult {
+      exit_code: 2,
+      stderr: "chunker: dropped 1 damaged line\n"
+        + "chunker: \"standard input\": the system reported an error\n",
+    }
+  })
+}
+
 test "two decoders may save to one folder at once" with scenarios {
   with_tool(() => {
     input = greeting_lines().join("")
@@ -435,10 +449,8 @@ test "whatever else fails in a backlog, each frame is named or reported once" wi
   scenarios.run(main_with_sure_stderr, autostart: false, () => {
     (lines, names) = short_frames(66)
     write_file("out/other", "")
-    result = simulate(
-      only: [:error, :slow],
-      () => run_command("decode -o out", input: flood + lines.join("")),
-    )
+    input = flood + lines.join("") + "!\n"  // A second damaged line shows that it read them all.
+    result = simulate(only: [:error, :slow], () => run_command("decode -o out", input: input))
     reports = result.stderr
     named_count = result.stdout.lines().size
     expect result.stdout == printed(names[..named_count])
@@ -446,10 +458,10 @@ test "whatever else fails in a backlog, each frame is named or reported once" wi
     could_not_read = reports.contains("standard input")
     expect result.exit_code == if named_count == names.size and not could_not_read { 0 } else { 2 }
 
-    // It may have failed before it read anything.
-    if named_count == 0 and not reports.contains(flood_report) {
+    // It may have failed before it read anything, or when it had read only part of the flood.
+    if named_count == 0 and not reports.contains("dropped 2 damaged lines") {
       expect could_not_read or reports.starts_with(`chunker: "out": `)
-      expect reports.lines().size == 1 and saved_names() == ["other"]
+      expect reports.trim_prefix(flood_report).lines().size == 1 and saved_names() == ["other"]
       return
     }
 
