@@ -20,15 +20,16 @@ Build it with `stet release -o out/chunker`, and put out/ on your PATH.
 **`chunker encode [FILE...]`** prints each file, or standard input, as one frame.
 - `--line-length N` is the limit, from 25 to 65,536, and counts the line feed. It's 80 by default, which carries 42 bytes a line. If the channel adds a CR and counts it, ask for one less.
 - `--first-id N` is the first frame's id, 0 by default. The same bytes with the same id are the same frame, so running a command again fills the gaps that it left. To deliver the same bytes a second time, use a new id.
+- **If you send many frames, count their ids up from run to run.** A frame is known only by its id and 32-bit checksum. If two different frames have both the same, one is lost with no report. When every frame has id 0, a long-running decoder drops about 1 in 65,536 that way, and a new frame can replace an old one's file.
 - Given more than 16 files, it encodes them on all cores, and prints them in order.
 - A frame can have up to 65,535 lines and 8 MiB. The format of a line is at the top of src/line.stet.
 
 **`chunker decode --out FOLDER`** reads standard input, saves each finished frame as ID-CHECKSUM.bin and prints that name. It reports on standard error, and numbers the pieces from 1, in the order of the frame's lines.
-- `--slots N` frames may be unfinished at once, 64 by default. One more pushes out the frame that has waited longest for a line.
-- `--slot-size BYTES` is the largest frame, 65,536 by default. The slots and about 2 MB of tables are set aside at the start, and take up memory once they're used.
+- `--slots N` frames may be unfinished at once, 64 by default. One more pushes out the frame that has waited longest for a line. If their lines are mixed together, that can go on until most are lost, so allow a slot for each frame that may be under way.
+- `--slot-size BYTES` is the largest frame, 65,536 by default. The slots and about 2 MB of tables are set aside at the start, and take up memory once they're used. If the system refuses that much, it exits with 102.
 - `--report-every TIME` is how often it looks for frames whose lines have stopped, 10s by default. It also reports at the end of the input, and when a signal stops it.
-- `--sync` waits for each frame to reach the disk. Without it, decoding is faster, but a power cut can leave the newest files incomplete.
-- While it has a backlog of input, and without `--sync`, up to three more threads save the frames, in order. They use up to 3 MB, and hidden folders named .drafts-… in FOLDER, which a kill or a power cut can leave behind. Those are safe to remove when no decoder is running.
+- `--sync` waits for each frame to reach the disk. Without it, decoding is faster, but a power cut can leave the newest files incomplete. With it, a slow disk may not keep pace with many short frames.
+- While it has a backlog of input, and without `--sync`, up to three more threads save the frames, in order. They use up to 3 MB, some 40 open files, and hidden folders named .drafts-… in FOLDER, which a kill or a power cut can leave behind. Those are safe to remove when no decoder is running.
 - It exits with 1 if a frame that it saw a good line of didn't come through. It can't know of a frame whose lines were all lost or damaged.
 
 **`chunker measure --baud N`** times encoding and decoding on this machine, apart from saving, and exits with 1 if either is slower than the line. On one x86-64 core, with lines of 80, encoding ran at about 3.7 GB/s and decoding at about 3.2, in order or shuffled. A line at 115,200 baud carries 0.00001 GB/s.
@@ -47,7 +48,7 @@ slow/backlog.py times a backlog of 40,000 frames, 367 MB in all, in lines of 80 
 Input that's made to be costly decodes more slowly. The worst that's known, in which each short line starts a frame and pushes another out, goes at over 3 MB/s with 64 slots. Such a line can cost a look at every slot, so that falls to about 1.8 MB/s with 1,024 slots, and 0.13 MB/s with 65,536. Names can't be chosen to crowd the hash tables, because each run draws its own hash.
 
 ## What's proved
-These are about the code that runs, batches included. src/channel.stet says what a text's lines carry, and both the encoder and the decoder are proved against it.
+These are about the code that runs, batches included. src/channel.stet says what a text's lines carry, and both the encoder and the decoder are proved against it. To the decoder's proofs, two frames with the same id and checksum are one frame, so they don't rule out the loss that's described under `encode`.
 
 **Encoding**
 - The encoder refuses a frame only if it's over the limits. Otherwise it makes one line for each piece, in order, and each is read back as that piece.
@@ -64,21 +65,23 @@ These are about the code that runs, batches included. src/channel.stet says what
 - A frame is released as soon as all its pieces are there, if its checksum matches, and never otherwise.
 - A frame that fits a slot is released byte for byte if all its pieces come, in any order, with any duplicates and among any other frames, unless it's pushed out. This supposes that every good line with its name is one of its own, at one line length.
 - A frame isn't released again while the table of released and lost frames has it. That table gives the right answer for its last 65,536 entries.
-- Every good line's piece is in an open slot, or its frame has been released or lost. The decoder announces each release and loss once, and its last report has a line for every open slot.
+- Every good line's piece is in an open slot, or its frame has been released or lost. Each release and loss is picked out once to be passed on, and the last report has a line for every open slot.
+- However the reading ends, the last report leaves no text waiting for a line ending.
 
 **Saving and reporting.** These are proved a step at a time, and not as one claim about the threads together.
 - Only a whole frame is passed on to be saved, and one that's given up causes a warning.
 - Each frame that's passed on is saved, packed in a parcel or reported as dropped, and only one of those.
 - Parcels go out for delivery one at a time, each once and in order, provided that a saver hands back just the job that it took. It's proved that it does.
-- Delivering a parcel moves into place, saves or reports each of its frames, once and in order, and saves nothing after a failure.
+- Delivering a parcel moves into place, saves or reports each of its frames, once and in order, and saves nothing after a failure that it meets or is told of.
 - `decode` exits with 0 only if every frame that a good line came for was released, and no failure was noted in reading or saving.
 
 The proofs take the standard library's CRC, checksum, base64 and file calls as given.
 
 ## What's only tested
 - That `encode` reads its files, numbers them and prints the encoder's lines in order, on one thread or several.
-- That `decode` hands all that it reads to the decoder, and prints the reports, and what those say.
-- That the saving steps above fit together: that the threads wake, finish and don't panic, and that a draft has its frame's bytes and name. Tests try that under many orders of the threads, disk faults, signals and a reader that has stalled.
+- That `decode` has as many slots as it's asked for, hands all that it reads to the decoder, and passes on each release and loss.
+- That it prints the reports, and what those say.
+- That the saving steps above fit together: that the threads wake, finish and don't panic, that one parcel's failure reaches the later ones, and that a draft has its frame's bytes and name. Tests try that under many orders of the threads, disk faults, signals and a reader that has stalled.
 - Which frame is pushed out, when a stall is reported, that `decode` does exit with 0 when all is well, the other exit codes and `--sync`.
 - That changing, dropping or doubling any one character of a sample line is caught. Other damage passes a 32-bit checksum about once in 4 billion times, and neither checksum stops a forger.
 - That decoding keeps pace with the line, on good input and on the floods in test/floods.py, with up to 256 slots.
