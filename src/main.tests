@@ -95,6 +95,20 @@ test "decode saves each frame once, from lines that are reversed, repeated and u
   })
 }
 
+const readings = [
+  "2027-01-08 02:40:11 pump 3 at 124.0 kPa",
+  "2027-01-08 04:26:31 pump 3 at 165.6 kPa",
+]
+
+test "two readings that are sent by a run of encode each are both saved" with scenarios {
+  with_tool(() => {
+    input = readings.map(reading => run_command("encode", input: reading).stdout).join("")
+    result = run_command("decode -o out", input: input)
+    expect result.exit_code == 0 and result.stderr == ""
+    expect result.stdout.lines().map(name => read_file("out/{name}")) == [readings[0], readings[1]]
+  })
+}
+
 test "decode reports missing pieces and damaged lines, and saves no part of the frame"
     with scenarios {
   with_tool(() => {
