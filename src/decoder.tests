@@ -94,6 +94,33 @@ test "two frames with one id, which each end with their own CRC, aren't taken fo
   }
 }
 
+// One frame a second.
+const frames_in_a_week = 7 * 24 * 3600
+
+// Each run of `encode` starts at id 0. A frame with an earlier one's name would be dropped as a
+// duplicate, or would replace its file.
+test "a week of different frames with one id all come through, each under a name of its own" {
+  set_time_limit(120s)
+  is_text = each(false, true)
+  var rng = random.new(1), decoder = Decoder(1, 100), names = Set<Text>()
+  for second in 0..frames_in_a_week {
+    bytes = if is_text {
+      concat(["{second} s: pump 3 at {rng.below(2000)} hPa"])
+    } else {
+      concat([u32(second).be_bytes(), List.filled_by(rng.below(90), _ => u8(rng.below(256)))])
+    }
+
+    encoder.encode(bytes, 0, 80, text => {
+      decoder.feed(text, (outcome, closed) => {
+        expect outcome == :released and closed.frame() == bytes
+        _ = names.add(closed.header.name.text())
+      })
+    })
+  }
+
+  expect names.size == frames_in_a_week
+}
+
 // All that a caller can see of some input's effect.
 fn effects_of(input: [u8], chunk_size: Int) -> List<Text> {
   var decoder = Decoder(2, 300), seen = List<Text>()
