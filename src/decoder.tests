@@ -54,7 +54,7 @@ test "lines in any order, with duplicates and damaged copies, give each frame on
 test "a frame is held back while any one line is missing" {
   bytes = List.filled_by(200, i => u8(i))
   var lines = lines_of(bytes), decoder = Decoder(1, 200)
-  late = lines.remove(each(0..5))
+  late = lines.remove(each(0..6))
   expect decoder.released_by(concat([lines.flatten(), lines.flatten()])).is_empty()
   expect decoder.released_by(late) == [(0, bytes)]
 }
@@ -62,13 +62,13 @@ test "a frame is held back while any one line is missing" {
 test "any line ending will do, and so will blank lines and spaces around a line" {
   ending = each("\r", "\r\n", "\n\n", " \n\t")
   var decoder = Decoder(1, 8)
-  input = lines_of("abc", length: 25).flatten().replace("\n", ending)
+  input = lines_of("abc", length: 31).flatten().replace("\n", ending)
   expect decoder.released_by(input, each(1, 4096)) == [(0, copy "abc".bytes)]
   expect decoder.damaged_count == 0
 }
 
 test "the longest line is read, and one that's far too long counts as one damaged line" {
-  bytes = List.filled(49_134, u8(7))
+  bytes = List.filled(49_130, u8(7))
   longest = lines_of(bytes, length: line.max_length)[0]
   expect longest.size == line.max_length
 
@@ -79,7 +79,7 @@ test "the longest line is read, and one that's far too long counts as one damage
 }
 
 test "noise doesn't disturb a frame" (noise: List<u8>) {
-  lines = lines_of("ab", length: 25)
+  lines = lines_of("ab", length: 31)
   var decoder = Decoder(1, 2)
   expect decoder.released_by(concat([lines[0], noise, "\n", lines[1]])) == [(0, copy "ab".bytes)]
 }
@@ -168,9 +168,9 @@ test "batches have the effect of reading each line by itself" (seed: u32, chunk_
 fn one_of<T: Copy>(edit rng: random.Rng, choices: [T]) -> T { choices[rng.below(choices.size)] }
 
 test "a line that has a right CRC and an open frame's header, but doesn't fit it, is damaged" {
-  lines = lines_of("abcdefgh", length: 27)
+  lines = lines_of("abcdefgh", length: 32)
   (index, piece) = each((1, "c"), (1, "cde"), (4, "ij"), (65_535, "ij"))
-  var record = (try codec.from_base64(lines[1].trim()))[..13] + piece.bytes
+  var record = (try codec.from_base64(lines[1].trim()))[..17] + piece.bytes
   record.store_be16(5, u16(index))
   record.put_be32(crc.crc32c(0, record))
   forged = codec.base64(record).trim_end_chars("=")

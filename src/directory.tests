@@ -1,11 +1,14 @@
 type Few = Int where 0 <= it < 5
 
 // This goes by the low bits of a name's checksum.
-const crowding = Hasher { multiplier: u64.max_value() / u64(frame.bucket_count) + 1 }
+const crowding = Hasher {
+  id_multiplier: 0,
+  checksum_multiplier: u64.max_value() / u64(frame.bucket_count) + 1,
+}
 
 // These five names fall in two buckets.
 fn crowded_name(which: Few) -> Name {
-  Name { id: 0, checksum: u32(which * frame.bucket_count / 2) }
+  Name { id: 0, checksum: u64(which * frame.bucket_count / 2) }
 }
 
 test "it finds just the slots that are listed" (steps: List<(Few, Few)>) {

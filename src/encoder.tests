@@ -27,19 +27,19 @@ test "the lines fit, and their pieces make up the frame" (bytes: List<u8>, lengt
 
 test "so do those of every small size, at every short length" {
   bytes = List.filled_by(60, i => u8.wrap(i * 37))
-  for length in line.min_length..50 {
+  for length in line.min_length..56 {
     for size in 0..=bytes.size { check_lines(bytes[..size], length) }
   }
 }
 
-test "a line of 80 carries 42 bytes, and the shortest carries one" {
-  expect lines_of(List.filled(42, u8(1)), 80).map(text => text.size) == [80]
-  expect lines_of(List.filled(43, u8(1)), 80).size == 2
-  expect lines_of("ab", 25).map(text => text.size) == [25, 25]
+test "a line of 80 carries 38 bytes, and the shortest carries one" {
+  expect lines_of(List.filled(38, u8(1)), 80).map(text => text.size) == [80]
+  expect lines_of(List.filled(39, u8(1)), 80).size == 2
+  expect lines_of("ab", 31).map(text => text.size) == [31, 31]
 }
 
 test "a frame that needs too many pieces is refused" {
-  expect lines_of(List.filled(65_536, u8(0)), 25) fails TooLarge { max_size: 65_535 }
+  expect lines_of(List.filled(65_536, u8(0)), 31) fails TooLarge { max_size: 65_535 }
 }
 
 // The plain version, which writes each line by itself.
@@ -63,6 +63,6 @@ test "the batches give the plain version's lines" (bytes: List<u8>, length: Shor
 
 test "so do several batches, whose cells are used again for shorter and longer records" {
   bytes = List.filled_by(each(9001, 9030), i => u8.wrap(i * 167) | 0xc3)
-  length = each(33, 77, 78, 79, 80, 81, 120, 5500, line.max_length)
+  length = each(39, 77, 78, 79, 80, 81, 120, 5500, line.max_length)
   expect lines_of(bytes, length) == plain_lines_of(bytes, length)
 }

@@ -10,8 +10,8 @@ pub type FrameSize = Int where 0 <= it <= max_size
 pub type PieceCount = Int where 1 <= it <= max_pieces
 
 // The checksum is part of a frame's name, so two senders who use the same id don't mix their
-// frames.
-pub data Name { id: u16, checksum: u32 }
+// frames. Most do use the same one, so it has to be wide enough to tell frames apart by itself.
+pub data Name { id: u16, checksum: u64 }
 
 // What every line of a frame says about it. Only an empty frame has an empty piece.
 pub data Header { name: Name, size: FrameSize, count: PieceCount } where count <= max(size, 1)
@@ -38,23 +38,26 @@ pub inline fn Fields.has_header(self, header: Header) -> Bool {
 
 // This isn't a CRC, because many frames end with a CRC of their own. All such frames of one size
 // have the same CRC as a whole, so they'd be taken for duplicates of each other.
-pub fn checksum(bytes: [u8]) -> u32 { xxh.xxh32(bytes) }
+pub fn checksum(bytes: [u8]) -> u64 { xxh.xxh64(bytes) }
 
-pub fn Name.text(self) -> Text { "{@id.zero_pad(5)}-{@checksum.hex(8)}" }
+pub fn Name.text(self) -> Text { "{@id.zero_pad(5)}-{@checksum.hex(16)}" }
 
 const bucket_bits = 14
 pub const bucket_count = 1 << bucket_bits
 
 // Spreads names over a hash table's buckets. A sender who could tell which names share a bucket
-// could make every line search the whole table, so each decoder draws its own multiplier.
-pub data Hasher { multiplier: u64 }
+// could make every line search the whole table, so each decoder draws its own multipliers.
+pub data Hasher { id_multiplier: u64, checksum_multiplier: u64 }
 
 pub fn Hasher.random() -> Hasher {
-  Hasher { multiplier: u64(Random.below(Int.max_value())) * 2 + 1 }
+  Hasher { id_multiplier: random_odd(), checksum_multiplier: random_odd() }
 }
 
+fn random_odd() -> u64 { u64(Random.below(Int.max_value())) * 2 + 1 }
+
 pub fn Hasher.bucket(self, name: Name) -> Size {
-  Int((((u64(name.id) << 32) | u64(name.checksum)) *% @multiplier) >> (64 - bucket_bits))
+  mixed = u64(name.id) *% @id_multiplier +% name.checksum *% @checksum_multiplier
+  Int(mixed >> (64 - bucket_bits))
 }
 
 // Where a piece starts in its frame. The pieces are as even as they can be, so any one of them can
@@ -136,4 +139,4 @@ test "a multiple of the step is where a piece starts" {
   }
 }
 
-expect Name { id: 7, checksum: checksum("") }.text() == "00007-02cc5d05"
+expect Name { id: 7, checksum: checksum("") }.text() == "00007-ef46db3751d8e999"

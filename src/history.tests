@@ -2,11 +2,14 @@ type Few = Int where 0 <= it < 3
 type SmallCapacity = Int where 1 <= it <= 6
 
 // This goes by the low bits of a name's checksum.
-const crowding = Hasher { multiplier: u64.max_value() / u64(bucket_count) + 1 }
+const crowding = Hasher {
+  id_multiplier: 0,
+  checksum_multiplier: u64.max_value() / u64(bucket_count) + 1,
+}
 
 // These nine names fall in two buckets.
 fn crowded_name(a: Few, b: Few) -> Name {
-  Name { id: u16(a * bucket_count), checksum: u32(b * bucket_count / 2) }
+  Name { id: u16(a * bucket_count), checksum: u64(b * bucket_count / 2) }
 }
 
 test "it answers as a list of the last few entries does" (

@@ -4,7 +4,7 @@
 //   2 bytes   the frame's id
 //   2 bytes   the piece's index, from 0
 //   2 bytes   how many pieces the frame has
-//   4 bytes   the frame's checksum
+//   8 bytes   the frame's checksum, which is its XXH64 with seed 0
 //   the rest  the piece's bytes
 //   4 bytes   the CRC-32C of all the above
 //
@@ -18,14 +18,14 @@ import crc
 import ./base64
 import ./frame { Fields, Header, Name, Piece }
 
-const header_size = 13
+const header_size = 17
 const crc_size = 4
 
 // The bytes of a record that aren't the piece's.
 pub const overhead = header_size + crc_size
 
 // A line's length counts its line feed. The shortest has room for one byte of a piece.
-pub const min_length = 25
+pub const min_length = 31
 pub const max_length = 65_536
 pub type Length = Int where min_length <= it <= max_length
 
@@ -54,7 +54,7 @@ pub spec fn has_header(record: [u8], header: Header) -> Bool {
     and big_endian(record[0..3]) == header.size
     and big_endian(record[3..5]) == header.name.id
     and big_endian(record[7..9]) == header.count
-    and big_endian(record[9..13]) == header.name.checksum
+    and big_endian(record[9..17]) == header.name.checksum
 }
 
 pub spec fn has_piece(record: [u8], piece: Piece) -> Bool {
@@ -70,7 +70,7 @@ pub spec fn piece_of(record: [u8]) -> Piece? {
   claim if result is some(piece) { is_record_of(record, piece) }
 
   if record.size < overhead or not has_right_crc(record) { return none }
-  name = Name { id: u16(big_endian(record[3..5])), checksum: u32(big_endian(record[9..13])) }
+  name = Name { id: u16(big_endian(record[3..5])), checksum: u64(big_endian(record[9..17])) }
   (size, index, count) =
     (big_endian(record[0..3]), big_endian(record[5..7]), big_endian(record[7..9]))
   if size > frame.max_size or index >= count or count > max(size, 1) { return none }
@@ -111,7 +111,7 @@ pub inline fn pack_header(header: Header, edit record: [u8]) {
   record.store_be16(1, u16(header.size % 65_536))
   record.store_be16(3, header.name.id)
   record.store_be16(7, u16(header.count))
-  record.store_be32(9, header.name.checksum)
+  record.store_be64(9, header.name.checksum)
 }
 
 // Fills in the rest, apart from the CRC.
@@ -156,7 +156,7 @@ pub inline fn fields_of(record: [u8]) -> Fields? {
       and big_endian(record[3..5]) == fields.name.id
       and big_endian(record[5..7]) == fields.index
       and big_endian(record[7..9]) == fields.count
-      and big_endian(record[9..13]) == fields.name.checksum
+      and big_endian(record[9..17]) == fields.name.checksum
       and record[header_size..record.size - crc_size] == fields.bytes
   }
 
@@ -164,12 +164,12 @@ pub inline fn fields_of(record: [u8]) -> Fields? {
 
   if record.size < overhead { return none }
   front = record.load_be64(0)
-  back = record.load_be64(5)
+  middle = record.load_be32(5)
   Fields {
-    name: Name { id: u16.wrap(front >> 24), checksum: u32.wrap(back) },
+    name: Name { id: u16.wrap(front >> 24), checksum: record.load_be64(9) },
     size: Int(front >> 40),
-    count: Int((back >> 32) & 0xffff),
-    index: Int(back >> 48),
+    count: Int(middle & 0xffff),
+    index: Int(middle >> 16),
     bytes: record[header_size..record.size - crc_size],
   }
 }

@@ -1,7 +1,7 @@
 import codec
 
 fn sample_header(size: frame.FrameSize, count: frame.PieceCount) -> Header {
-  Header { name: Name { id: 0x0102, checksum: 0xdead_beef }, size, count }
+  Header { name: Name { id: 0x0102, checksum: 0xdead_beef_0bad_cafe }, size, count }
 }
 
 // The piece's line, without its line feed.
@@ -26,7 +26,8 @@ fn is_accepted_with_crc(fields: Str) -> Bool {
 }
 
 test "a line matches one that was made by another program" {
-  expect text_of(sample_header(10, 4).piece("0123456789", 1)) == "AAAKAQIAAQAE3q2+7zIzNEaG65A".bytes
+  expect text_of(sample_header(10, 4).piece("0123456789", 1))
+    == "AAAKAQIAAQAE3q2+7wutyv4yMzQbP8Nz".bytes
 }
 
 test "reading undoes writing" (name: Name, bytes: List<u8>, cut: u16, position: u16) {
@@ -62,11 +63,19 @@ test "a line is refused if any one character is changed, dropped or doubled, or 
 }
 
 test "fields that disagree are refused, though the CRC is right" {
-  expect is_accepted_with_crc("000004 0000 0001 0002 00000000 aabb")
-  expect not is_accepted_with_crc("000004 0000 0002 0002 00000000 aabb")  // The index is too high.
-  expect not is_accepted_with_crc("000004 0000 0000 0000 00000000 aabb")  // There are no pieces.
-  expect not is_accepted_with_crc("000004 0000 0000 0005 00000000")  // There are too many.
-  expect not is_accepted_with_crc("000004 0000 0001 0002 00000000 aa")  // The piece is short.
-  expect not is_accepted_with_crc("000004 0000 0001 0002 00000000 aabbcc")  // The piece is long.
-  expect not is_accepted_with_crc("000000 0000 0000 0001 000000")  // The header is short.
+  expect is_accepted_with_crc("000004 0000 0001 0002 0000000000000000 aabb")
+
+  // The index is too high.
+  expect not is_accepted_with_crc("000004 0000 0002 0002 0000000000000000 aabb")
+
+  // There are no pieces.
+  expect not is_accepted_with_crc("000004 0000 0000 0000 0000000000000000 aabb")
+  expect not is_accepted_with_crc("000004 0000 0000 0005 0000000000000000")  // There are too many.
+
+  // The piece is short.
+  expect not is_accepted_with_crc("000004 0000 0001 0002 0000000000000000 aa")
+
+  // The piece is long.
+  expect not is_accepted_with_crc("000004 0000 0001 0002 0000000000000000 aabbcc")
+  expect not is_accepted_with_crc("000000 0000 0000 0001 00000000000000")  // The header is short.
 }

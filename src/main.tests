@@ -6,7 +6,7 @@ import ./frame { Header, Name, Piece }
 import ./line
 
 const greeting = "Hello from the pump house, valve 3 is open."
-const greeting_name = "00000-18062fbd"
+const greeting_name = "00000-6e38b4bc04f1d21e"
 
 fn with_tool(scene: fn()) {
   scenarios.run(main, autostart: false, files: [("greeting", greeting), ("empty", "")], scene)
@@ -20,7 +20,7 @@ test "encode prints a frame for each file, or for standard input" with scenarios
   with_tool(() => {
     first = run_command("encode -l 50", input: greeting)
     second = run_command("encode -l 50 --first-id 1")
-    expect first.stdout.lines().map(text => text.size) == [42, 42, 43]
+    expect first.stdout.lines().map(text => text.size) == [47, 47, 48]
     expect second.stdout.lines().size == 1
     expect run_command("encode -l 50 greeting empty")
       == CommandResult { stdout: first.stdout + second.stdout }
@@ -30,13 +30,13 @@ test "encode prints a frame for each file, or for standard input" with scenarios
 test "encode refuses what it can't send" with scenarios {
   with_tool(() => {
     write_file("large", List.filled(65_536, u8(0)))
-    expect run_command("encode -l 25 large")
+    expect run_command("encode -l 31 large")
       == refusal("large is over 65535 bytes, the limit at this line length")
     expect run_command("encode nothing") == refusal("\"nothing\": no such file or folder")
     expect run_command("encode --first-id 65535 empty empty")
       == refusal("the frames' ids would go past 65535")
     expect run_command("encode --first-id 65535 empty").exit_code == 0
-    expect run_command("encode -l 24 empty").exit_code == 2
+    expect run_command("encode -l 30 empty").exit_code == 2
   })
 }
 
@@ -44,7 +44,7 @@ test "encode refuses what it can't send" with scenarios {
 fn write_frames(count: Size) -> (Text, List<Text>) {
   lines = List.filled_by(count, id => {
     write_file("f{id}", greeting.first_bytes(id))
-    run_command("encode -l 30 --first-id {7 + id} f{id}").stdout
+    run_command("encode -l 35 --first-id {7 + id} f{id}").stdout
   })
 
   (List.filled_by(count, id => "f{id}").join(" "), lines)
@@ -53,7 +53,7 @@ fn write_frames(count: Size) -> (Text, List<Text>) {
 test "many files are printed in order, up to the first that can't be sent" with scenarios {
   with_tool(() => {
     (names, lines) = write_frames(40)
-    command = "encode -l 30 --first-id 7 {names}"
+    command = "encode -l 35 --first-id 7 {names}"
     expect run_command(command) == CommandResult { stdout: lines.join("") }
 
     write_file("f35", List.filled(300_000, u8(0)))
@@ -79,17 +79,17 @@ test "a reader that goes away ends the tool with 141" with scenarios {
 
 // The greeting's lines, of which there are six.
 fn greeting_lines(id: Int = 0) -> List<Text> {
-  run_command("encode -l 35 --first-id {id} greeting").stdout.lines().map(text => "{text}\n")
+  run_command("encode -l 40 --first-id {id} greeting").stdout.lines().map(text => "{text}\n")
 }
 
 test "decode saves each frame once, from lines that are reversed, repeated and unended"
     with scenarios {
   with_tool(() => {
-    lines = run_command("encode -l 35 greeting empty").stdout.lines()
+    lines = run_command("encode -l 40 greeting empty").stdout.lines()
     expect run_command("decode -o out", input: (lines.reversed() + lines).join("\n"))
-      == CommandResult { stdout: "00001-02cc5d05.bin\n{greeting_name}.bin\n" }
+      == CommandResult { stdout: "00001-ef46db3751d8e999.bin\n{greeting_name}.bin\n" }
     expect read_file("out/{greeting_name}.bin") == greeting
-    expect read_file("out/00001-02cc5d05.bin") == ""
+    expect read_file("out/00001-ef46db3751d8e999.bin") == ""
 
     expect run_command("decode -o again", input: lines.join("\n")).stdout.lines().size == 2
   })
@@ -151,26 +151,27 @@ test "a frame that's too large for a slot is reported once" with scenarios {
 
 test "a frame whose checksum is wrong is reported, and isn't saved" with scenarios {
   header = Header { name: Name { id: 9, checksum: 0xbad }, size: 1, count: 1 }
-  var scratch = [u8(0); 18], text = [u8(0); 25]
+  var scratch = [u8(0); 22], text = [u8(0); 31]
   line.write(Piece { header, index: 0, bytes: "x" }, edit scratch, edit text)
   with_tool(() => {
     expect run_command("decode -o out", input: text) == CommandResult {
       exit_code: 1,
-      stderr: "chunker: frame 00009-00000bad was dropped, because it doesn't match its checksum\n",
+      stderr: "chunker: frame 00009-0000000000000bad was dropped, "
+        + "because it doesn't match its checksum\n",
     }
 
-    expect read_file("out/00009-00000bad.bin") is none
+    expect read_file("out/00009-0000000000000bad.bin") is none
   })
 }
 
 test "decode stops if it can't save a frame, and still says what's missing" with scenarios {
   with_tool(() => {
-    write_file("out/00001-02cc5d05.bin/in-the-way", "")
+    write_file("out/00001-ef46db3751d8e999.bin/in-the-way", "")
     input = greeting_lines()[..5].join("") + run_command("encode --first-id 1").stdout
     expect run_command("decode -o out", input: input) == CommandResult {
       exit_code: 2,
       stderr: "chunker: frame {greeting_name} is missing 1 of 6 pieces: 6\n"
-        + "chunker: \"out/00001-02cc5d05.bin\": it's a folder\n",
+        + "chunker: \"out/00001-ef46db3751d8e999.bin\": it's a folder\n",
     }
   })
 }
@@ -269,7 +270,7 @@ test "a signal ends decode with a report of what's missing" with scenarios {
 
 test "at a signal, a last line with no ending still completes its frame" with scenarios {
   with_tool(() => {
-    input = run_command("encode -l {each(35, 100)} greeting").stdout.trim_end()
+    input = run_command("encode -l {each(40, 100)} greeting").stdout.trim_end()
     process = start_command("decode -o out")
     process.type_text(input)
     _ = tasks.sleep(1s)

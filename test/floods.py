@@ -25,12 +25,12 @@ CRC_TABLE = [crc_of_byte(byte) for byte in range(256)]
 
 
 def line(frame_id, checksum, count, index=0):
-    """A line of 25 characters, from a frame of `count` bytes in as many pieces."""
-    record = count.to_bytes(3, "big") + struct.pack(">HHHI", frame_id, index, count, checksum) + b"x"
+    """A line of 31 characters, from a frame of `count` bytes in as many pieces."""
+    record = count.to_bytes(3, "big") + struct.pack(">HHHQ", frame_id, index, count, checksum) + b"x"
     crc = 0xFFFFFFFF
     for byte in record:
         crc = crc >> 8 ^ CRC_TABLE[(crc ^ byte) & 255]
-    return base64.b64encode(record + struct.pack(">I", crc ^ 0xFFFFFFFF)) + b"\n"
+    return base64.b64encode(record + struct.pack(">I", crc ^ 0xFFFFFFFF)).rstrip(b"=") + b"\n"
 
 
 def check(title, lines, report, report_count, slots=64):
@@ -68,12 +68,18 @@ check(
     slots=256,
 )
 
-# A hash that ignored some of a name's bits, or only mixed its halves, would crowd one of these.
+# A hash that ignored some of a name's bits, or only folded its parts together, would crowd one of these.
 for title, name in [
     ("names that differ in their ids", lambda n: (n, 0)),
-    ("names that differ in their checksums' low bits", lambda n: (0, n)),
-    ("names that differ in their checksums' high bits", lambda n: (0, n << 16)),
+    ("names that differ in their checksums' bits 0 to 15", lambda n: (0, n)),
+    ("names that differ in their checksums' bits 16 to 31", lambda n: (0, n << 16)),
+    ("names that differ in their checksums' bits 32 to 47", lambda n: (0, n << 32)),
+    ("names that differ in their checksums' bits 48 to 63", lambda n: (0, n << 48)),
+    ("names whose checksums have equal halves", lambda n: (0, n << 32 | n)),
     ("names whose ids equal their checksums", lambda n: (n, n)),
+    ("names whose ids equal their checksums' high halves", lambda n: (n, n << 32)),
+    ("names whose ids equal their checksums' top bits", lambda n: (n, n << 48)),
+    ("names whose ids and checksums have one sum", lambda n: (n, 65_535 - n)),
 ]:
     check(title, (line(*name(n), 1) for n in range(65_536)), "match its checksum", 65_536)
 

@@ -2,7 +2,7 @@
 # Checks that the built program, $PROGRAM, keeps pace with a line. It runs in an empty folder.
 set -e
 
-"$PROGRAM" measure --line-length 25 --baud 1000000 > figures
+"$PROGRAM" measure --line-length 31 --baud 1000000 > figures
 test "$(grep -c 'times 1000000 baud$' figures)" -eq 3
 
 # No machine keeps pace with this.
@@ -12,7 +12,7 @@ test "$code" -eq 1
 
 # `measure` leaves out saving, which costs most when each line is a frame. These 2,000 lines of 80
 # characters would take nearly 14 seconds to arrive at 115,200 baud.
-head -c 42 /dev/zero > f
+head -c 38 /dev/zero > f
 "$PROGRAM" encode $(yes f | head -n 2000) > lines
 timeout 13 "$PROGRAM" decode --out frames < lines > names
 test "$(ls frames | wc -l)" -eq 2000

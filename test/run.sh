@@ -12,12 +12,12 @@ round_trip() {
 
 # The most pieces, in the shortest lines.
 head -c 65535 /dev/urandom > frame
-round_trip 25
+round_trip 31
 test "$(wc -l < lines)" -eq 65535
 
 # The largest frame, in the shortest lines that can carry it and in the longest.
 head -c 8388608 /dev/urandom > frame
-round_trip 196
+round_trip 201
 round_trip 65536
 
 # One more byte is refused, and nothing is printed.

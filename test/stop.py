@@ -46,10 +46,10 @@ def check(folder, cores, options, is_stalled):
     with open(f"{folder}.errors") as file:
         errors = file.read()
     files = sorted(os.listdir(folder))
-    saved = ids(r"^(\d{5})-\w{8}\.bin$", "\n".join(files))
-    named = ids(r"^(\d{5})-\w{8}\.bin$", printed.decode())
+    saved = ids(r"^(\d{5})-\w{16}\.bin$", "\n".join(files))
+    named = ids(r"^(\d{5})-\w{16}\.bin$", printed.decode())
     failed = ids(rf'^chunker: "{folder}/(\d{{5}})-', errors)
-    dropped = ids(r"^chunker: frame (\d{5})-\w{8} was dropped", errors)
+    dropped = ids(r"^chunker: frame (\d{5})-\w{16} was dropped", errors)
 
     # If a save ran out of time, its file may be there all the same.
     accounted = saved + [number for number in failed if number not in saved] + dropped
