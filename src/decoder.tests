@@ -172,10 +172,28 @@ test "a line that has a right CRC and an open frame's header, but doesn't fit it
   (index, piece) = each((1, "c"), (1, "cde"), (4, "ij"), (65_535, "ij"))
   var record = (try codec.from_base64(lines[1].trim()))[..17] + piece.bytes
   record.store_be16(5, u16(index))
-  record.put_be32(crc.crc32c(0, record))
+  record.put_be32(~crc.crc32c(0, record))
   forged = codec.base64(record).trim_end_chars("=")
 
   var decoder = Decoder(1, 8)
   input = concat([lines[0], "{forged}\n", lines.flatten(), "\n".repeat(200)])
   expect decoder.released_by(input) == [(0, copy "abcdefgh".bytes)] and decoder.damaged_count == 1
+}
+
+// The old format's CRC wasn't inverted. These lines are otherwise just like the open frame's own,
+// so nothing else can tell that they're old.
+test "a line with the old format's CRC is damaged, and changes no slot" (bytes: List<u8>) {
+  lines = lines_of(bytes, length: 40)
+  var input = copy lines[0]
+  for text in lines {
+    var record = try codec.from_base64(text.trim())
+    record.truncate(record.size - 4)
+    record.put_be32(crc.crc32c(0, record))
+    input.extend("{codec.base64(record).trim_end_chars("=")}\n")
+  }
+
+  var decoder = Decoder(1, max(bytes.size, 1))
+  released = decoder.released_by(concat([input, "\n".repeat(200)]), each(1, 4096))
+  expect released.size == Int(lines.size == 1) and decoder.damaged_count == lines.size
+  expect decoder.assembler.pool.piece_count == 1
 }

@@ -6,10 +6,13 @@
 //   2 bytes   how many pieces the frame has
 //   8 bytes   the frame's checksum, which is its XXH64 with seed 0
 //   the rest  the piece's bytes
-//   4 bytes   the CRC-32C of all the above
+//   4 bytes   the CRC-32C of all the above, with every bit inverted
 //
 // The size comes first because its limit makes every line start with a letter. A chat relay would
 // take a line that starts with a slash for a command.
+//
+// The CRC is inverted because an older format's wasn't. So a line of either never passes for one of
+// the other.
 
 part proofs/line
 
@@ -37,11 +40,11 @@ pub fn length_for(piece_size: frame.FrameSize) -> Int {
   base64.text_size(overhead + piece_size) + 1
 }
 
-// Whether a record ends with the CRC of the rest of it.
+// Whether a record ends with the inverted CRC of the rest of it.
 pub spec fn has_right_crc(record: [u8]) -> Bool {
   record.size >= crc_size
     and big_endian(record[record.size - crc_size..])
-      == crc.crc32c_of(0, record[..record.size - crc_size])
+      == ~crc.crc32c_of(0, record[..record.size - crc_size])
 }
 
 // The layout that's described at the top of this file.
@@ -122,14 +125,14 @@ pub inline fn pack_piece(index: Int, bytes: [u8], edit record: [u8]) {
   frame.copy_piece(bytes, edit record[header_size..record.size - crc_size])
 }
 
-// Ends a record with the CRC of the rest of it.
+// Ends a record with the inverted CRC of the rest of it.
 pub inline fn seal(edit record: [u8]) {
   require record.size >= crc_size
   claim has_right_crc(record)
   claim record[..record.size - crc_size] == (old record)[..record.size - crc_size]
 
   end = record.size - crc_size
-  record.store_be32(end, crc.crc32c(0, record[..end]))
+  record.store_be32(end, ~crc.crc32c(0, record[..end]))
 }
 
 // Reads the record that a line's base64 decodes to. Returns none if it's damaged, or isn't one of
@@ -145,7 +148,7 @@ pub inline fn passes_crc(record: [u8]) -> Bool {
   claim result == has_right_crc(record)
 
   end = record.size - crc_size
-  end >= 0 and record.load_be32(end) == crc.crc32c(0, record[..end])
+  end >= 0 and record.load_be32(end) == ~crc.crc32c(0, record[..end])
 }
 
 // Returns none if the record is too short. This doesn't check its CRC.

@@ -21,13 +21,13 @@ fn is_accepted(text: [u8]) -> Bool {
 // Whether a record with these fields, written in hex, is accepted when its CRC is right.
 fn is_accepted_with_crc(fields: Str) -> Bool {
   var record = codec.from_hex(fields.replace(" ", "")) else panic("the fields aren't hex")
-  record.put_be32(crc.crc32c(0, record))
+  record.put_be32(~crc.crc32c(0, record))
   is_accepted(codec.base64(record).trim_end_chars("="))
 }
 
 test "a line matches one that was made by another program" {
   expect text_of(sample_header(10, 4).piece("0123456789", 1))
-    == "AAAKAQIAAQAE3q2+7wutyv4yMzQbP8Nz".bytes
+    == "AAAKAQIAAQAE3q2+7wutyv4yMzTkwDyM".bytes
 }
 
 test "reading undoes writing" (name: Name, bytes: List<u8>, cut: u16, position: u16) {
@@ -63,19 +63,12 @@ test "a line is refused if any one character is changed, dropped or doubled, or 
 }
 
 test "fields that disagree are refused, though the CRC is right" {
-  expect is_accepted_with_crc("000004 0000 0001 0002 0000000000000000 aabb")
-
-  // The index is too high.
-  expect not is_accepted_with_crc("000004 0000 0002 0002 0000000000000000 aabb")
-
-  // There are no pieces.
-  expect not is_accepted_with_crc("000004 0000 0000 0000 0000000000000000 aabb")
-  expect not is_accepted_with_crc("000004 0000 0000 0005 0000000000000000")  // There are too many.
-
-  // The piece is short.
-  expect not is_accepted_with_crc("000004 0000 0001 0002 0000000000000000 aa")
-
-  // The piece is long.
-  expect not is_accepted_with_crc("000004 0000 0001 0002 0000000000000000 aabbcc")
-  expect not is_accepted_with_crc("000000 0000 0000 0001 00000000000000")  // The header is short.
+  sum = "00".repeat(8)
+  expect is_accepted_with_crc("000004 0000 0001 0002 {sum} aabb")
+  expect not is_accepted_with_crc("000004 0000 0002 0002 {sum} aabb")    // The index is too high.
+  expect not is_accepted_with_crc("000004 0000 0000 0000 {sum} aabb")    // There are no pieces.
+  expect not is_accepted_with_crc("000004 0000 0000 0005 {sum}")         // There are too many.
+  expect not is_accepted_with_crc("000004 0000 0001 0002 {sum} aa")      // The piece is short.
+  expect not is_accepted_with_crc("000004 0000 0001 0002 {sum} aabbcc")  // The piece is long.
+  expect not is_accepted_with_crc("000000 0000 0000 0001 {sum[2..]}")    // The header is short.
 }

@@ -124,6 +124,29 @@ test "decode reports missing pieces and damaged lines, and saves no part of the 
   })
 }
 
+// The greeting in three lines and the first reading in one, with 32-bit checksums.
+const old_lines = [
+  "AAArAAAAAAADGAYvvUhlbGxvIGZyb20gdGhl6p16zw\n",
+  "AAArAAAAAQADGAYvvSBwdW1wIGhvdXNlLCB2eIxcFQ\n",
+  "AAArAAAAAgADGAYvvWFsdmUgMyBpcyBvcGVuLhbWbgg\n",
+  "AAAnAAAAAAAB96fXJDIwMjctMDEtMDggMDI6NDA6MTEgcHVtcCAzIGF0IDEyNC4wIGtQYdGEtxg\n",
+]
+
+test "the old format's lines count as damaged, and its files are left alone" with scenarios {
+  with_tool(() => {
+    write_file("out/00000-18062fbd.bin", "kept")
+    input = old_lines.join("") + run_command("encode -l 50 greeting").stdout
+    expect run_command("decode -o out", input: input) == CommandResult {
+      stdout: "{greeting_name}.bin\n",
+      stderr: "chunker: dropped 4 damaged lines\n",
+    }
+
+    expect saved_names() == ["00000-18062fbd.bin", "{greeting_name}.bin"]
+    expect read_file("out/00000-18062fbd.bin") == "kept"
+    expect read_file("out/{greeting_name}.bin") == greeting
+  })
+}
+
 test "a frame that's pushed out is reported, and counts as lost unless it comes again"
     with scenarios {
   with_tool(() => {

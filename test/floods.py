@@ -27,10 +27,10 @@ CRC_TABLE = [crc_of_byte(byte) for byte in range(256)]
 def line(frame_id, checksum, count, index=0):
     """A line of 31 characters, from a frame of `count` bytes in as many pieces."""
     record = count.to_bytes(3, "big") + struct.pack(">HHHQ", frame_id, index, count, checksum) + b"x"
-    crc = 0xFFFFFFFF
+    crc = 0xFFFFFFFF  # Without its usual last inversion, this comes to the inverted CRC.
     for byte in record:
         crc = crc >> 8 ^ CRC_TABLE[(crc ^ byte) & 255]
-    return base64.b64encode(record + struct.pack(">I", crc ^ 0xFFFFFFFF)).rstrip(b"=") + b"\n"
+    return base64.b64encode(record + struct.pack(">I", crc)).rstrip(b"=") + b"\n"
 
 
 def check(title, lines, report, report_count, slots=64):
