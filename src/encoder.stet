@@ -105,6 +105,8 @@ pub simd fn encode<E>(bytes: [u8], id: u16, length: line.Length, emit: fn([u8]) 
       proof frame.pieces_are_even(header, first + i)
       end = ((first + i + 1) * step) >> 32
       spec before = cells
+      prove has_header(cell_at(cells, i, cell_size), header)
+      prove cell_at(cells, i, cell_size) == cells.chunk(i, cell_size)
       pack(
         first + i,
         bytes[start..end],

@@ -38,7 +38,18 @@ pub inline fn Fields.has_header(self, header: Header) -> Bool {
 
 // This isn't a CRC, because many frames end with a CRC of their own. All such frames of one size
 // have the same CRC as a whole, so they'd be taken for duplicates of each other.
-pub fn checksum(bytes: [u8]) -> u64 { xxh.xxh64(bytes) }
+pub fn checksum(bytes: [u8]) -> u64 {
+  claim result == checksum_of(bytes)
+
+  xxh.xxh64(bytes)
+}
+
+// The same for claims. It's opaque so that the prover doesn't search inside the hash.
+pub spec fn checksum_of(bytes: [u8]) -> u64 {
+  opaque
+
+  xxh.xxh64_spec(bytes, 0)
+}
 
 pub fn Name.text(self) -> Text { "{@id.zero_pad(5)}-{@checksum.hex(16)}" }
 
