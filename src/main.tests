@@ -95,7 +95,7 @@ test "decode saves each frame once, from lines that are reversed, repeated and u
   })
 }
 
-const readings = [
+const readings: List<Text> = [
   "2027-01-08 02:40:11 pump 3 at 124.0 kPa",
   "2027-01-08 04:26:31 pump 3 at 165.6 kPa",
 ]
@@ -106,6 +106,116 @@ test "two readings that are sent by a run of encode each are both saved" with sc
     result = run_command("decode -o out", input: input)
     expect result.exit_code == 0 and result.stderr == ""
     expect result.stdout.lines().map(name => read_file("out/{name}")) == [readings[0], readings[1]]
+  })
+}
+
+// The lines in the next few tests were made by another program.
+const first_reading_lines = """
+  AAAnAAAAAAACSN5wZX8FHiQyMDI3LTAxLTA4IDAyOjQwOjExp7+SRw
+  AAAnAAAAAQACSN5wZX8FHiQgcHVtcCAzIGF0IDEyNC4wIGtQYYZBWUE
+
+  """
+
+const second_reading_lines = """
+  AAAnAAAAAAAC2f/uTm203yMyMDI3LTAxLTA4IDA0OjI2OjMxa/82GQ
+  AAAnAAAAAQAC2f/uTm203yMgcHVtcCAzIGF0IDE2NS42IGtQYae9by4
+
+  """
+
+const reading_names: List<Text> = ["00000-48de70657f051e24.bin", "00000-d9ffee4e6db4df23.bin"]
+
+// Expects these files to be named in order, to hold these frames, and to be all that's saved.
+fn expect_saved(input: Str, names: [Text], frames: [Text]) {
+  is_backlog = each(false, true)
+  expect run_command("decode -o out", input: if is_backlog { flood + input } else { input })
+    == CommandResult { stdout: printed(names), stderr: if is_backlog { flood_report } else { "" } }
+  expect saved_names() == names.sorted()
+  for at, name in names { expect read_file("out/{name}") == frames[at] }
+}
+
+test "encode prints the same lines as another program, down to the shortest" with scenarios {
+  with_tool(() => {
+    write_file("valve", "on")
+    expect run_command("encode", input: readings[0])
+      == CommandResult { stdout: first_reading_lines }
+    expect run_command("encode --line-length 31 --first-id 7 valve empty") == CommandResult {
+      stdout: """
+        AAACAAcAAAACcvk4j+zgcylvzNwmAQ
+        AAACAAcAAQACcvk4j+zgcyluD8ZxMg
+        AAAAAAgAAAAB70bbN1HY6Zn44Bv3
+
+        """,
+    }
+
+    refused = run_command("encode --line-length 30", input: "on")
+    expect refused.exit_code == 2 and refused.stdout == "" and refused.stderr.contains("31")
+  })
+}
+
+test "a frame that comes again after another with its id is still one frame" with scenarios {
+  with_tool(() => {
+    input = first_reading_lines + second_reading_lines + first_reading_lines
+    expect_saved(input, reading_names, readings)
+  })
+}
+
+test "frames with one id are kept apart when their lines are mixed" with scenarios {
+  with_tool(() => {
+    input = """
+      AAAnAAAAAAADSN5wZX8FHiQyMDI3LTAxLTA4IDAyBaRmYw
+      AAAnAAAAAQAD2f/uTm203yM6MjY6MzEgcHVtcCAzT9+EUQ
+      AAAnAAAAAAAD2f/uTm203yMyMDI3LTAxLTA4IDA0CxHXQQ
+      AAAnAAAAAgADSN5wZX8FHiQgYXQgMTI0LjAga1BhEqg+Tg
+      AAAnAAAAAQAD2f/uTm203yM6MjY6MzEgcHVtcCAzT9+EUQ
+      AAAnAAAAAgAD2f/uTm203yMgYXQgMTY1LjYga1Bh48WnyQ
+      AAAnAAAAAQADSN5wZX8FHiQ6NDA6MTEgcHVtcCAzUG5bzw
+      AAAnAAAAAAADSN5wZX8FHiQyMDI3LTAxLTA4IDAyBaRmYw
+
+      """
+    expect_saved(input, reading_names.reversed(), readings.reversed())
+  })
+}
+
+test "so are frames whose checksums have the same low half, or the same high half" with scenarios {
+  with_tool(() => {
+    input = """
+      AAAnAAAAAAACmKqtRgZOac4yMDI3LTAxLTA5IDAwOjQ1OjI0TXHaDw
+      AAAnAAAAAAACXclzfwZOac4yMDI3LTAxLTA5IDEzOjUwOjQ2NvY06g
+      AAAnAAAAAAAC4MRE478Ugi0yMDI3LTAxLTA4IDA1OjA2OjE4ikiJgw
+      AAAnAAAAAAAC4MRE43qwI1oyMDI3LTAxLTA4IDE5OjAzOjUwUTrzhQ
+      AAAnAAAAAQACmKqtRgZOac4gcHVtcCAzIGF0IDE3My45IGtQYa/gHM8
+      AAAnAAAAAQACXclzfwZOac4gcHVtcCAzIGF0IDExMy44IGtQYRzEHXU
+      AAAnAAAAAQAC4MRE478Ugi0gcHVtcCAzIGF0IDE2Ny4wIGtQYU0e4OA
+      AAAnAAAAAQAC4MRE43qwI1ogcHVtcCAzIGF0IDEyMy4yIGtQYdM9C9c
+
+      """
+    names: List<Text> = [
+      "00000-98aaad46064e69ce.bin",
+      "00000-5dc9737f064e69ce.bin",
+      "00000-e0c444e3bf14822d.bin",
+      "00000-e0c444e37ab0235a.bin",
+    ]
+    frames: List<Text> = [
+      "2027-01-09 00:45:24 pump 3 at 173.9 kPa",
+      "2027-01-09 13:50:46 pump 3 at 113.8 kPa",
+      "2027-01-08 05:06:18 pump 3 at 167.0 kPa",
+      "2027-01-08 19:03:50 pump 3 at 123.2 kPa",
+    ]
+    expect_saved(input, names, frames)
+  })
+}
+
+test "a report gives a frame's whole name" with scenarios {
+  with_tool(() => {
+    input = """
+      AAArAAAAAAADbji0vATx0h5IZWxsbyBmcm9tIHRoZY9tyss
+      AAArAAAAAgADbji0vATx0h5hbHZlIDMgaXMgb3Blbi5gIo+A
+
+      """
+    expect run_command("decode -o out", input: input) == CommandResult {
+      exit_code: 1,
+      stderr: "chunker: frame 00000-6e38b4bc04f1d21e is missing 1 of 3 pieces: 2\n",
+    }
   })
 }
 
