@@ -24,6 +24,22 @@ test "frames that share an id, or share their bytes, are kept apart" {
   for (bytes, id) in frames { expect assembler.releases(piece_of(bytes, 1, id), bytes) }
 }
 
+test "every bit of a checksum counts, for a frame that's unfinished, whole, lost or released" {
+  header = piece_of("ab", 0).header
+  name = Name { id: 0, checksum: header.name.checksum ^ (u64(1) << each(0..64)) }
+  twin = Header { ..header, name }
+  var assembler = Assembler(2, 8)
+  expect assembler.add(header.piece("ab", 0)) == :stored
+  expect assembler.add(twin.piece("ab", 1)) == :stored
+  expect assembler.add(twin.piece("ab", 0)) == :mismatched
+  expect assembler.add(twin.piece("ab", 0)) == :stored
+
+  // The one's release doesn't make up for the other's loss, close its slot or shut out its lines.
+  expect assembler.releases(header.piece("ab", 1), "ab") and assembler.lost_count() == 1
+  expect assembler.add(twin.piece("ab", 1)) == :mismatched
+  expect assembler.add(twin.piece("ab", 1)) == :stored
+}
+
 test "the frame that has waited longest is given up, and sending it again recovers it" {
   var assembler = Assembler(2, 8)
   expect assembler.add(piece_of("ab", 0)) == :stored

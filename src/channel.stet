@@ -4,6 +4,7 @@
 part proofs/channel
 
 import codec
+import crc
 import ./base64
 import ./frame { Piece }
 import ./line

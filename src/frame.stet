@@ -151,3 +151,4 @@ test "a multiple of the step is where a piece starts" {
 }
 
 expect Name { id: 7, checksum: checksum("") }.text() == "00007-ef46db3751d8e999"
+expect Name { id: 65_535, checksum: 0xab }.text() == "65535-00000000000000ab"

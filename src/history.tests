@@ -28,6 +28,22 @@ test "it answers as a list of the last few entries does" (
   }
 }
 
+test "names that share a bucket are told apart by any one bit" {
+  name = Name { id: 0, checksum: 0 }
+  bit = each(0..80)
+  other = if bit < 64 {
+    Name { ..name, checksum: u64(1) << bit }
+  } else {
+    Name { ..name, id: u16(1) << (bit - 64) }
+  }
+
+  var history = History(4, Hasher { id_multiplier: 0, checksum_multiplier: 0 })
+  history.add(name, :released)
+  expect history.fate(other) is none
+  history.add(other, :lost)
+  expect history.fate(name) == :released and history.fate(other) == :lost
+}
+
 test "a new history knows no frame, not even the one that its ring is filled with" {
   expect History(4, crowding).fate(Name { id: 0, checksum: 0 }) is none
 }

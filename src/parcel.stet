@@ -237,6 +237,12 @@ pub fn warn(message: Str) { io.print_error("chunker: {message}") }
 
 fn file_name(name: Name) -> Text { "{name.text()}.bin" }
 
+// Frames that differ in their ids, or in any bit of their checksums, can't replace each other.
+pub proof fn file_names_differ(a: Name, b: Name) {
+  require a != b
+  claim file_name(a) != file_name(b)
+}
+
 test "long warnings fill a parcel, as frames do" {
   var parcel = Parcel()
   parcel.add_frame(Name { id: 0, checksum: 0 }, "abc")

@@ -61,6 +61,14 @@ pub proof fn record_makes_a_line(record: [u8], piece: Piece, text: [u8]) {
   no_line_ends([], text[..text.size - 1])
 }
 
+// A line of the old format ends with a CRC that isn't inverted. Whatever else it says, it's read as
+// damaged, so it never changes a slot.
+pub proof fn old_lines_are_damaged(text: [u8], fields: [u8]) {
+  require codec.base64_decoded_strict(text.trim(), base64.unpadded)
+    == fields + big_endian_bytes(crc.crc32c_of(0, fields), 4)
+  claim reading(text) == [none]
+}
+
 // Whole lines, in any order and with any repeats, are read as the pieces that they carry.
 pub proof fn lines_are_read_back(lines: [List<u8>], carried: [Piece]) {
   require lines.size == carried.size, every i in 0..lines.size { is_line_of(lines[i], carried[i]) }
