@@ -1,10 +1,6 @@
 # Notes
 
 ## Open questions
-- **Should the format change, so that frames which share an id can't be taken for each other?** The decoder knows a frame only by its id and 32-bit checksum, and each run of `encode` starts at id 0. If two different frames have both the same, the second is dropped as a duplicate, with no report and exit code 0. If the first has been forgotten, the second replaces its file. This goes against the spec's round trip.
-  - For example, send `2027-01-08 02:40:11 pump 3 at 124.0 kPa` and `2027-01-08 04:26:31 pump 3 at 165.6 kPa` by a run each, with no line feed. Only the first is saved. In a made-up week of such readings, one a second, 49 had an earlier one's name, and 11 of those came while it was still remembered.
-  - A 64-bit checksum would cure it. But both ends would have to be replaced together, file names would change, a line of 80 would carry 38 bytes and not 42, and the shortest line would be 31. A default id that's drawn from the frame's bytes would suit today's decoders and make it 65,536 times rarer, but ids would no longer show which file was which.
-  - Here the format is kept, since a decoder that can't read its sender loses every frame. README.md tells senders to count their ids up.
 - **What should happen when more frames are unfinished than there are slots?** The spec asks both for any order and for a fixed number of slots, and no decoder of a stream can give both. Here the frame that has gone longest without a line is given up and reported, and sending it again recovers it once there's room. `--slots` raises the number.
   - One frame too many can cost most of them, because a frame that was given up starts again at its next line, and pushes out another. With the lines of 4 KiB frames fully shuffled, 64 slots saved all of 64 frames, 16 of 65 and none of 70. Favoring the frames that were never given up would save more, but stale ones could then keep out a frame that's sent again.
 - **How late can a duplicate be?** Fixed memory can't remember every frame. The decoder remembers the last 65,536 that it released or lost, which is as many as one run of `encode` can send. It forgets them when it's restarted. A frame that's lost and then released counts twice.
@@ -14,12 +10,14 @@
 
 ## Rules that must always hold
 1. Every line that `encode` prints, header included, fits the length limit.
-2. Decoding those lines in any order, with any duplicates, gives back each frame once and byte for byte, within the limits on ids, slots and late duplicates above.
+2. Decoding those lines in any order, with any duplicates, gives back each frame once and byte for byte, within the limits on slots and late duplicates above, and apart from the chance of two frames with one id and checksum that README.md gives.
 3. A frame is released only when all of its pieces are there and its checksum matches.
 4. A line that fails its own checksum never changes a slot.
-5. A frame that didn't get through is never dropped in silence, if any good line of it arrived. The exception is one with another frame's id and checksum, as above.
+5. A frame that didn't get through is never dropped in silence, if any good line of it arrived. The exception is one with another frame's id and checksum.
 6. Nothing that comes down the line can crash the decoder or make its memory grow past a fixed size.
 7. Decoding keeps pace with the line.
+8. Two frames that differ in id, or in any bit of their checksums, are never taken for one, and neither replaces the other's file.
+9. A line of the old format, with a 32-bit checksum and a CRC that isn't inverted, never changes a slot.
 
 ## Other rules that a user would notice
 - An empty file is a frame, and takes one line.
@@ -40,4 +38,5 @@
 - If nobody reads standard error, `decode` waits for it. A signal then ends it as a kill would, so frames that it has read may be neither saved nor reported.
 - A frame's file appears whole or not at all, and files appear in the order that their frames were finished.
 - A read of 32 KiB or more starts a backlog, which lasts until 10 to 20 ms pass without one. During it, a frame may wait 10 ms to be saved, and names are printed up to 64 at a time, after their files are in place. So if printing fails, up to 64 frames are saved but not named.
-- A frame's printed name is its file's name within the folder.
+- A frame's printed name is its file's name within the folder. Its hex digits are in lower case, with leading zeros, there and in reports.
+- Files that the old format left in the folder, under names with 8 hex digits, are left alone.

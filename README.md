@@ -6,25 +6,26 @@ Build it with `stet release -o out/chunker`, and put out/ on your PATH.
 
     $ printf 'Hello from the pump house, valve 3 is open.' > note
     $ chunker encode --line-length 50 note | tee lines
-    AAArAAAAAAADGAYvvUhlbGxvIGZyb20gdGhl6p16zw
-    AAArAAAAAQADGAYvvSBwdW1wIGhvdXNlLCB2eIxcFQ
-    AAArAAAAAgADGAYvvWFsdmUgMyBpcyBvcGVuLhbWbgg
+    AAArAAAAAAADbji0vATx0h5IZWxsbyBmcm9tIHRoZY9tyss
+    AAArAAAAAQADbji0vATx0h4gcHVtcCBob3VzZSwgdj5CWmE
+    AAArAAAAAgADbji0vATx0h5hbHZlIDMgaXMgb3Blbi5gIo+A
     $ cat lines lines | shuf | chunker decode --out frames
-    00000-18062fbd.bin
-    $ cmp note frames/00000-18062fbd.bin
+    00000-6e38b4bc04f1d21e.bin
+    $ cmp note frames/00000-6e38b4bc04f1d21e.bin
     $ sed 2d lines | chunker decode --out frames
-    chunker: frame 00000-18062fbd is missing 1 of 3 pieces: 2
+    chunker: frame 00000-6e38b4bc04f1d21e is missing 1 of 3 pieces: 2
 
 ## Commands
 
 **`chunker encode [FILE...]`** prints each file, or standard input, as one frame.
-- `--line-length N` is the limit, from 25 to 65,536, and counts the line feed. It's 80 by default, which carries 42 bytes a line. If the channel adds a CR and counts it, ask for one less.
+- `--line-length N` is the limit, from 31 to 65,536, and counts the line feed. It's 80 by default, which carries 38 bytes a line. If the channel adds a CR and counts it, ask for one less.
 - `--first-id N` is the first frame's id, 0 by default. The same bytes with the same id are the same frame, so running a command again fills the gaps that it left. To deliver the same bytes a second time, use a new id.
-- **If you send many frames, count their ids up from run to run.** A frame is known only by its id and 32-bit checksum. If two different frames have both the same, one is lost with no report. When every frame has id 0, a long-running decoder drops about 1 in 65,536 that way, and a new frame can replace an old one's file.
+- A frame is known by its id and its 64-bit checksum, so senders needn't keep a count of ids. Two different frames with one id have the same checksum about once in 18 billion billion pairs. If they do, the later is dropped as a duplicate or replaces the earlier's file, with no report. At one frame a second, all with id 0, the chance of any such pair is about 1 in 100 million in a week, and 1 in 37,000 in a year. That's for accidents: a forger can make a pair.
 - Given more than 16 files, it encodes them on all cores, and prints them in order.
 - A frame can have up to 65,535 lines and 8 MiB. The format of a line is at the top of src/line.stet.
+- Builds with a 32-bit checksum have another format, and each counts the other's lines as damaged. So replace both ends together.
 
-**`chunker decode --out FOLDER`** reads standard input, saves each finished frame as ID-CHECKSUM.bin and prints that name. It reports on standard error, and numbers the pieces from 1, in the order of the frame's lines.
+**`chunker decode --out FOLDER`** reads standard input, saves each finished frame as ID-CHECKSUM.bin and prints that name, which has 5 decimal digits and 16 in hex. It reports on standard error, and numbers the pieces from 1, in the order of the frame's lines.
 - `--slots N` frames may be unfinished at once, 64 by default. One more pushes out the frame that has waited longest for a line. If their lines are mixed together, that can go on until most are lost, so allow a slot for each frame that may be under way.
 - `--slot-size BYTES` is the largest frame, 65,536 by default. The slots and about 2 MB of tables are set aside at the start, and take up memory once they're used. If the system refuses that much, it exits with 102.
 - `--report-every TIME` is how often it looks for frames whose lines have stopped, 10s by default. It also reports at the end of the input, and when a signal stops it.
@@ -32,7 +33,7 @@ Build it with `stet release -o out/chunker`, and put out/ on your PATH.
 - While it has a backlog of input, and without `--sync`, up to three more threads save the frames, in order. They use up to 3 MB, some 40 open files, and hidden folders named .drafts-… in FOLDER, which a kill or a power cut can leave behind. Those are safe to remove when no decoder is running.
 - It exits with 1 if a frame that it saw a good line of didn't come through. It can't know of a frame whose lines were all lost or damaged.
 
-**`chunker measure --baud N`** times encoding and decoding on this machine, apart from saving, and exits with 1 if either is slower than the line. On one x86-64 core, with lines of 80, encoding ran at about 3.7 GB/s and decoding at about 3.2, in order or shuffled. A line at 115,200 baud carries 0.00001 GB/s.
+**`chunker measure --baud N`** times encoding and decoding on this machine, apart from saving, and exits with 1 if either is slower than the line. On one x86-64 core, with lines of 80, encoding ran at 1.5 to 2.5 GB/s and decoding at 1.3 to 2.2, in order or shuffled. A line at 115,200 baud carries 0.00001 GB/s.
 
 Each command exits with 2 for a wrong option, or for input or output that fails.
 
@@ -41,14 +42,14 @@ slow/backlog.py times a backlog of 40,000 frames, 367 MB in all, in lines of 80 
 
 | | Time | Peak memory |
 |-|-|-|
-| Encode from files | 0.3 s | 43 MB, of which 35 go on taking in the 40,000 arguments |
-| Decode in order | 0.43 s | 7 MB |
-| Decode 200 shuffled frames at a time, with duplicates and damage | 0.55 s | 21 MB |
+| Encode from files | 0.6 s | 43 MB, of which 35 go on taking in the 40,000 arguments |
+| Decode in order | 0.95 s | 7 MB |
+| Decode 200 shuffled frames at a time, with duplicates and damage | 1.4 s | 21 MB |
 
-Input that's made to be costly decodes more slowly. The worst that's known, in which each short line starts a frame and pushes another out, goes at over 3 MB/s with 64 slots. Such a line can cost a look at every slot, so that falls to about 1.8 MB/s with 1,024 slots, and 0.13 MB/s with 65,536. Names can't be chosen to crowd the hash tables, because each run draws its own hash.
+Input that's made to be costly decodes more slowly. The worst that's known, in which each short line starts a frame and pushes another out, goes at about 3 MB/s with 64 slots. Such a line can cost a look at every slot, so that falls to about 1.3 MB/s with 1,024 slots, and 0.07 MB/s with 65,536. Names can't be chosen to crowd the hash tables, because each run draws its own hash.
 
 ## What's proved
-These are about the code that runs, batches included. src/channel.stet says what a text's lines carry, and both the encoder and the decoder are proved against it. To the decoder's proofs, two frames with the same id and checksum are one frame, so they don't rule out the loss that's described under `encode`.
+These are about the code that runs, batches included. src/channel.stet says what a text's lines carry, and both the encoder and the decoder are proved against it. To the decoder's proofs, two frames with the same id and checksum are one frame, so they don't rule out the small chance that's given under `encode`.
 
 **Encoding**
 - The encoder refuses a frame only if it's over the limits. Otherwise it makes one line for each piece, in order, and each is read back as that piece.
@@ -57,10 +58,10 @@ These are about the code that runs, batches included. src/channel.stet says what
 
 **Reading lines**
 - However the input is cut into reads, the assembler is given the pieces of the good lines, in order, and nothing else. Every other line that isn't blank is counted as damaged.
-- A line that fails its own checksum never changes a slot.
+- A line that fails its own checksum never changes a slot. Nor does a line of the old format, which is counted as damaged.
 - Decoding into the slots never allocates or frees, always ends, and can't panic before a count passes 2^56. Nor can passing on a frame or making a report panic, though those do use the heap.
 
-**Putting frames together**
+**Putting frames together.** Frames are told apart by their ids and all 64 bits of their checksums.
 - A piece goes to its place in its own frame's slot. Every other frame stays as it was, unless it's pushed out, or is the released frame at another line length. One is pushed out only when all the slots are taken.
 - A frame is released as soon as all its pieces are there, if its checksum matches, and never otherwise.
 - A frame that fits a slot is released byte for byte if all its pieces come, in any order, with any duplicates and among any other frames, unless it's pushed out. This supposes that every good line with its name is one of its own, at one line length.
@@ -70,6 +71,7 @@ These are about the code that runs, batches included. src/channel.stet says what
 
 **Saving and reporting.** These are proved a step at a time, and not as one claim about the threads together.
 - Only a whole frame is passed on to be saved, and one that's given up causes a warning.
+- Frames that differ in id or checksum have different file names. That a frame's file is given that name is only tested.
 - Each frame that's passed on is saved, packed in a parcel or reported as dropped, and only one of those.
 - Parcels go out for delivery one at a time, each once and in order, provided that a saver hands back just the job that it took. It's proved that it does.
 - Delivering a parcel moves into place, saves or reports each of its frames, once and in order, and saves nothing after a failure that it meets or is told of.
@@ -80,10 +82,11 @@ The proofs take the standard library's CRC, checksum, base64 and file calls as g
 ## What's only tested
 - That `encode` reads its files, numbers them and prints the encoder's lines in order, on one thread or several.
 - That `decode` has as many slots as it's asked for, hands all that it reads to the decoder, and passes on each release and loss.
-- That it prints the reports, and what those say.
+- That different frames have different checksums, on made-up weeks of 604,800 frames with one id.
+- That `decode` prints the reports, and what those say.
 - That the saving steps above fit together: that the threads wake, finish and don't panic, that one parcel's failure reaches the later ones, and that a draft has its frame's bytes and name. Tests try that under many orders of the threads, disk faults, signals and a reader that has stalled.
 - Which frame is pushed out, when a stall is reported, that `decode` does exit with 0 when all is well, the other exit codes and `--sync`.
-- That changing, dropping or doubling any one character of a sample line is caught. Other damage passes a 32-bit checksum about once in 4 billion times, and neither checksum stops a forger.
+- That changing, dropping or doubling any one character of a sample line is caught. Other damage passes a line's 32-bit CRC about once in 4 billion times, and neither that nor the frame's checksum stops a forger.
 - That decoding keeps pace with the line, on good input and on the floods in test/floods.py, with up to 256 slots.
 
 The savers' memory is bounded by design, and has only been measured by hand.
