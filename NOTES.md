@@ -1,16 +1,11 @@
 # Notes
 
 ## Open questions
-- **What should happen when more frames are unfinished than there are slots?** The spec asks both for any order and for a fixed number of slots, and no decoder of a stream can give both. Here the frame that has gone longest without a line is given up and reported, and sending it again recovers it once there's room. `--slots` raises the number.
-  - One frame too many can cost most of them, because a frame that was given up starts again at its next line, and pushes out another. With the lines of 4 KiB frames fully shuffled, 64 slots saved all of 64 frames, 16 of 65 and none of 70. Favoring the frames that were never given up would save more, but stale ones could then keep out a frame that's sent again.
-- **How late can a duplicate be?** Fixed memory can't remember every frame. The decoder remembers the last 65,536 that it released or lost, which is as many as one run of `encode` can send. It forgets them when it's restarted. A frame that's lost and then released counts twice.
-- **Does the length limit count the line's ending?** Here it counts the line feed, so a line fits under either reading.
-- **How soon must `decode` stop when a save fails during a backlog?** It reads ahead of its saves, so it stops up to some 2 MB of frames later. Here it saves and names nothing after the frame that failed, decodes the rest of what it has read, reports each later frame that it finishes as dropped, and lists the missing pieces as they stood when it stopped reading.
-- **Must decoding keep pace with any number of slots?** A line that starts a frame can cost a look at every slot. Here that's left as it is, since even 65,536 slots keep pace with 115,200 baud on the machine that was measured. README.md has the figures.
+None.
 
 ## Rules that must always hold
 1. Every line that `encode` prints, header included, fits the length limit.
-2. Decoding those lines in any order, with any duplicates, gives back each frame once and byte for byte, within the limits on slots and late duplicates above, and apart from the chance of two frames with one id and checksum that README.md gives.
+2. Decoding those lines in any order, with any duplicates, gives back each frame once and byte for byte, within the limits on slots and late duplicates below, and apart from the chance of two frames with one id and checksum that README.md gives.
 3. A frame is released only when all of its pieces are there and its checksum matches.
 4. A line that fails its own checksum never changes a slot.
 5. A frame that didn't get through is never dropped in silence, if any good line of it arrived. The exception is one with another frame's id and checksum.
@@ -20,6 +15,7 @@
 9. A line of the old format, with a 32-bit checksum and a CRC that isn't inverted, never changes a slot.
 
 ## Other rules that a user would notice
+- The length limit counts a line's line feed.
 - An empty file is a frame, and takes one line.
 - `encode` stops at the first file that it can't send. The frames before it have been printed whole.
 - `encode` may read a regular file before the earlier ones have been printed. It opens a pipe or a device only in its turn.
@@ -27,16 +23,20 @@
 - `decode` takes CR, LF or both as a line's ending. It ignores blank lines and the spaces around a line. Any other text counts as a damaged line.
 - The last line needs no ending. It's taken when `decode` stops reading, whether at the end of the input, a signal or a failure. If that cuts it short, it counts as damaged.
 - Damaged lines are counted in the reports, but don't by themselves make the exit code 1.
+- When more frames are unfinished than there are slots, the one that has gone longest without a line is given up and reported. Sending it again recovers it once there's room. It starts again at its next line and pushes out another, so one frame too many can cost most of them.
+- The decoder remembers the last 65,536 frames that it released or lost, and drops a duplicate only of those. It forgets them when it's restarted. A frame that's lost and then released takes two of those places.
 - A frame that was given up, and later comes through in full, doesn't make the exit code 1 either, so long as its loss is still remembered.
 - A stalled frame is reported one to two periods after its last line, and once for each stall. It keeps its slot.
 - A frame that's too large for a slot is reported once, with the slot size that it needs.
 - If two good lines disagree about a piece, the first is kept. If the frame's checksum then fails, all its pieces are dropped, so that it can be sent again.
 - Lines of different lengths for one frame don't combine. Each cut takes a slot, and the first to finish frees them all.
 - `decode` makes the folder if it's missing at the start, and replaces a file that has a frame's name. It stops if it can't save a frame or print its name.
+- When a save fails during a backlog, `decode` stops up to some 2 MB of frames later. It saves and names nothing after the frame that failed, decodes the rest of what it has read, reports each later frame that it finishes as dropped, and lists the missing pieces as they stood when it stopped reading.
 - At a signal, `decode` reads no more, and goes on saving what it has read for up to 5 s. If the disk or the reader of its names holds it up longer, it reports the frames that are left as dropped. It ends within about 10 s, and at once at a second Ctrl-C.
 - Input that `decode` hasn't read when a signal or a failure stops it is left unread, and isn't reported. A report that standard error refuses is lost, and doesn't change the exit code.
 - If nobody reads standard error, `decode` waits for it. A signal then ends it as a kill would, so frames that it has read may be neither saved nor reported.
 - A frame's file appears whole or not at all, and files appear in the order that their frames were finished.
 - A read of 32 KiB or more starts a backlog, which lasts until 10 to 20 ms pass without one. During it, a frame may wait 10 ms to be saved, and names are printed up to 64 at a time, after their files are in place. So if printing fails, up to 64 frames are saved but not named.
+- A line that starts a frame may cost a look at every slot, so decoding is slower with very many slots.
 - A frame's printed name is its file's name within the folder. Its hex digits are in lower case, with leading zeros, there and in reports.
 - Files that the old format left in the folder, under names with 8 hex digits, are left alone.
