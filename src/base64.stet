@@ -192,8 +192,10 @@ pub inline fn decode_in_blocks(text: [u8], size: Size, edit out: [u8]) -> Bool {
   proof only_exact_text_is_read(text[..size])
   var at: Size = 0, to: Size = 0
   loop {
-    // The blocks so far are all in the alphabet, and have been decoded.
+    // The blocks so far are all in the alphabet.
     invariant every k in 0..at { is_in_alphabet(text[k]) }
+
+    // They have been decoded.
     invariant every k in 0..to { out[k] == eight_bits(text, k) }
 
     others = decode_block(text[at..at + block_size], edit out[to..to + block_size])

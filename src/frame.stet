@@ -93,11 +93,21 @@ pub proof fn step_is_exact(header: Header, index: Int) {
   spec start = index * header.size / header.count
   spec excess = step * header.count - header.size * (1 << 32)
   prove 0 <= excess < header.count
+
+  // A multiple's excess is less than a whole unit.
   prove 0 <= index * excess < 1 << 32
+
+  // The start is rounded down.
   prove start * header.count <= index * header.size < (start + 1) * header.count
+
+  // A multiple is the exact position and that excess.
   prove index * step * header.count == index * header.size * (1 << 32) + index * excess
+
+  // So it's at the start or after, and short of the next byte.
   prove start * (1 << 32) * header.count <= index * step * header.count
   prove index * step * header.count < (start + 1) * (1 << 32) * header.count
+
+  // The count cancels out.
   prove start * (1 << 32) <= index * step < (start + 1) * (1 << 32)
 }
 

@@ -100,7 +100,6 @@ pub fn write(piece: Piece, edit scratch: [u8], edit out: [u8]) {
   pack_header(piece.header, edit scratch[..size])
   pack_piece(piece.index, piece.bytes, edit scratch[..size])
   seal(edit scratch[..size])
-  prove is_record_of(scratch[..size], piece)
   base64.encode(scratch[..size], edit out[..out.size - 1])
   out[out.size - 1] = '\n'
 }

@@ -30,9 +30,9 @@ proof fn is_standard(bytes: [u8], text: [u8]) {
   if bytes.size <= 3 {
     group_is_standard(bytes, text)
   } else {
-    // Both the spelling and the standard's text come apart after the first group.
+    // The spelling comes apart after the first group.
     spelling_splits(bytes, text)
-    standard_splits(bytes)
+    standard_splits(bytes)  // So does the standard's text.
 
     // The first group is checked directly, and the rest by induction.
     group_is_standard(bytes[..3], text[..4])

@@ -55,9 +55,8 @@ pub proof fn record_makes_a_line(record: [u8], piece: Piece, text: [u8]) {
   require text == codec.base64_encoded(record, base64.unpadded) + ['\n']
   claim is_line_of(text, piece)
 
-  line.record_is_read_back(record, piece)
+  line.record_is_read_back(record, piece)  // This leaves just the line's ending to deal with.
   base64.has_no_spaces(record)
-  prove text[..text.size - 1] == codec.base64_encoded(record, base64.unpadded)
   no_line_ends([], text[..text.size - 1])
 }
 
