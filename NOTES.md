@@ -13,6 +13,10 @@ None.
 7. Decoding keeps pace with the line.
 8. Two frames that differ in id, or in any bit of their checksums, are never taken for one, and neither replaces the other's file.
 9. A line of the old format, with a 32-bit checksum and a CRC that isn't inverted, never changes a slot.
+10. The requests in `decode --ask FILE` name exactly what's missing: the pieces that each unfinished cut lacks, and each remembered frame that was pushed out or failed its checksum, unless it has a slot or came through. A reader never sees FILE half written.
+11. Requests get the same answers in any order, with any duplicates. Given those as printed, barring forgery, the decoder that asked finishes every frame that's answered.
+12. `resend` prints only true pieces of the frame that they name, even if a file changes meanwhile.
+13. Every request and every answer's line fits its length limit.
 
 ## Other rules that a user would notice
 - The length limit counts a line's line feed.
@@ -40,3 +44,14 @@ None.
 - A line that starts a frame may cost a look at every slot, so decoding is slower with very many slots.
 - A frame's printed name is its file's name within the folder. Its hex digits are in lower case, with leading zeros, there and in reports.
 - Files that the old format left in the folder, under names with 8 hex digits, are left alone.
+- A link counts as what it leads to, so `--ask` may name a link to a plain file, and the link stays. FILE's folder has to exist and be writable, though it may be the one that `--out` makes.
+- FILE is replaced at every report, even if nothing has changed. The next period starts once it's written. It's synced only with `--sync`.
+- If FILE can't be written, `decode` still saves what it has read and makes its last report.
+- A frame that came through but couldn't be saved isn't asked for.
+- Lines with one name may disagree about their frame's size. If one is too large for a slot and another's frame is pushed out or fails its checksum, the frame is asked for, and may take one more place among the 65,536.
+- `decode --line-length` limits only the requests, and not the lines that it reads.
+- A request's runs may touch, as 0-0 and 1-1 do. A line of more than 65,536 characters is damaged, for `resend` as for `decode`.
+- `resend` reads each FILE once, after the last request, and answers from what it read. So a FILE may be a pipe.
+- A request for a whole frame overrides only those with the same id as well as the same checksum.
+- A whole frame that would take more than 65,535 lines is skipped, and the report gives the shortest length that would do. For a cut that `encode` couldn't have made, the length that's reported may be over 65,536.
+- An answer that has to be skipped is reported as that, and not as held back, even if it comes after the first `--slots N`.
