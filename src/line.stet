@@ -22,7 +22,7 @@ import ./base64
 import ./frame { Fields, Header, Name, Piece }
 
 const header_size = 17
-const crc_size = 4
+pub const crc_size = 4
 
 // The bytes of a record that aren't the piece's.
 pub const overhead = header_size + crc_size
