@@ -66,6 +66,17 @@ pub fn Assembler.closed_slot(self) -> Slot { @pool.closed_slot() }
 // How many frames were given up, and haven't come through since.
 pub fn Assembler.lost_count(self) -> Int { @ledger.lost_count() }
 
+// The frames that were pushed out or failed their checksums, and have no slot to be finished in.
+pub fn Assembler.wanted_whole(self) -> List<Name> {
+  claim every name: Name {
+    result.has(name) == (@ledger.history.remembered(name) == :lost and not @pool.holds(name))
+  }
+
+  var names = @ledger.history.lost_names()
+  names.retain(name => not @pool.has_slot_for(name))
+  names
+}
+
 // Whether every frame that a piece came for has been released.
 pub fn Assembler.has_released_all(self) -> Bool {
   claim if result {
@@ -79,7 +90,7 @@ pub fn Assembler.has_released_all(self) -> Bool {
 pub spec fn Assembler.news(self, outcome: Outcome) -> (Name, Fate)? {
   match outcome {
     :stored | :ignored => none
-    :too_large(header) => some((header.name, Fate.lost))
+    :too_large(header) => some((header.name, Fate.too_large))
     :released => some((@pool.closed_contents().header.name, Fate.released))
     :mismatched | :evicted => some((@pool.closed_contents().header.name, Fate.lost))
   }
@@ -179,8 +190,8 @@ inline fn place(piece: Piece, edit pool: Pool, edit ledger: Ledger) -> Outcome {
     fate = ledger.history.fate(header.name)
     if fate == :released { return :ignored }
     if header.size > pool.capacity() {
-      if fate == :lost { return :ignored }
-      ledger.note(header.name, :lost)
+      if fate is not none { return :ignored }
+      ledger.note(header.name, :too_large)
       return :too_large(header)
     }
 

@@ -87,6 +87,35 @@ test "a frame that comes through at another line length is no longer missing pie
   expect assembler.open_slots().map(slot => slot.header) == [piece_of("xy", 0).header]
 }
 
+test "a frame that's given up is wanted whole, until it has a slot or comes through" {
+  (first, second) = (piece_of("ab", 0).header.name, piece_of("cd", 0).header.name)
+  var assembler = Assembler(1, 8)
+  expect assembler.add(piece_of("ab", 0)) == :stored and assembler.wanted_whole().is_empty()
+  expect assembler.add(piece_of("cd", 0)) == :evicted and assembler.wanted_whole() == [first]
+  expect assembler.add(Piece { ..piece_of("cd", 1), bytes: "X" }) == :mismatched
+  expect assembler.wanted_whole() == [first, second]
+  expect assembler.add(piece_of("ab", 0)) == :stored and assembler.wanted_whole() == [second]
+  expect assembler.releases(piece_of("ab", 1), "ab") and assembler.wanted_whole() == [second]
+}
+
+test "a frame isn't wanted whole while another cut of it has a slot" {
+  var assembler = Assembler(1, 8)
+  expect assembler.add(piece_of("abcd", 0, count: 4)) == :stored
+  expect assembler.add(piece_of("abcd", 0, count: 2)) == :evicted
+  expect assembler.wanted_whole().is_empty()
+}
+
+test "a frame that's too large isn't wanted, but doesn't hide one of its name that fits" {
+  fitting = piece_of("ab", 0)
+  large = Header { ..fitting.header, size: 3, count: 3 }.piece("abc", 0)
+  var assembler = Assembler(1, 2)
+  expect assembler.add(large) == :too_large(large.header) and assembler.wanted_whole().is_empty()
+  expect assembler.add(fitting) == :stored and assembler.add(piece_of("cd", 0)) == :evicted
+  expect assembler.add(large) == :ignored
+  expect assembler.wanted_whole() == [fitting.header.name] and assembler.lost_count() == 1
+  expect assembler.releases(piece_of("ab", 0, count: 1), "ab") and assembler.lost_count() == 0
+}
+
 type Few = Int where 0 <= it < 4
 
 // The model keeps each unfinished frame's pieces in a list, with the longest wait first.
@@ -122,5 +151,9 @@ test "it matches a simple model" (spare_slots: Few, arrivals: List<(Few, Few)>) 
 
     expect assembler.open_slots().size == waiting.size
     expect assembler.lost_count() == lost.difference(released).size
+    expect assembler.wanted_whole()
+      == lost
+        .filter(gone => not released.has(gone) and waiting.all(entry => entry.0 != gone))
+        .map(gone => piece_of(frames[gone], 0).header.name)
   }
 }

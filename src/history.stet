@@ -13,7 +13,11 @@ import ./frame { Hasher, Name, bucket_count }
 // As many as there are ids, so it covers any one run of the encoder.
 pub const full_size = 65_536
 
-pub type Fate = released | lost
+pub type Fate =
+  | released
+  | lost       // It was pushed out or failed its checksum, so sending it again can recover it.
+  | too_large  // It can't come through, however often it's sent.
+
 pub type Capacity = Int where 1 <= it <= full_size
 
 data Entry { name: Name, fate: Fate, previous: Size }
@@ -50,7 +54,7 @@ pub spec fn History.remembered(self, name: Name) -> Fate? {
 
 // Whether this frame's fate is all that has been learned since `before`.
 pub spec fn History.has_noted(self, before: History, name: Name, fate: Fate) -> Bool {
-  (@added == before.added + [(name, fate)] or (fate is :lost and @added == before.added))
+  (@added == before.added + [(name, fate)] or (fate is not :released and @added == before.added))
     and @remembered(name) == fate
     and every other: Name {
       other == name
@@ -104,6 +108,19 @@ pub fn History.fate(self, name: Name) -> Fate? {
   }
 
   none
+}
+
+// The frames that are remembered as lost, oldest first.
+pub fn History.lost_names(self) -> List<Name> {
+  claim every name: Name { result.has(name) == (@remembered(name) == :lost) }
+
+  var names = List<Name>()
+  for number in max(@count - @ring.size, 0) + 1..@count + 1 {
+    entry = @ring[number % @ring.size]
+    if entry.fate is :lost and @fate(entry.name) == :lost { names.push(entry.name) }
+  }
+
+  names
 }
 
 // The last fate for this frame in `added[from..to]`.

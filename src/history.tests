@@ -24,6 +24,7 @@ test "it answers as a list of the last few entries does" (
       name = crowded_name(i / 3, i % 3)
       expected = added.last_items(capacity).last_where(entry => entry.0 == name)
       expect history.fate(name) == expected.map(entry => entry.1)
+      expect history.lost_names().has(name) == (expected is some((_, :lost)))
     }
   }
 }

@@ -11,9 +11,11 @@ pub type Ledger {
   owed: ProofOnly<SpecSet<Name>> = proof_only(SpecSet<Name>()),
 }
   claim @history.capacity() == history.full_size
-  claim every name: Name { @owed.has(name) == (@history.latest(name) == :lost) }
+  claim every name: Name { @owed.has(name) == is_loss(@history.latest(name)) }
   // A frame is counted twice if it's lost again after it has been forgotten.
   claim @owed.size() <= @losses - @recoveries
+
+spec fn is_loss(fate: Fate?) -> Bool { fate is some(:lost | :too_large) }
 
 pub fn Ledger.new(hasher: Hasher) -> Ledger {
   claim result.history.added.is_empty()
@@ -24,7 +26,7 @@ pub fn Ledger.new(hasher: Hasher) -> Ledger {
 // How many frames were given up, and haven't come through since.
 pub fn Ledger.lost_count(self) -> Int {
   claim if result == 0 {
-    every name: Name { @history.latest(name) != :lost }
+    every name: Name { not is_loss(@history.latest(name)) }
   }
 
   @losses - @recoveries
@@ -35,13 +37,13 @@ pub fn Ledger.note(edit self, name: Name, fate: Fate) {
   proved require @history.remembered(name) != :released
   claim @history.has_noted(old @history, name, fate)
 
-  was_lost = @history.fate(name) == :lost
+  known = @history.fate(name)
+  if known == fate { return }
   match fate {
-    :lost if was_lost => return
-    :lost => @losses = counter.next(@losses)
-    :released => if was_lost { @recoveries = counter.next(@recoveries) }
+    :lost | :too_large => if known is none { @losses = counter.next(@losses) }
+    :released => if known is not none { @recoveries = counter.next(@recoveries) }
   }
 
   @history.add(name, fate)
-  @owed = proof_only(if fate is :lost { @owed.with_key(name) } else { @owed.without(name) })
+  @owed = proof_only(if is_loss(fate) { @owed.with_key(name) } else { @owed.without(name) })
 }

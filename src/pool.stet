@@ -2,7 +2,7 @@
 
 import ./counter
 import ./directory { Directory }
-import ./frame { Fields, Hasher, Header, Piece }
+import ./frame { Fields, Hasher, Header, Name, Piece }
 import ./slot { Contents, Slot, Slots }
 
 // After the last two of these, `closed_slot` has the frame, until the next piece is added.
@@ -50,6 +50,11 @@ pub spec fn Pool.unfinished(self, header: Header) -> Contents? {
   claim if result is some(contents) { contents.header == header and slot.is_in_order(contents) }
 
   @slots.contents[try @numbers.get(header)]
+}
+
+// Whether any cut of this frame has an open slot.
+pub spec fn Pool.holds(self, name: Name) -> Bool {
+  any header: Header { header.name == name and @unfinished(header) is not none }
 }
 
 // What there would be of the piece's frame, with the piece.
@@ -116,6 +121,12 @@ pub fn Pool.closed_slot(self) -> Slot {
   claim result.contents() == @closed_contents() and result.header == @closed_contents().header
 
   @slots.get(@order[@open_count])
+}
+
+pub fn Pool.has_slot_for(self, name: Name) -> Bool {
+  claim result == @holds(name)
+
+  @directory.find(name, open => @slots.get(open).header.name == name) is not none
 }
 
 pub fn Pool.is_empty(self) -> Bool {
@@ -193,7 +204,7 @@ pub fn Pool.close_other_cuts(edit self) {
   }
 
   name = @closed_slot().header.name
-  if @directory.find(name, open => @slots.get(open).header.name == name) is none { return }
+  if not @has_slot_for(name) { return }
   closed_at = @open_count
   for at in reverse 0..closed_at {
     invariant identical(@slots, old @slots) and at <= @open_count <= closed_at
