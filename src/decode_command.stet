@@ -6,10 +6,12 @@ import cores
 import io
 import sockets
 import tasks
+import ./asks
 import ./assembler { Assembler, Outcome }
 import ./channel
 import ./counter
 import ./decoder { Decoder }
+import ./line
 import ./outbox { Outbox }
 import ./report { Reporter }
 import ./savers
@@ -23,13 +25,17 @@ pub data Options {
   slot_size: slot.Capacity = 65_536,  // the largest frame to accept
   report_every: Period = 10s,         // how often to look for frames whose lines have stopped
   sync: Bool,                         // wait for each frame to reach the disk
+  ask: cli.File?,                     // a file to keep the requests in, for all that's still wanted
+  line_length: line.Length = 80,      // the longest request, counting its line feed
 }
 
 pub Options is cli.Cli {
   out as "-o --out FOLDER",
   slots as "--slots N",
   slot_size as "--slot-size BYTES",
-  report_every as "--report-every TIME"
+  report_every as "--report-every TIME",
+  ask as "--ask FILE",
+  line_length as "-l --line-length N"
 }
 
 // A read of this much means that the input has got ahead of the decoder.
@@ -63,10 +69,14 @@ fn decode_all(options: Options) -> u8 {
   // The last report takes in all that was read, so no text is still waiting for its line to end.
   claim before Reporter.last_report(_, reported) { reported.unended.is_empty() }
 
-  // It says that all is well only if every frame was released, and none failed to be saved.
+  // The requests are brought up to date with it.
+  claim after Reporter.last_report(_, _) returned _ { update_requests called }
+
+  // It says that all is well only if every frame was released, and nothing failed to be saved.
   claim if result == 0 {
     Assembler.has_released_all returned true
       and read_all never failed
+      and update_requests never failed
       and last Outbox.first_failure returned none
   }
 
@@ -77,6 +87,12 @@ fn decode_all(options: Options) -> u8 {
   out.stop_savers()
   if out.first_failure() is some(e) { failure = "chunker: {e}" }
   for message in reporter.last_report(decoder) { out.warn(message) }
+  update_requests(decoder.assembler, options) catch e {
+    reason: LogLine = "chunker: {e}"
+    if failure is some(earlier) and earlier != reason { _ = io.report(2, earlier) }
+    failure = reason
+  }
+
   if failure is some(reason) { return io.report(2, reason) }
   if decoder.assembler.has_released_all() { 0 } else { 1 }
 }
@@ -84,6 +100,7 @@ fn decode_all(options: Options) -> u8 {
 // Returns at the end of the input, at a signal, or once a frame couldn't be saved or named.
 fn read_all(edit decoder: Decoder, edit reporter: Reporter, edit out: Outbox, options: Options) {
   io.make_folders(options.out.path())
+  update_requests(decoder.assembler, options)
   var buffer = List.filled(128 * 1024, u8(0))
   var next_report = Clock.monotonic() + options.report_every
   var next_tick = Clock.monotonic(), is_behind = false
@@ -97,7 +114,10 @@ fn read_all(edit decoder: Decoder, edit reporter: Reporter, edit out: Outbox, op
     now = Clock.monotonic()
     if now >= next_report {
       for message in reporter.next_report(decoder) { out.warn(message) }
-      next_report = now + options.report_every
+      update_requests(decoder.assembler, options)
+
+      // Many requests may take longer than a period to write, and reading must get its turn.
+      next_report = Clock.monotonic() + options.report_every
     }
 
     wake = if out.has_savers() { min(next_report, next_tick) } else { next_report }
@@ -116,6 +136,22 @@ fn read_all(edit decoder: Decoder, edit reporter: Reporter, edit out: Outbox, op
       :malformed => fail NoAnswer {}
     }
   }
+}
+
+// A signal doesn't cut this short, since the last report comes after it.
+fn update_requests(assembler: Assembler, options: Options) {
+  path = options.ask?.path() else return
+  tasks.uncanceled(forever, () => {
+    if io.stat(path) is some(stat) and stat.kind != :file {
+      fail io.error(path, if stat.kind is :folder { :is_folder } else { :not_file })
+    }
+
+    io.save_with(
+      path,
+      durable: options.sync,
+      add => asks.write(assembler, options.line_length, add),
+    )
+  })
 }
 
 fn decode(input: [u8], edit decoder: Decoder, edit out: Outbox) {

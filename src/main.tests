@@ -1,9 +1,12 @@
 // These tests run the real main on a simulated machine.
 import sim
 import tasks
-import server/scenarios { CommandResult, read_file, run_command, start_command, write_file }
+import server/scenarios {
+  CommandResult, read_file, read_file_bytes, run_command, start_command, write_file,
+}
 import ./frame { Header, Name, Piece }
 import ./line
+import ./request { Request, Run }
 
 const greeting = "Hello from the pump house, valve 3 is open."
 const greeting_name = "00000-6e38b4bc04f1d21e"
@@ -641,5 +644,132 @@ test "a signal at any point in a backlog's saves loses no frame" (delay: u8) wit
     expect process.stdout() == printed(names) and saved_names() == names
     expect process.stderr()
       == "chunker: frame {greeting_name} is missing 5 of 6 pieces: 2-6\n" + flood_report
+  })
+}
+
+// These lines, and the requests that they lead to, were made by another program.
+const patchy_lines = """
+  AAArAAMAAAADbji0vATx0h5IZWxsbyBmcm9tIHRoZW0ufSs
+  AABkAAkAAAADkvDeWoijwJR4eHh4eHh4eHh4eHh4eHh4eHh4eHh4eHh4eHh4eHh4eHhGi5ys
+  AAAGAAUAAAAGKs3kCqkgAW9jWJzisA
+  AAAYAAQAAAABJ6oOoIxfCJVUYW5rIDIgaXMgYXQgODEgcGVyY2VudC59BiPM
+  rAADAANuOLS8BPHSHgABAAKmGj/u
+  AAAGAAUAAwAGKs3kCqkgAW9zG1BZjw
+  AAAGAAUAAAAGKs3kCqkgAW9jWJzisA
+
+  """
+
+const patchy_requests = """
+  rAAFAAYqzeQKqSABbwABAAK8evKD
+  rAAFAAYqzeQKqSABbwAEAAVTL6AM
+  rAADAABuOLS8BPHSHj+wo9g
+
+  """
+
+test "decode asks for the missing pieces and the frame that was pushed out, and for nothing else"
+    with scenarios {
+  with_tool(() => {
+    command = "decode --out frames --slots 1 --slot-size 64 --ask asks --line-length 31"
+    is_backlog = each(false, true)
+    result =
+      run_command(command, input: if is_backlog { flood + patchy_lines } else { patchy_lines })
+    expect result.exit_code == 1 and result.stdout == "00004-27aa0ea08c5f0895.bin\n"
+    expect result.stderr.contains("dropped {1 + Int(is_backlog)} damaged line")
+    expect read_file("asks") == patchy_requests
+    expect run_command("encode --line-length 200 asks") == CommandResult {
+      stdout: "AABSAAAAAAABl2BGPMzwvHpyQUFGQUFZcXplUUtxU0FCYndBQkFBSzhldktECnJBQUZBQVlxemVRS3FTQUJid0"
+        + "FFQUFWVEw2QU0KckFBREFBQnVPTFM4QlBIU0hqK3dvOWcK40VJSg\n",
+    }
+  })
+}
+
+// The line that asks for one run of the greeting's six pieces.
+fn greeting_request(first: u16, last: u16) -> List<u8> {
+  name = Name { id: 0, checksum: frame.checksum(greeting) }
+  Request { name, count: 6, runs: [Run { first, last }] }.line()
+}
+
+test "the requests are brought up to date at the start, at each report and at a signal"
+    with scenarios {
+  with_tool(() => {
+    lines = greeting_lines()
+    write_file("asks", "stale")
+    process = start_command("decode -o out --ask asks")
+    process.type_text(lines[0])
+    _ = tasks.sleep(9s)
+    expect read_file("asks") == ""
+
+    // The frame hasn't been reported as stalled yet.
+    _ = tasks.sleep(2s)
+    expect read_file_bytes("asks") == greeting_request(1, 5) and process.stderr() == ""
+
+    write_file("asks", "")  // Nothing has changed, but whoever read them has cleared them.
+    _ = tasks.sleep(10s)
+    expect read_file_bytes("asks") == greeting_request(1, 5)
+
+    process.type_text(lines[5].trim_end())
+    _ = tasks.sleep(1s)
+    process.signal(:term)
+    expect process.wait_for_exit(1s) == 143
+    expect read_file_bytes("asks") == greeting_request(1, 4)
+  })
+}
+
+test "the file is empty when nothing is wanted, and may be in the frames' new folder"
+    with scenarios {
+  with_tool(() => {
+    expect run_command("decode -o out --ask out/asks", input: greeting_lines().join(""))
+      == CommandResult { stdout: "{greeting_name}.bin\n" }
+    expect read_file("out/asks") == ""
+  })
+}
+
+test "decode reads nothing if it can't write the requests" with scenarios {
+  with_tool(() => {
+    write_file("folder/other", "")
+    input = greeting_lines().join("")
+    expect run_command("decode -o out --ask folder", input: input)
+      == refusal("\"folder\": it's a folder")
+    expect run_command("decode -o out --ask nowhere/asks", input: input)
+      == refusal("\"nowhere/asks\": no such file or folder")
+  })
+}
+
+test "decode stops when the requests no longer fit on the disk, and still says what's missing"
+    with scenarios {
+  with_tool(() => {
+    process = start_command("decode -o out --ask asks")
+    process.type_text(greeting_lines()[0])
+    _ = tasks.sleep(1s)
+    scenarios.main_host().edit_disk(disk => { disk.free_bytes = 3 })
+    if each(false, true) { process.close_input() }
+    expect process.wait_for_exit(10s) == 2 and read_file("asks") == ""
+    expect process.stderr()
+      == "chunker: frame {greeting_name} is missing 5 of 6 pieces: 2-6\n"
+        + "chunker: \"asks\": the disk is full\n"
+  })
+}
+
+test "if neither a frame nor the requests can be saved, both are reported" with scenarios {
+  with_tool(() => {
+    input = greeting_lines(id: 1)[0] + greeting_lines().join("")
+    write_file("out/other", "")
+    scenarios.main_host().edit_disk(disk => { disk.free_bytes = 3 })
+    result = run_command("decode -o out --ask asks", input: input)
+    expect result.exit_code == 2
+      and result.stderr.lines()[1..] == [
+        "chunker: \"out/{greeting_name}.bin\": the disk is full",
+        "chunker: \"asks\": the disk is full",
+      ]
+  })
+}
+
+test "whatever fails, a reader finds all of the requests or none" with scenarios {
+  with_tool(() => {
+    write_file("asks", "")
+    command = "decode -o out --slots 1 --slot-size 64 --ask asks -l 31"
+    result = simulate(only: [:error, :slow], () => run_command(command, input: patchy_lines))
+    expect read_file("asks") == patchy_requests
+      or (result.exit_code == 2 and read_file("asks") == "")
   })
 }

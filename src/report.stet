@@ -69,11 +69,15 @@ fn missing_pieces(slot: Slot) -> Text {
 }
 
 // Where each run of missing pieces starts and ends.
-fn gaps(slot: Slot) -> List<(Size, Size)> {
+pub fn gaps(slot: Slot) -> List<(Size, Size)> {
   // They cover just the pieces that are missing.
   claim every index in 0..slot.header.count {
     slot.has(index) == every gap in result { index < gap.0 or gap.1 <= index }
   }
+
+  // None is empty, and no two could be joined.
+  claim every gap in result { gap.0 < gap.1 <= slot.header.count }
+  claim every i in 1..result.size { result[i - 1].1 < result[i].0 }
 
   var found = List<(Size, Size)>(), at: Size = 0
   while at < slot.header.count {

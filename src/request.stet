@@ -33,6 +33,10 @@ pub fn are_valid(runs: [Run], count: u16) -> Bool {
     and every at in 1..runs.size { runs[at - 1].last < runs[at].first }
 }
 
+pub spec fn covers(runs: [Run], index: Int) -> Bool {
+  any run in runs { run.first <= index <= run.last }
+}
+
 pub fn Request.whole(name: Name) -> Request { Request { name, count: 0, runs: [] } }
 
 pub fn Request.is_whole(self) -> Bool { @count == 0 }
