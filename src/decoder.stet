@@ -11,7 +11,7 @@ import ./line
 import ./slot { Slot }
 
 // A serial console may end its lines with CR, LF or both.
-const line_endings = ascii_set("\r\n")
+pub const line_endings = ascii_set("\r\n")
 
 pub type Decoder {
   pub readonly assembler: Assembler,

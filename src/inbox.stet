@@ -1,0 +1,77 @@
+// Collects the requests that `resend` reads, and merges them.
+
+import ./counter
+import ./decoder { line_endings }
+import ./frame { Name }
+import ./line
+import ./request { Request, Run, covers }
+
+// The runs are kept in sets, so that duplicates take no memory.
+pub type Inbox {
+  pub readonly damaged_count: Size = 0,
+  runs: Map<(Name, u16), Set<Run>> = Map(),  // By the frame's name and its count of pieces.
+  text: List<u8> = [],                       // The line that's arriving.
+}
+
+pub fn Inbox.new() -> Inbox { Inbox {} }
+
+// Takes the next part of the input. A line counts once it has ended.
+pub fn Inbox.feed(edit self, input: [u8]) {
+  var rest = input
+  loop {
+    end = rest.find_in_or_end(line_endings)
+
+    // One byte too many is enough to refuse a line, so an endless one can't fill the memory.
+    @text.extend(rest[..end].first_items(line.max_length + 1 - @text.size))
+    if end == rest.size { return }
+    @end_line()
+    rest = rest[end + 1..]
+  }
+}
+
+fn Inbox.end_line(edit self) {
+  text = replace(edit @text, [])
+  if text.size <= line.max_length {
+    if text.trim().is_empty() { return }
+    if request.read(text.trim()) is some(asked) { return @add(asked) }
+  }
+
+  @damaged_count = counter.next(@damaged_count)
+}
+
+fn Inbox.add(edit self, asked: Request) {
+  @runs.get_or_insert((asked.name, asked.count), Set()).extend(asked.runs)
+}
+
+// One request for each answer, by id, count and checksum. One for a whole frame overrides those for
+// its pieces.
+pub fn Inbox.merged(self) -> List<Request> {
+  var requests = List<Request>()
+  for (name, count), runs in @runs {
+    if count == 0 or not @runs.has((name, 0)) {
+      requests.push(Request { name, count, runs: joined(runs.keys()) })
+    }
+  }
+
+  requests.sort_by(asked => (asked.name.id, asked.count, asked.name.checksum))
+  requests
+}
+
+// The same pieces, in ascending runs that are as long as they can be.
+fn joined(take runs: List<Run>) -> List<Run> {
+  proved require every run in runs { run.first <= run.last }
+  claim every index: Int { covers(result, index) == covers(old runs, index) }
+  claim every at in 1..result.size { result[at - 1].last + 1 < result[at].first }
+
+  runs.sort_by_int(run => Int(run.first))
+  var longest = List<Run>()
+  for run in runs {
+    if edit longest.last() is some(open) and Int(run.first) <= Int(open.last) + 1 {
+      open.last = max(open.last, run.last)
+    } else {
+      longest.push(run)
+    }
+  }
+
+  longest
+}
