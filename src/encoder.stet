@@ -28,7 +28,7 @@ pub fn max_text_size(size: frame.FrameSize, length: line.Length) -> Int {
   count * line.length_for(size.ceil_div(count))
 }
 
-fn piece_count(size: frame.FrameSize, length: line.Length) -> Int {
+pub fn piece_count(size: frame.FrameSize, length: line.Length) -> Int {
   max(size.ceil_div(max_piece_size(length)), 1)
 }
 
