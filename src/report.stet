@@ -2,6 +2,7 @@
 
 import ./decoder { Decoder }
 import ./frame { Header, Name }
+import ./request { Request }
 import ./slot { Slot }
 
 // A channel that's always on has no end to report at, so this is asked for news at regular times.
@@ -59,6 +60,24 @@ pub fn unsaved(name: Name) -> Text {
 
 pub fn evicted(slot: Slot) -> Text {
   "frame {slot.header.name.text()} was dropped to free a slot, missing {missing_pieces(slot)}"
+}
+
+pub fn too_long(name: Name, length: Int) -> Text {
+  "frame {name.text()} was skipped, because it needs --line-length {length}"
+}
+
+pub fn not_found(asked: Request) -> Text {
+  cut = if asked.is_whole() {
+    ""
+  } else {
+    " and can be cut in {Int(asked.count).with_noun("piece", "pieces")}"
+  }
+
+  "frame {asked.name.text()} was skipped, because no file has its checksum{cut}"
+}
+
+pub fn held_back(count: Size, slots: Int) -> Text {
+  "held back {count.with_noun("answer", "answers")}, to keep to --slots {slots}"
 }
 
 // For example, "3 of 9 pieces: 2, 5-6". Pieces are counted from 1 here, so that their numbers are
