@@ -4,6 +4,7 @@ import cli
 import ./decode_command
 import ./encode_command
 import ./measure_command
+import ./resend_command
 
 // Moves binary frames over a channel that carries only short lines of text.
 type Command =
@@ -11,6 +12,8 @@ type Command =
   | encode(files: List<cli.File>, encode_command.Options)
   // read lines from standard input, and save each frame that they complete
   | decode(decode_command.Options)
+  // read a decoder's requests from standard input, and print the lines that they ask for
+  | resend(files: resend_command.Files, resend_command.Options)
   // time encoding and decoding on this machine, against the channel's rate
   | measure(measure_command.Options)
 
@@ -21,6 +24,7 @@ fn main() -> u8 {
   match command {
     :encode(files, options) => encode_command.run(files, options)
     :decode(options) => decode_command.run(options)
+    :resend(files, options) => resend_command.run(files, options)
     :measure(options) => measure_command.run(options)
   }
 }

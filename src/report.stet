@@ -34,13 +34,12 @@ pub fn Reporter.last_report(edit self, decoder: Decoder) -> List<Text> {
 
 fn Reporter.report(edit self, decoder: Decoder, is_due: fn(Slot) -> Bool) -> List<Text> {
   var messages = decoder.assembler.open_slots().filter(is_due).map(unfinished)
-  damaged = decoder.damaged_count - replace(edit @damaged_count, decoder.damaged_count)
-  if damaged > 0 {
-    messages.push("dropped {damaged.with_noun("damaged line", "damaged lines")}")
-  }
-
+  count = decoder.damaged_count - replace(edit @damaged_count, decoder.damaged_count)
+  if count > 0 { messages.push(damaged(count)) }
   messages
 }
+
+pub fn damaged(count: Int) -> Text { "dropped {count.with_noun("damaged line", "damaged lines")}" }
 
 fn unfinished(slot: Slot) -> Text {
   "frame {slot.header.name.text()} is missing {missing_pieces(slot)}"

@@ -1,0 +1,71 @@
+// `chunker resend`: reads requests from standard input to the end, then reads each file once, and
+// prints the answers.
+
+import cli
+import io
+import ./answer { Source }
+import ./assembler
+import ./frame
+import ./inbox { Inbox }
+import ./line
+import ./plan { Plan }
+import ./report
+
+pub type Files = List<cli.File> where it.size > 0
+
+pub data Options {
+  line_length: line.Length = 80,    // the longest line to print, counting its line feed
+  slots: assembler.SlotCount = 64,  // the most answers to print
+}
+
+pub Options is cli.Cli { line_length as "-l --line-length N", slots as "--slots N" }
+
+type TooLarge { source: Text }
+
+pub fn run(files: Files, options: Options) -> u8 {
+  resend(files, options) catch e {
+    match e {
+      io.Error(reason) => io.report(2, "chunker: {reason}")
+      TooLarge(file) =>
+        io.report(2, "chunker: {file.source} is over {frame.max_size} bytes, the limit for a frame")
+    }
+  }
+}
+
+fn resend(files: [cli.File], options: Options) -> u8 {
+  // Nothing is printed until every file has been read, and no file is read after that.
+  claim before answer.Answer.write(_, _) {
+    read_source.calls.size == files.size and read_source never failed
+  }
+
+  claim read_source.calls.size <= files.size
+
+  // Every answer is held to the length that was given.
+  claim before answer.Answer.write(due, _) { due.length == options.line_length }
+
+  var inbox = Inbox()
+  while io.read_stdin_chunk() is some(chunk) { inbox.feed(chunk) }
+  inbox.feed("\n")  // The last line may have no ending.
+
+  var plan = Plan(inbox.merged(), options.line_length, options.slots)
+  for file in files { plan.offer(read_source(file)) }
+  io.with_stdout(print => for due in plan.answers() { due.write(print) })
+
+  shortfalls = plan.shortfalls()
+  for message in shortfalls { io.print_error("chunker: {message}") }
+  if inbox.damaged_count > 0 {
+    io.print_error("chunker: {report.damaged(inbox.damaged_count)}")
+  }
+
+  if shortfalls.is_empty() { 0 } else { 1 }
+}
+
+fn read_source(file: cli.File) -> Source {
+  input = io.reader(file.path())
+  source = copy input.name
+  bytes = input.read_all(max_bytes: frame.max_size) catch io.Error { reason: :too_large, .. } {
+    fail TooLarge { source }
+  }
+
+  Source(bytes)
+}
