@@ -935,3 +935,28 @@ test "whatever fails, resend prints its answers or exits with 2" with scenarios 
       or (result.exit_code == 2 and expected.stdout.starts_with(result.stdout))
   })
 }
+
+test "a live decoder is supplied by rounds of resend, while another watches its requests"
+    with scenarios {
+  with_sender(() => {
+    lines = run_command("encode -l 35 note tank valve").stdout.lines()
+    process = start_command("decode -o out --slots 1 --ask asks --report-every 1s")
+    process.type_text(printed([lines[0], lines[11], lines[17]]))
+    _ = tasks.sleep(100ms)
+    _ = tasks.map_index(
+      2,
+      task => for _ in 0..if task == 0 { 4 } else { 80 } {
+        _ = tasks.sleep(if task == 0 { 2s } else { 100ms })
+        requests = read_file("asks") else panic("the requests are always there")
+        result = run_command("resend --slots 1 note tank valve", input: requests)
+        expect not result.stderr.contains("damaged")
+        if task == 0 { process.type_text(result.stdout) }
+      },
+    )
+
+    process.close_input()
+    expect process.wait_for_exit(1s) == 0 and read_file("asks") == ""
+    expect process.stdout().lines().map(name => read_file("out/{name}"))
+      == [read_file("valve"), read_file("note"), read_file("tank")]
+  })
+}

@@ -1,3 +1,7 @@
+import random
+import ./asks
+import ./decoder { Decoder }
+import ./encoder
 import ./frame { Name }
 import ./inbox { Inbox }
 import ./request { Run }
@@ -68,4 +72,88 @@ test "it says why each answer was skipped, and how many were held back" {
     "frame {ab} was skipped, because no file has its checksum and can be cut in 3 pieces",
     "held back 2 answers, to keep to --slots 1",
   ]
+}
+
+type FewFrames = List<List<u8>> where it.size <= 8
+
+// What `resend` would do with all that the decoder asks for.
+fn plan_to_supply(
+  decoder: Decoder,
+  files: [List<u8>],
+  length: line.Length,
+  slots: SlotCount,
+) -> Plan {
+  var inbox = Inbox()
+  asks.write(decoder.assembler, length, text => inbox.feed(text))
+  var plan = Plan(inbox.merged(), length, slots)
+  for bytes in files { plan.offer(Source(bytes)) }
+  plan
+}
+
+// Frames are sent at one or two lengths, and their lines are mixed and lost, so that some are
+// pushed out. The sender may have lost a file, and its limits needn't be the decoder's.
+test "the decoder that asked finishes every frame that's answered" (
+  frames: FewFrames,
+  spare_slots: Few,
+  spare_answers: Few,
+  seed: u32,
+) {
+  var rng = random.new(seed), sent = List<List<u8>>()
+  for bytes in frames {
+    id = u16(rng.below(2))
+    for _ in 0..1 + rng.below(2) {
+      encoder.encode(bytes, id, 31 + rng.below(10), text => if rng.below(3) > 0 {
+        sent.push(copy text)
+      })
+    }
+  }
+
+  rng.shuffle(edit sent)
+  var decoder = Decoder(1 + spare_slots, 100)
+  _ = decoder.count_released(sent.flatten())
+
+  files = frames.filter(_ => rng.below(5) > 0)
+  length = 36 + rng.below(10)
+  for _ in 0..=frames.size {
+    answers = plan_to_supply(decoder, files, length, 1 + 2 * spare_answers).answers()
+    var released = Set<Name>()
+    for due in answers {
+      due.write(text => decoder.feed(text, (outcome, closed) => {
+        if outcome is :released {
+          expect files.has(closed.frame())
+          released.add(closed.header.name)
+        }
+      }))
+    }
+
+    expect released == Set.of(answers.map(due => due.header.name))
+  }
+
+  // Each round finished a frame, so nothing that could be answered is left.
+  expect plan_to_supply(decoder, files, length, 1).answers().is_empty()
+}
+
+// Repeating `encode` delivers fewer than ten of these in ten passes.
+test "at 5% loss each way, 100 frames of 4 KiB all come through in a few rounds" {
+  var rng = random.new(each(1, 2, 3)), decoder = Decoder(64, 4096)
+  var released_count = 0, line_count = 0
+  frames = List.filled_by(100, _ => List.filled_by(4096, _ => u8(rng.below(256))))
+  var sent = List<List<u8>>()
+  for id, bytes in frames {
+    encoder.encode(bytes, u16(id), 80, text => sent.push(copy text))
+  }
+
+  first_count = sent.size
+  for _ in 0..10 {
+    line_count += sent.size
+    released_count += decoder.count_released(sent.filter(_ => rng.below(20) > 0).flatten())
+    var inbox = Inbox()
+    asks.write(decoder.assembler, 80, text => if rng.below(20) > 0 { inbox.feed(text) })
+    var plan = Plan(inbox.merged(), 80, 64)
+    for bytes in frames { plan.offer(Source(bytes)) }
+    sent.clear()
+    for due in plan.answers() { due.write(text => sent.push(copy text)) }
+  }
+
+  expect released_count == 100 and line_count < 2 * first_count
 }
