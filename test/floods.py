@@ -33,14 +33,14 @@ def line(frame_id, checksum, count, index=0):
     return base64.b64encode(record + struct.pack(">I", crc)).rstrip(b"=") + b"\n"
 
 
-def check(title, lines, report, report_count, slots=64):
+def check(title, lines, report, report_count, slots=64, options=()):
     """Decodes the lines, which have to cause so many reports with these words in them."""
     with open("lines", "wb") as file:
         size = file.write(b"".join(lines))
 
     before = resource.getrusage(resource.RUSAGE_CHILDREN)
     with open("lines", "rb") as stdin, open("errors", "wb") as stderr:
-        command = [os.environ["PROGRAM"], "decode", "--out", "frames", "--slots", str(slots)]
+        command = [os.environ["PROGRAM"], "decode", "--out", "frames", "--slots", str(slots), *options]
         code = subprocess.run(command, stdin=stdin, stderr=stderr, timeout=120).returncode
     after = resource.getrusage(resource.RUSAGE_CHILDREN)
     pace = size / max(after.ru_utime + after.ru_stime - before.ru_utime - before.ru_stime, 0.001)
@@ -67,6 +67,18 @@ check(
     20_000,
     slots=256,
 )
+
+# Only the frames that are remembered are asked for, besides the one that has the slot.
+check(
+    "each line pushes out a frame, and the requests are written as often as they can be",
+    (line(n % 65_536, n, 2) for n in range(100_000)),
+    "to free a slot",
+    99_999,
+    slots=1,
+    options=["--ask", "asks", "--report-every", "1ms"],
+)
+with open("asks") as requests:
+    assert len(set(requests)) == 1 + 65_536
 
 # A hash that ignored some of a name's bits, or only folded its parts together, would crowd one of these.
 for title, name in [
