@@ -32,12 +32,42 @@ fn requests_for(open: Slot, length: line.Length) -> List<Request> {
     open.has(index) == every asked in result { not request.covers(asked.runs, index) }
   }
 
-  runs = report.gaps(open).map(((from, to)) => Run { first: u16(from), last: u16(to - 1) })
-  runs.chunks(request.max_runs(length)).map(some_runs => Request {
-    name: open.header.name,
-    count: u16(open.header.count),
-    runs: some_runs,
-  })
+  runs = missing_runs(open)
+  most = request.max_runs(length)
+  var requests = List<Request>(), at: Size = 0
+  while at < runs.size {
+    invariant at <= runs.size
+    invariant every asked in requests {
+      asked.name == open.header.name
+        and asked.count == open.header.count
+        and asked.runs.size <= most
+    }
+
+    invariant every index in 0..open.header.count {
+      request.covers(runs[..at], index)
+        == any asked in requests { request.covers(asked.runs, index) }
+    }
+
+    end = min(at + most, runs.size)
+    requests.push(Request {
+      name: open.header.name,
+      count: u16(open.header.count),
+      runs: runs[at..end],
+    })
+
+    at = end
+  }
+
+  requests
+}
+
+fn missing_runs(open: Slot) -> List<Run> {
+  claim every index in 0..open.header.count { open.has(index) == not request.covers(result, index) }
+
+  // No two could be joined.
+  claim every at in 1..result.size { result[at - 1].last + 1 < result[at].first }
+
+  report.gaps(open).map(((from, to)) => Run { first: u16(from), last: u16(to - 1) })
 }
 
 // Lines go out only through here, so that a claim can name the call.

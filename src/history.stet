@@ -116,6 +116,13 @@ pub fn History.lost_names(self) -> List<Name> {
 
   var names = List<Name>()
   for number in max(@count - @ring.size, 0) + 1..@count + 1 {
+    invariant every name in names { @remembered(name) == :lost }
+    invariant every name: Name {
+      names.has(name)
+        or @remembered(name) != :lost
+        or last_fate(name, @added, max(@count - @ring.size, 0), number - 1) != :lost
+    }
+
     entry = @ring[number % @ring.size]
     if entry.fate is :lost and @fate(entry.name) == :lost { names.push(entry.name) }
   }

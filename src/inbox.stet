@@ -12,6 +12,14 @@ pub type Inbox {
   runs: Map<(Name, u16), Set<Run>> = Map(),  // By the frame's name and its count of pieces.
   text: List<u8> = [],                       // The line that's arriving.
 }
+  claim every key, runs in @runs {
+    every run in runs { run.first <= run.last < key.1 }
+  }
+
+// Whether any request so far is for this piece.
+pub spec fn Inbox.wants(self, name: Name, count: u16, index: Int) -> Bool {
+  @runs.get((name, count)) is some(runs) and any run in runs { run.first <= index <= run.last }
+}
 
 pub fn Inbox.new() -> Inbox { Inbox {} }
 
@@ -40,12 +48,25 @@ fn Inbox.end_line(edit self) {
 }
 
 fn Inbox.add(edit self, asked: Request) {
+  // A request adds just its own pieces, so order and duplicates make no difference to those.
+  claim every name: Name, count: u16, index: Int {
+    @wants(name, count, index)
+      == ((old self).wants(name, count, index)
+        or (name == asked.name and count == asked.count and covers(asked.runs, index)))
+  }
+
   @runs.get_or_insert((asked.name, asked.count), Set()).extend(asked.runs)
 }
 
 // One request for each answer, by id, count and checksum. One for a whole frame overrides those for
 // its pieces.
 pub fn Inbox.merged(self) -> List<Request> {
+  claim every asked in result {
+    every index: Int {
+      covers(asked.runs, index) == @wants(asked.name, asked.count, index)
+    }
+  }
+
   var requests = List<Request>()
   for (name, count), runs in @runs {
     if count == 0 or not @runs.has((name, 0)) {
@@ -65,7 +86,11 @@ fn joined(take runs: List<Run>) -> List<Run> {
 
   runs.sort_by_int(run => Int(run.first))
   var longest = List<Run>()
-  for run in runs {
+  for at, run in runs {
+    invariant every index: Int { covers(longest, index) == covers(runs[..at], index) }
+    invariant every i in 1..longest.size { longest[i - 1].last + 1 < longest[i].first }
+    invariant if longest.last() is some(open) { at > 0 and open.first <= runs[at - 1].first }
+
     if edit longest.last() is some(open) and Int(run.first) <= Int(open.last) + 1 {
       open.last = max(open.last, run.last)
     } else {
