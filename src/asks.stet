@@ -1,6 +1,7 @@
 // The requests for all that a decoder still wants.
 
 import ./assembler { Assembler }
+import ./frame { Name }
 import ./line
 import ./report
 import ./request { Request, Run }
@@ -12,11 +13,65 @@ pub fn write<E>(assembler: Assembler, length: line.Length, emit: fn([u8]) fails 
   // Every line fits, line feed included.
   claim before send(asked, _) { request.length_for(asked.runs.size) <= length }
 
-  for open in assembler.open_slots() {
-    for asked in requests_for(open, length) { send(asked, emit) }
+  // It asks for nothing that isn't missing.
+  claim before send(asked, _) {
+    if asked.is_whole() {
+      assembler.ledger.history.remembered(asked.name) == :lost
+        and not assembler.pool.holds(asked.name)
+    } else {
+      any open in assembler.open_slots() { asks_only_what_is_missing(asked, open) }
+    }
   }
 
-  for name in assembler.wanted_whole() { send(Request.whole(name), emit) }
+  // It leaves nothing out.
+  claim if succeeds {
+    (every open in assembler.open_slots() { has_asked_for_pieces(open) })
+      and every name in assembler.wanted_whole() { has_asked_for_whole(name) }
+  }
+
+  slots = assembler.open_slots()
+  for done, open in slots {
+    invariant every earlier in slots[..done] { has_asked_for_pieces(earlier) }
+
+    requests = requests_for(open, length)
+    for at, asked in requests {
+      invariant every earlier in slots[..done] { has_asked_for_pieces(earlier) }
+      invariant every earlier in requests[..at] {
+        any send(sent, _) returned _ { sent == earlier }
+      }
+
+      send(asked, emit)
+    }
+  }
+
+  names = assembler.wanted_whole()
+  for done, name in names {
+    invariant every open in slots { has_asked_for_pieces(open) }
+    invariant every earlier in names[..done] { has_asked_for_whole(earlier) }
+
+    send(Request.whole(name), emit)
+  }
+}
+
+spec fn is_for(asked: Request, open: Slot) -> Bool {
+  asked.name == open.header.name and asked.count == open.header.count
+}
+
+spec fn asks_only_what_is_missing(asked: Request, open: Slot) -> Bool {
+  is_for(asked, open) and every index in 0..open.header.count {
+    not (open.has(index) and request.covers(asked.runs, index))
+  }
+}
+
+spec fn has_asked_for_pieces(open: Slot) -> Bool {
+  every index in 0..open.header.count {
+    open.has(index)
+      or any send(sent, _) returned _ { is_for(sent, open) and request.covers(sent.runs, index) }
+  }
+}
+
+spec fn has_asked_for_whole(name: Name) -> Bool {
+  any send(sent, _) returned _ { sent.is_whole() and sent.name == name }
 }
 
 // Each request but the last has as many runs as fit.

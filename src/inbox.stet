@@ -21,6 +21,11 @@ pub spec fn Inbox.wants(self, name: Name, count: u16, index: Int) -> Bool {
   @runs.get((name, count)) is some(runs) and any run in runs { run.first <= index <= run.last }
 }
 
+// Whether this cut, or with a count of 0 the whole frame, was asked for and isn't overridden.
+spec fn Inbox.is_due(self, name: Name, count: u16) -> Bool {
+  @runs.has((name, count)) and (count == 0 or not @runs.has((name, 0)))
+}
+
 pub fn Inbox.new() -> Inbox { Inbox {} }
 
 // Takes the next part of the input. A line counts once it has ended.
@@ -48,6 +53,10 @@ fn Inbox.end_line(edit self) {
 }
 
 fn Inbox.add(edit self, asked: Request) {
+  claim every key: (Name, u16) {
+    @runs.has(key) == ((old @runs).has(key) or key == (asked.name, asked.count))
+  }
+
   // A request adds just its own pieces, so order and duplicates make no difference to those.
   claim every name: Name, count: u16, index: Int {
     @wants(name, count, index)
@@ -67,8 +76,21 @@ pub fn Inbox.merged(self) -> List<Request> {
     }
   }
 
+  // Nothing is left out, unless it's overridden.
+  claim every asked in result { @is_due(asked.name, asked.count) }
+  claim every key, _ in @runs {
+    not @is_due(key.0, key.1) or any asked in result { (asked.name, asked.count) == key }
+  }
+
   var requests = List<Request>()
   for (name, count), runs in @runs {
+    invariant every asked in requests { @is_due(asked.name, asked.count) }
+    invariant every key, _ in @runs {
+      _rest.has(key)
+        or not @is_due(key.0, key.1)
+        or any asked in requests { (asked.name, asked.count) == key }
+    }
+
     if count == 0 or not @runs.has((name, 0)) {
       requests.push(Request { name, count, runs: joined(runs.keys()) })
     }
