@@ -1,6 +1,6 @@
 # chunker
 
-Moves binary frames over a channel that carries only short lines of text, such as a serial console, a paging link or a chat relay. `encode` cuts each frame into checksummed lines. `decode` takes them in any order, drops duplicates and damaged lines, and puts each frame together in one of a fixed number of slots.
+Moves binary frames over a channel that carries only short lines of text, such as a serial console, a paging link or a chat relay. `encode` cuts each frame into checksummed lines. `decode` takes them in any order, drops duplicates and damaged lines, and puts each frame together in one of a fixed number of slots. It can ask for what it lacks, and `resend` sends just that.
 
 Build it with `stet release -o out/chunker`, and put out/ on your PATH.
 
@@ -14,6 +14,36 @@ Build it with `stet release -o out/chunker`, and put out/ on your PATH.
     $ cmp note frames/00000-6e38b4bc04f1d21e.bin
     $ sed 2d lines | chunker decode --out frames
     chunker: frame 00000-6e38b4bc04f1d21e is missing 1 of 3 pieces: 2
+
+## Sending again only what's missing
+Here is a full round, in which the second line is lost. A decoder forgets its pieces when it exits, so the second one is given all the lines that were heard.
+
+    $ printf 'Hello from the pump house, valve 3 is open.' > note
+    $ chunker encode -l 50 note | sed 2d > heard
+    $ chunker decode --out saved --ask asks -l 50 < heard
+    chunker: frame 00000-6e38b4bc04f1d21e is missing 1 of 3 pieces: 2
+    $ cat asks
+    rAAAAANuOLS8BPHSHgABAAEd2csZ
+    $ chunker resend -l 50 note < asks | tee -a heard
+    AAArAAAAAQADbji0vATx0h4gcHVtcCBob3VzZSwgdj5CWmE
+    $ chunker decode --out saved --ask asks -l 50 < heard
+    00000-6e38b4bc04f1d21e.bin
+    $ cmp note saved/00000-6e38b4bc04f1d21e.bin
+    $ wc -c < asks
+    0
+
+To keep a live decoder supplied, leave its input open, and run `resend` once for each round of requests, until there are none. Here a pipe stands for the channel, and the file for the way back.
+
+    $ supply() { while sleep 3 && test -s wanted; do chunker resend -l 50 note < wanted; done; }
+    $ send() { chunker encode -l 50 note | sed 2d; supply; }
+    $ send | chunker decode --out live --ask wanted --report-every 500ms 2> reports
+    00000-6e38b4bc04f1d21e.bin
+
+- Open the file afresh for each round, since the decoder replaces it. If the requests come back over a channel, end `resend`'s input after each round, since it answers only then.
+- Between rounds, wait for the answers to arrive, and then for one `--report-every`. Sooner than that, you'd be asked for lines that are already on their way.
+- Lost requests and answers are asked for again in the next round. Go on if `resend` exits with 1 for answers that it held back. One that it skipped will be asked for until you supply the file or the length that it needs.
+- Give `resend` a `--line-length` no shorter than `encode` had, and no more `--slots` than the decoder has, so that a round's frames don't push each other out when lines are lost.
+- The decoder can't ask for a frame whose lines were all lost, so an empty file doesn't mean that everything has arrived. Run `encode` again for such a frame.
 
 ## Commands
 
@@ -30,8 +60,17 @@ Build it with `stet release -o out/chunker`, and put out/ on your PATH.
 - `--slot-size BYTES` is the largest frame, 65,536 by default. The slots and about 2 MB of tables are set aside at the start, and take up memory once they're used. If the system refuses that much, it exits with 102.
 - `--report-every TIME` is how often it looks for frames whose lines have stopped, 10s by default. It also reports at the end of the input, and when a signal stops it.
 - `--sync` waits for each frame to reach the disk. Without it, decoding is faster, but a power cut can leave the newest files incomplete. With it, a slow disk may not keep pace with many short frames.
+- `--ask FILE` keeps the requests for all that's still wanted in FILE, which is empty if nothing is. It's replaced whole at the start, every `--report-every` and with the last report. First come the missing pieces of each unfinished frame. Then each remembered frame that was pushed out or failed its checksum is asked for whole, unless it has a slot or came through. One that's too large for a slot isn't asked for. If FILE isn't a plain file or can't be written, `decode` stops.
+- `--line-length N` is the limit for those requests, as in `encode`. Their format is at the top of src/request.stet. To `decode` itself, a request is a damaged line.
 - While it has a backlog of input, and without `--sync`, up to three more threads save the frames, in order. They use up to 3 MB, some 40 open files, and hidden folders named .drafts-… in FOLDER, which a kill or a power cut can leave behind. Those are safe to remove when no decoder is running.
 - It exits with 1 if a frame that it saw a good line of didn't come through. It can't know of a frame whose lines were all lost or damaged.
+
+**`chunker resend FILE...`** reads requests from standard input to the end, and then prints the answers. It finds each frame among the files by its checksum, and takes the id and the cut from the request. Other text is reported as damaged, and doesn't change the exit code.
+- Requests for one cut of a frame merge into one answer, which has each wanted piece once, in order. A request for the whole frame overrides them, and gets the lines of `encode`.
+- Answers of pieces come first, and then whole frames. Each group goes by the order of the files, then by id, then by count of pieces. Identical files count as the first.
+- `--line-length N` is the limit, as in `encode`. An answer is skipped and reported if its cut's longest line wouldn't fit, or if no file can be cut as asked.
+- `--slots N` answers are printed, 64 by default, and it reports how many more it held back. Skipped ones don't count. It holds those answers' files in memory, so 64 of the largest take about 550 MB.
+- It exits with 1 if it skipped or held back anything. If a file can't be read or is over 8 MiB, it exits with 2 and prints no line.
 
 **`chunker measure --baud N`** times encoding and decoding on this machine, apart from saving, and exits with 1 if either is slower than the line. On one x86-64 core, with lines of 80, encoding ran at 1.5 to 2.5 GB/s and decoding at 1.3 to 2.2, in order or shuffled. A line at 115,200 baud carries 0.00001 GB/s.
 
@@ -47,6 +86,8 @@ slow/backlog.py times a backlog of 40,000 frames, 367 MB in all, in lines of 80 
 | Decode 200 shuffled frames at a time, with duplicates and damage | 1.4 s | 21 MB |
 
 Input that's made to be costly decodes more slowly. The worst that's known, in which each short line starts a frame and pushes another out, goes at about 3 MB/s with 64 slots. Such a line can cost a look at every slot, so that falls to about 1.3 MB/s with 1,024 slots, and 0.07 MB/s with 65,536. Names can't be chosen to crowd the hash tables, because each run draws its own hash.
+
+With `--ask`, each report also writes out all the requests. That takes about 30 ms for 65,536 lost frames, and 0.15 s for the most that 64 slots can lack, which is 2 million runs of pieces. It adds about 1 MB of memory.
 
 ## What's proved
 These are about the code that runs, batches included. src/channel.stet says what a text's lines carry, and both the encoder and the decoder are proved against it. To the decoder's proofs, two frames with the same id and checksum are one frame, so they don't rule out the small chance that's given under `encode`.
@@ -77,6 +118,14 @@ These are about the code that runs, batches included. src/channel.stet says what
 - Delivering a parcel moves into place, saves or reports each of its frames, once and in order, and saves nothing after a failure that it meets or is told of.
 - `decode` exits with 0 only if every frame that a good line came for was released, and no failure was noted in reading or saving.
 
+**Asking and answering**
+- The requests that are made name every missing piece of each open slot, and every frame that's remembered as pushed out or failed and has no slot. They name nothing else, and each fits the length that's given.
+- A request's line is read back as that request, and only a line in that format is read as one. It's never read as a piece.
+- Whatever their order or duplicates, merged requests want just the pieces that some request did, apart from those that a whole frame overrides.
+- An answer has each piece that its request wants, once and in order, or all the pieces that `encode` would print. Each line fits `--line-length`, and is a true piece of bytes that have the checksum that it names.
+- Given the frame's bytes, a request is refused only if there's no such cut or its longest line wouldn't fit.
+- `resend` reads all its files before it prints an answer, and none after.
+
 The proofs take the standard library's CRC, checksum, base64 and file calls as given.
 
 ## What's only tested
@@ -85,8 +134,11 @@ The proofs take the standard library's CRC, checksum, base64 and file calls as g
 - That different frames have different checksums, on made-up weeks of 604,800 frames with one id.
 - That `decode` prints the reports, and what those say.
 - That the saving steps above fit together: that the threads wake, finish and don't panic, that one parcel's failure reaches the later ones, and that a draft has its frame's bytes and name. Tests try that under many orders of the threads, disk faults, signals and a reader that has stalled.
+- That the requests reach the `--ask` file whole, on time, in their order and in as few lines as possible.
+- How `resend` splits its input into lines, which files and answers it picks, their order, its reports and its exit codes. Tests compare the picking with a simple model, for requests in different orders and with duplicates.
+- That the decoder which asked finishes every frame that's answered, on random frames, losses and limits.
 - Which frame is pushed out, when a stall is reported, that `decode` does exit with 0 when all is well, the other exit codes and `--sync`.
 - That changing, dropping or doubling any one character of a sample line is caught. Other damage passes a line's 32-bit CRC about once in 4 billion times, and neither that nor the frame's checksum stops a forger.
 - That decoding keeps pace with the line, on good input and on the floods in test/floods.py, with up to 256 slots.
 
-The savers' memory is bounded by design, and has only been measured by hand.
+The memory for the savers and for writing requests is bounded by design, and has only been measured by hand.
