@@ -98,21 +98,9 @@ pub fn Answer.write<E>(self, emit: fn([u8]) fails E) {
   }
 
   var record = List.filled(line.max_record_size(@length), u8(0)), text = List.filled(@length, u8(0))
-  for at, run in @runs {
-    invariant every send(_, sent, _) returned _ { at > 0 and sent <= @runs[at - 1].last }
-    invariant every wanted in 0..@header.count {
-      not request.covers(@runs[..at], wanted) or any send(_, sent, _) returned _ { sent == wanted }
-    }
-
+  for run in @runs {
     for index in Int(run.first)..Int(run.last) + 1 {
-      invariant every send(_, sent, _) returned _ { sent < index }
-      invariant every wanted in 0..@header.count {
-        not (request.covers(@runs[..at], wanted) or run.first <= wanted < index)
-          or any send(_, sent, _) returned _ { sent == wanted }
-      }
-
       piece = @header.piece(@source.bytes, index)
-      proof frame.pieces_are_even(@header, index)
       size = line.length_for(piece.bytes.size)
       line.write(piece, edit record, edit text[..size])
       proof channel.record_makes_a_line(

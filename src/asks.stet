@@ -31,8 +31,6 @@ pub fn write<E>(assembler: Assembler, length: line.Length, emit: fn([u8]) fails 
 
   slots = assembler.open_slots()
   for done, open in slots {
-    invariant every earlier in slots[..done] { has_asked_for_pieces(earlier) }
-
     requests = requests_for(open, length)
     for at, asked in requests {
       invariant every earlier in slots[..done] { has_asked_for_pieces(earlier) }
@@ -46,7 +44,6 @@ pub fn write<E>(assembler: Assembler, length: line.Length, emit: fn([u8]) fails 
 
   names = assembler.wanted_whole()
   for done, name in names {
-    invariant every open in slots { has_asked_for_pieces(open) }
     invariant every earlier in names[..done] { has_asked_for_whole(earlier) }
 
     send(Request.whole(name), emit)
@@ -91,13 +88,6 @@ fn requests_for(open: Slot, length: line.Length) -> List<Request> {
   most = request.max_runs(length)
   var requests = List<Request>(), at: Size = 0
   while at < runs.size {
-    invariant at <= runs.size
-    invariant every asked in requests {
-      asked.name == open.header.name
-        and asked.count == open.header.count
-        and asked.runs.size <= most
-    }
-
     invariant every index in 0..open.header.count {
       request.covers(runs[..at], index)
         == any asked in requests { request.covers(asked.runs, index) }

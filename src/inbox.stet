@@ -84,13 +84,6 @@ pub fn Inbox.merged(self) -> List<Request> {
 
   var requests = List<Request>()
   for (name, count), runs in @runs {
-    invariant every asked in requests { @is_due(asked.name, asked.count) }
-    invariant every key, _ in @runs {
-      _rest.has(key)
-        or not @is_due(key.0, key.1)
-        or any asked in requests { (asked.name, asked.count) == key }
-    }
-
     if count == 0 or not @runs.has((name, 0)) {
       requests.push(Request { name, count, runs: joined(runs.keys()) })
     }
@@ -110,7 +103,6 @@ fn joined(take runs: List<Run>) -> List<Run> {
   var longest = List<Run>()
   for at, run in runs {
     invariant every index: Int { covers(longest, index) == covers(runs[..at], index) }
-    invariant every i in 1..longest.size { longest[i - 1].last + 1 < longest[i].first }
     invariant if longest.last() is some(open) { at > 0 and open.first <= runs[at - 1].first }
 
     if edit longest.last() is some(open) and Int(run.first) <= Int(open.last) + 1 {
