@@ -4,11 +4,11 @@
 None.
 
 ## Rules that must always hold
-1. Every line that `encode` prints, header included, fits the length limit.
-2. Decoding those lines in any order, with any duplicates, gives back each frame once and byte for byte, within the limits on slots and late duplicates below, and apart from the chance of two frames with one id and checksum that README.md gives.
+1. Every line that `encode` prints, prefix and header included, fits the length limit.
+2. Decoding those lines with the same prefix, in any order, with any duplicates, gives back each frame once and byte for byte, within the limits on slots and late duplicates below, and apart from the chance of two frames with one id and checksum that README.md gives.
 3. A frame is released only when all of its pieces are there and its checksum matches.
 4. A line that fails its own checksum never changes a slot.
-5. A frame that didn't get through is never dropped in silence, if any good line of it arrived. The exception is one with another frame's id and checksum.
+5. A frame that didn't get through is never dropped in silence, if any good line of it arrived, with the prefix if there is one. The exception is one with another frame's id and checksum.
 6. Nothing that comes down the line can crash the decoder or make its memory grow past a fixed size.
 7. Decoding keeps pace with the line.
 8. Two frames that differ in id, or in any bit of their checksums, are never taken for one, and neither replaces the other's file.
@@ -16,10 +16,12 @@ None.
 10. The requests in `decode --ask FILE` name exactly what's missing: the pieces that each unfinished cut lacks, and each remembered frame that was pushed out or failed its checksum, unless it has a slot or came through. A reader never sees FILE half written.
 11. Requests get the same answers in any order, with any duplicates. Given those as printed, barring forgery, the decoder that asked finishes every frame that's answered.
 12. `resend` prints only true pieces of the frame that they name, even if a file changes meanwhile.
-13. Every request and every answer's line fits its length limit.
+13. Every request and every answer's line fits its length limit, prefix included.
+14. With `--prefix`, a line without it never changes a slot or an answer, and isn't counted as damaged.
 
 ## Other rules that a user would notice
-- The length limit counts a line's line feed.
+- The length limit counts a line's line feed, and each byte of its prefix. A prefix that leaves fewer than 31 gives exit code 2 before anything is read or written, except in `decode` without `--ask`, which writes no lines.
+- A prefix may start with a dash, and needn't be UTF-8.
 - An empty file is a frame, and takes one line.
 - `encode` stops at the first file that it can't send. The frames before it have been printed whole.
 - `encode` may read a regular file before the earlier ones have been printed. It opens a pipe or a device only in its turn.
@@ -50,8 +52,8 @@ None.
 - A frame that came through but couldn't be saved isn't asked for.
 - Lines with one name may disagree about their frame's size. If one is too large for a slot and another's frame is pushed out or fails its checksum, the frame is asked for, and may take one more place among the 65,536.
 - `decode --line-length` limits only the requests, and not the lines that it reads.
-- A request's runs may touch, as 0-0 and 1-1 do. A line of more than 65,536 characters is damaged, for `resend` as for `decode`.
+- A request's runs may touch, as 0-0 and 1-1 do. A line of more than 65,536 characters is damaged, for `resend` as for `decode`. With `--prefix`, only those after it count, and any number may come before it.
 - `resend` reads each FILE once, after the last request, and answers from what it read. So a FILE may be a pipe.
 - A request for a whole frame overrides only those with the same id as well as the same checksum.
-- A whole frame that would take more than 65,535 lines is skipped, and the report gives the shortest length that would do. For a cut that `encode` couldn't have made, the length that's reported may be over 65,536.
+- A whole frame that would take more than 65,535 lines is skipped, and the report gives the shortest length that would do. For a cut that `encode` couldn't have made, the length that's reported may be over 65,536. A reported length counts the prefix, which can take it over that too.
 - An answer that has to be skipped is reported as that, and not as held back, even if it comes after the first `--slots N`.
