@@ -1,4 +1,5 @@
 import ./frame { Name }
+import ./layout { Layout }
 
 type ShortLength = Int where line.min_length <= it <= 100
 
@@ -11,7 +12,7 @@ fn answer_lines(bytes: [u8], count: u16, runs: [Run], length: line.Length) -> Li
 
 fn encoded_lines(bytes: [u8], length: line.Length) -> List<List<u8>> {
   var lines = List<List<u8>>()
-  encoder.encode(bytes, 7, length, text => lines.push(copy text))
+  encoder.encode(bytes, 7, Layout(length), text => lines.push(copy text))
   lines
 }
 

@@ -1,13 +1,14 @@
 import crc
 import random
 import ./encoder
+import ./layout { Layout }
 
 type ShortLength = Int where line.min_length <= it <= 100
 type FewFrames = List<List<u8>> where it.size <= 8
 
 fn lines_of(bytes: [u8], id: u16 = 0, length: line.Length = 80) -> List<List<u8>> {
   var lines = List<List<u8>>()
-  encoder.encode(bytes, id, length, text => lines.push(copy text))
+  encoder.encode(bytes, id, Layout(length), text => lines.push(copy text))
   lines
 }
 
@@ -110,7 +111,7 @@ test "a week of different frames with one id all come through, each under a name
       concat([u32(second).be_bytes(), List.filled_by(rng.below(90), _ => u8(rng.below(256)))])
     }
 
-    encoder.encode(bytes, 0, 80, text => {
+    encoder.encode(bytes, 0, Layout(80), text => {
       decoder.feed(text, (outcome, closed) => {
         expect outcome == :released and closed.frame() == bytes
         _ = names.add(closed.header.name.text())

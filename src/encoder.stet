@@ -8,6 +8,7 @@ import codec
 import ./base64
 import ./channel
 import ./frame { Header, Name, Piece }
+import ./layout { Layout }
 import ./line
 
 // Lines are made a batch at a time, of about this many bytes, which stay in the nearest cache.
@@ -23,9 +24,9 @@ pub fn max_frame_size(length: line.Length) -> frame.FrameSize {
 }
 
 // The most text that the lines of a frame of this size can come to.
-pub fn max_text_size(size: frame.FrameSize, length: line.Length) -> Int {
-  count = piece_count(size, length)
-  count * line.length_for(size.ceil_div(count))
+pub fn max_text_size(size: frame.FrameSize, layout: Layout) -> Int {
+  count = piece_count(size, layout.room())
+  count * (layout.prefix.size + line.length_for(size.ceil_div(count)))
 }
 
 pub fn piece_count(size: frame.FrameSize, length: line.Length) -> Int {
@@ -39,25 +40,28 @@ pub spec fn header_for(bytes: [u8], id: u16, length: line.Length) -> Header? {
   Header { name: Name { id, checksum: frame.checksum(bytes) }, size: bytes.size, count }
 }
 
-// Passes each of the frame's lines to `emit`, in order and with its line feed. It makes as few
-// lines as the length allows.
-pub simd fn encode<E>(bytes: [u8], id: u16, length: line.Length, emit: fn([u8]) fails E) {
-  // Every line fits, header and line feed included.
-  claim before send(text, _) { text.size <= length }
+// Passes each of the frame's lines to `emit`, in order and with its prefix and its line feed. It
+// makes as few lines as the layout allows.
+pub simd fn encode<E>(bytes: [u8], id: u16, layout: Layout, emit: fn([u8]) fails E) {
+  // Every line has the prefix, and fits with that, its header and its line feed included.
+  claim before Layout.write(used, text, _) {
+    used == layout and layout.prefix.size + text.size <= layout.length
+  }
 
   // The lines carry the frame's pieces, each once and in order, as the decoder will read them.
-  claim before send(text, _) {
-    header_for(bytes, id, length) is some(header)
-      and send.calls.size < header.count
-      and channel.is_line_of(text, header.piece(bytes, send.calls.size))
+  claim before Layout.write(_, text, _) {
+    header_for(bytes, id, layout.room()) is some(header)
+      and Layout.write.calls.size < header.count
+      and channel.is_line_of(text, header.piece(bytes, Layout.write.calls.size))
   }
 
   claim if succeeds {
-    header_for(bytes, id, length) is some(header) and send.calls.size == header.count
+    header_for(bytes, id, layout.room()) is some(header) and Layout.write.calls.size == header.count
   }
 
-  claim (fails TooLarge) == (header_for(bytes, id, length) is none)
+  claim (fails TooLarge) == (header_for(bytes, id, layout.room()) is none)
 
+  length = layout.room()
   if bytes.size > max_frame_size(length) { fail TooLarge { max_size: max_frame_size(length) } }
 
   header = Header {
@@ -79,7 +83,7 @@ pub simd fn encode<E>(bytes: [u8], id: u16, length: line.Length, emit: fn([u8]) 
 
   step = header.step()
   var start = 0
-  prove header_for(bytes, id, length) == header
+  prove header_for(bytes, id, layout.room()) == header
   for i in 0..batch_size {
     invariant every done in 0..i { has_header(cell_at(cells, done, cell_size), header) }
 
@@ -89,7 +93,7 @@ pub simd fn encode<E>(bytes: [u8], id: u16, length: line.Length, emit: fn([u8]) 
   }
 
   for first in 0..header.count by batch_size {
-    invariant start == header.start(first) and send.calls.size == first
+    invariant start == header.start(first) and Layout.write.calls.size == first
     invariant have_header(cells, cell_size, batch_size, header)
 
     count = min(batch_size, header.count - first)
@@ -162,7 +166,7 @@ pub simd fn encode<E>(bytes: [u8], id: u16, length: line.Length, emit: fn([u8]) 
     }
 
     for i in 0..count {
-      invariant send.calls.size == first + i
+      invariant Layout.write.calls.size == first + i
 
       proof cell_makes_a_line(
         cell_at(text, i, text_size),
@@ -170,7 +174,7 @@ pub simd fn encode<E>(bytes: [u8], id: u16, length: line.Length, emit: fn([u8]) 
         sizes[i],
         header.piece(bytes, first + i),
       )
-      send(text.chunk(i, text_size)[..base64.text_size(sizes[i]) + 1], emit)
+      layout.write(text.chunk(i, text_size)[..base64.text_size(sizes[i]) + 1], emit)
     }
   }
 }
@@ -192,6 +196,3 @@ inline fn seal(edit cell: [u8], size: Size, piece: ProofOnly<Piece>) {
 
   line.seal(edit cell[..size])
 }
-
-// Lines go out only through here, so that a claim can name the call.
-fn send<E>(text: [u8], emit: fn([u8]) fails E) { emit(text) }

@@ -2,7 +2,7 @@ import codec
 
 fn lines_of(bytes: [u8], length: line.Length) -> List<List<u8>> {
   var lines = List<List<u8>>()
-  encode(bytes, 0, length, text => lines.push(copy text))
+  encode(bytes, 0, Layout(length), text => lines.push(copy text))
   lines
 }
 
@@ -18,7 +18,7 @@ fn check_lines(bytes: [u8], length: line.Length) {
   }
 
   expect joined == bytes
-  expect lines.flatten().size <= max_text_size(bytes.size, length)
+  expect lines.flatten().size <= max_text_size(bytes.size, Layout(length))
 }
 
 test "the lines fit, and their pieces make up the frame" (bytes: List<u8>, length: line.Length) {
@@ -65,4 +65,13 @@ test "so do several batches, whose cells are used again for shorter and longer r
   bytes = List.filled_by(each(9001, 9030), i => u8.wrap(i * 167) | 0xc3)
   length = each(39, 77, 78, 79, 80, 81, 120, 5500, line.max_length)
   expect lines_of(bytes, length) == plain_lines_of(bytes, length)
+}
+
+test "a prefix takes its room from the limit" (bytes: List<u8>, room: ShortLength, size: u8) {
+  prefix = List.filled(Int(size), u8('@'))
+  layout = Layout(room + prefix.size, prefix)
+  var text = List<u8>()
+  encode(bytes, 0, layout, part => text.extend(part))
+  expect text == plain_lines_of(bytes, room).flat_map(rest => prefix + rest)
+  expect text.size <= max_text_size(bytes.size, layout)
 }

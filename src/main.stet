@@ -20,7 +20,11 @@ type Command =
 Command is cli.Cli
 
 fn main() -> u8 {
-  command = cli.read<Command>("chunker") catch e { return cli.report(e) }
+  run(cli.read<Command>("chunker")) catch e { cli.report(e) }
+}
+
+// Fails if an option is wrong, before anything is read or written.
+fn run(command: Command) -> u8 {
   match command {
     :encode(files, options) => encode_command.run(files, options)
     :decode(options) => decode_command.run(options)

@@ -960,3 +960,65 @@ test "a live decoder is supplied by rounds of resend, while another watches its 
       == [read_file("valve"), read_file("note"), read_file("tank")]
   })
 }
+
+const box7 = `--prefix "@box7 "`
+
+// The lines in this test were made by another program.
+test "encode puts the prefix in front of each line" with scenarios {
+  with_sender(() => {
+    expect run_command("encode {box7}", input: "valve 3 open")
+      == CommandResult { stdout: "@box7 AAAMAAAAAAABk6hTvySZKh92YWx2ZSAzIG9wZW7d23Xp\n" }
+    expect run_command("encode {box7} --first-id 7 note empty") == CommandResult {
+      stdout: """
+        @box7 AAArAAcAAAACbji0vATx0h5IZWxsbyBmcm9tIHRoZSBwdW1wIGjXXko2
+        @box7 AAArAAcAAQACbji0vATx0h5vdXNlLCB2YWx2ZSAzIGlzIG9wZW4uUWrk3g
+        @box7 AAAAAAgAAAAB70bbN1HY6Zn44Bv3
+
+        """,
+    }
+  })
+}
+
+fn prefixed(prefix: Str, text: Str) -> Text {
+  text.lines().map(rest => "{prefix}{rest}\n").join("")
+}
+
+test "the prefix's bytes count toward the limit, however many files there are" with scenarios {
+  with_tool(() => {
+    prefix = each("@box7 ", "--to ", " → ")
+    (names, lines) = write_frames(each(3, 40))
+    expect run_command("encode -l {35 + prefix.size} --prefix '{prefix}' --first-id 7 {names}")
+      == CommandResult { stdout: prefixed(prefix, lines.join("")) }
+  })
+}
+
+test "a prefix lowers the size of the largest frame" with scenarios {
+  with_tool(() => {
+    write_file("large", List.filled(65_536, u8(0)))
+    expect run_command("encode -l 37 {box7} large" + " empty".repeat(each(0, 20)))
+      == refusal("large is over 65535 bytes, the limit at this line length")
+  })
+}
+
+// Expects the command to be refused for this reason, having printed and saved nothing.
+fn expect_refused(command: Str, reason: Str) {
+  result = run_command(command, input: "valve 3 open")
+  expect result.exit_code == 2 and result.stdout == "" and result.stderr.contains(reason)
+  expect saved_names().is_empty()
+}
+
+test "a prefix that's empty or has a line ending is refused" with scenarios {
+  with_tool(() => {
+    prefix = each("", "@box7\n", "@\rbox7")
+    expect_refused("encode --prefix '{prefix}'", "--prefix can't be empty")
+    expect_refused("measure {box7}", "unknown option")
+  })
+}
+
+test "so is one that leaves too little room for a line" with scenarios {
+  with_tool(() => {
+    expect_refused("encode -l 36 {box7}", "--line-length has to be at least 37")
+    expect run_command("encode -l 37 {box7}", input: "on").stdout.lines().map(text => text.size)
+      == [36, 36]
+  })
+}

@@ -5,6 +5,7 @@ import random
 import extra/timing
 import ./decoder { Decoder }
 import ./encoder
+import ./layout { Layout }
 import ./line
 
 type Baud = Int where it >= 1
@@ -55,9 +56,10 @@ pub fn run(options: Options) -> u8 {
 }
 
 fn encode_all(frames: [List<u8>], length: line.Length) -> List<u8> {
+  layout = Layout(length)
   var text = List<u8>()
   for id, bytes in frames {
-    encoder.encode(bytes, u16(id), length, each_line => text.extend(each_line)) catch _ {
+    encoder.encode(bytes, u16(id), layout, each_line => text.extend(each_line)) catch _ {
       panic("a sample frame fits at any line length")
     }
   }

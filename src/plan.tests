@@ -4,6 +4,7 @@ import ./decoder { Decoder }
 import ./encoder
 import ./frame { Name }
 import ./inbox { Inbox }
+import ./layout { Layout }
 import ./request { Run }
 
 type Few = Int where 0 <= it < 4
@@ -102,7 +103,7 @@ test "the decoder that asked finishes every frame that's answered" (
   for bytes in frames {
     id = u16(rng.below(2))
     for _ in 0..1 + rng.below(2) {
-      encoder.encode(bytes, id, 31 + rng.below(10), text => if rng.below(3) > 0 {
+      encoder.encode(bytes, id, Layout(31 + rng.below(10)), text => if rng.below(3) > 0 {
         sent.push(copy text)
       })
     }
@@ -140,7 +141,7 @@ test "at 5% loss each way, 100 frames of 4 KiB all come through in a few rounds"
   frames = List.filled_by(100, _ => List.filled_by(4096, _ => u8(rng.below(256))))
   var sent = List<List<u8>>()
   for id, bytes in frames {
-    encoder.encode(bytes, u16(id), 80, text => sent.push(copy text))
+    encoder.encode(bytes, u16(id), Layout(80), text => sent.push(copy text))
   }
 
   first_count = sent.size
