@@ -2,19 +2,22 @@
 
 import ./assembler { Assembler }
 import ./frame { Name }
+import ./layout { Layout }
 import ./line
 import ./report
 import ./request { Request, Run }
 import ./slot { Slot }
 
-// Passes the line of each request to `emit`, with its line feed. It holds only one frame's requests
-// at a time, so its memory doesn't grow with the number of gaps in all the slots.
-pub fn write<E>(assembler: Assembler, length: line.Length, emit: fn([u8]) fails E) {
-  // Every line fits, line feed included.
-  claim before send(asked, _) { request.length_for(asked.runs.size) <= length }
+// Passes the line of each request to `emit`, with its prefix and its line feed. It holds only one
+// frame's requests at a time, so its memory doesn't grow with the number of gaps in all the slots.
+pub fn write<E>(assembler: Assembler, layout: Layout, emit: fn([u8]) fails E) {
+  // Every line has the prefix, and fits with that and its line feed included.
+  claim before send(asked, used, _) {
+    used == layout and layout.prefix.size + request.length_for(asked.runs.size) <= layout.length
+  }
 
   // It asks for nothing that isn't missing.
-  claim before send(asked, _) {
+  claim before send(asked, _, _) {
     if asked.is_whole() {
       assembler.ledger.history.remembered(asked.name) == :lost
         and not assembler.pool.holds(asked.name)
@@ -31,14 +34,14 @@ pub fn write<E>(assembler: Assembler, length: line.Length, emit: fn([u8]) fails 
 
   slots = assembler.open_slots()
   for done, open in slots {
-    requests = requests_for(open, length)
+    requests = requests_for(open, layout.room())
     for at, asked in requests {
       invariant every earlier in slots[..done] { has_asked_for_pieces(earlier) }
       invariant every earlier in requests[..at] {
-        any send(sent, _) returned _ { sent == earlier }
+        any send(sent, _, _) returned _ { sent == earlier }
       }
 
-      send(asked, emit)
+      send(asked, layout, emit)
     }
   }
 
@@ -46,7 +49,7 @@ pub fn write<E>(assembler: Assembler, length: line.Length, emit: fn([u8]) fails 
   for done, name in names {
     invariant every earlier in names[..done] { has_asked_for_whole(earlier) }
 
-    send(Request.whole(name), emit)
+    send(Request.whole(name), layout, emit)
   }
 }
 
@@ -63,12 +66,12 @@ spec fn asks_only_what_is_missing(asked: Request, open: Slot) -> Bool {
 spec fn has_asked_for_pieces(open: Slot) -> Bool {
   every index in 0..open.header.count {
     open.has(index)
-      or any send(sent, _) returned _ { is_for(sent, open) and request.covers(sent.runs, index) }
+      or any send(sent, _, _) returned _ { is_for(sent, open) and request.covers(sent.runs, index) }
   }
 }
 
 spec fn has_asked_for_whole(name: Name) -> Bool {
-  any send(sent, _) returned _ { sent.is_whole() and sent.name == name }
+  any send(sent, _, _) returned _ { sent.is_whole() and sent.name == name }
 }
 
 // Each request but the last has as many runs as fit.
@@ -116,4 +119,8 @@ fn missing_runs(open: Slot) -> List<Run> {
 }
 
 // Lines go out only through here, so that a claim can name the call.
-fn send<E>(asked: Request, emit: fn([u8]) fails E) { emit(asked.line()) }
+fn send<E>(asked: Request, layout: Layout, emit: fn([u8]) fails E) {
+  proved require request.length_for(asked.runs.size) <= layout.room()
+
+  layout.write(asked.line(), emit)
+}

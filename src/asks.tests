@@ -11,7 +11,7 @@ fn Assembler.receive(edit self, id: u16, pattern: Str) {
 // Each request as its id, its count and its runs.
 fn asked_by(assembler: Assembler, length: line.Length) -> List<Text> {
   var requests = List<Text>()
-  write(assembler, length, text => {
+  write(assembler, Layout(length), text => {
     expect text.size <= length
     asked = request.read(text[..text.size - 1]) else panic("a request is damaged")
     runs = asked.runs.map(run => " {run.first}-{run.last}")

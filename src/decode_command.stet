@@ -11,6 +11,8 @@ import ./assembler { Assembler, Outcome }
 import ./channel
 import ./counter
 import ./decoder { Decoder }
+import ./filter { Filter }
+import ./layout { Layout }
 import ./line
 import ./outbox { Outbox }
 import ./report { Reporter }
@@ -26,7 +28,9 @@ pub data Options {
   report_every: Period = 10s,         // how often to look for frames whose lines have stopped
   sync: Bool,                         // wait for each frame to reach the disk
   ask: cli.File?,                     // a file to keep the requests in, for all that's still wanted
-  line_length: line.Length = 80,      // the longest request, counting its line feed
+  line_length: line.Length = 80,      // the longest request, counting its prefix and line feed
+  // read only what follows this in a line, and put it in front of each request
+  prefix: cli.AnyText?,
 }
 
 pub Options is cli.Cli {
@@ -35,8 +39,12 @@ pub Options is cli.Cli {
   slot_size as "--slot-size BYTES",
   report_every as "--report-every TIME",
   ask as "--ask FILE",
-  line_length as "-l --line-length N"
+  line_length as "-l --line-length N",
+  prefix as "--prefix TEXT"
 }
+
+// Where the requests are kept, and how they're written.
+type AskFile { path: Path, layout: Layout, sync: Bool }
 
 // A read of this much means that the input has got ahead of the decoder.
 const backlog_size = 32 * 1024
@@ -49,10 +57,27 @@ const tick = 10ms
 const grace = 10s
 
 pub fn run(options: Options) -> u8 {
+  filter = Filter(layout.given_prefix(options.prefix))
+
+  // The length limits only the requests, so without those a prefix needn't fit it.
+  ask_file: AskFile? = if options.ask is some(file) {
+    AskFile {
+      path: file.path(),
+      layout: Layout.given(options.line_length, options.prefix),
+      sync: options.sync,
+    }
+  } else {
+    none
+  }
+
   folder = options.out.path()
   (exit_code, received) = sockets.until_signal([:int, :term, :hup], grace, () => {
     with savers.Crew = cores.Crew<()>.new(), savers.Post = savers.Trays() {
-      cores.with_threads(savers.Crew, () => decode_all(options), _ => savers.run(folder))
+      cores.with_threads(
+        savers.Crew,
+        () => decode_all(filter, ask_file, options),
+        _ => savers.run(folder),
+      )
     }
   })
 
@@ -61,7 +86,7 @@ pub fn run(options: Options) -> u8 {
   exit_code
 }
 
-fn decode_all(options: Options) -> u8 {
+fn decode_all(take filter: Filter, ask_file: AskFile?, options: Options) -> u8 {
   // However the reading ends, the savers finish, and then the unfinished frames are listed.
   claim Reporter.last_report called
   claim before Reporter.last_report(_, _) { Outbox.stop_savers called }
@@ -82,12 +107,15 @@ fn decode_all(options: Options) -> u8 {
 
   var decoder = Decoder(options.slots, options.slot_size), reporter = Reporter()
   var out = Outbox(options.out.path(), options.sync), failure: LogLine? = none
-  read_all(edit decoder, edit reporter, edit out, options) catch e { failure = "chunker: {e}" }
+  read_all(edit filter, edit decoder, edit reporter, edit out, ask_file, options) catch e {
+    failure = "chunker: {e}"
+  }
+
   decode("\n", edit decoder, edit out)  // The last line may have no ending.
   out.stop_savers()
   if out.first_failure() is some(e) { failure = "chunker: {e}" }
   for message in reporter.last_report(decoder) { out.warn(message) }
-  update_requests(decoder.assembler, options) catch e {
+  update_requests(decoder.assembler, ask_file) catch e {
     reason: LogLine = "chunker: {e}"
     if failure is some(earlier) and earlier != reason { _ = io.report(2, earlier) }
     failure = reason
@@ -98,9 +126,16 @@ fn decode_all(options: Options) -> u8 {
 }
 
 // Returns at the end of the input, at a signal, or once a frame couldn't be saved or named.
-fn read_all(edit decoder: Decoder, edit reporter: Reporter, edit out: Outbox, options: Options) {
+fn read_all(
+  edit filter: Filter,
+  edit decoder: Decoder,
+  edit reporter: Reporter,
+  edit out: Outbox,
+  ask_file: AskFile?,
+  options: Options,
+) {
   io.make_folders(options.out.path())
-  update_requests(decoder.assembler, options)
+  update_requests(decoder.assembler, ask_file)
   var buffer = List.filled(128 * 1024, u8(0))
   var next_report = Clock.monotonic() + options.report_every
   var next_tick = Clock.monotonic(), is_behind = false
@@ -114,7 +149,7 @@ fn read_all(edit decoder: Decoder, edit reporter: Reporter, edit out: Outbox, op
     now = Clock.monotonic()
     if now >= next_report {
       for message in reporter.next_report(decoder) { out.warn(message) }
-      update_requests(decoder.assembler, options)
+      update_requests(decoder.assembler, ask_file)
 
       // Many requests may take longer than a period to write, and reading must get its turn.
       next_report = Clock.monotonic() + options.report_every
@@ -128,7 +163,8 @@ fn read_all(edit decoder: Decoder, edit reporter: Reporter, edit out: Outbox, op
           out.start_savers()
         }
 
-        decode(buffer[..size], edit decoder, edit out)
+        kept = filter.keep(edit buffer[..size])
+        decode(buffer[..kept], edit decoder, edit out)
       }
       :closed => return
       :timed_out | :canceled => {}
@@ -139,18 +175,14 @@ fn read_all(edit decoder: Decoder, edit reporter: Reporter, edit out: Outbox, op
 }
 
 // A signal doesn't cut this short, since the last report comes after it.
-fn update_requests(assembler: Assembler, options: Options) {
-  path = options.ask?.path() else return
+fn update_requests(assembler: Assembler, ask_file: AskFile?) {
+  some(AskFile { path, layout, sync }) = ask_file else return
   tasks.uncanceled(forever, () => {
     if io.stat(path) is some(stat) and stat.kind != :file {
       fail io.error(path, if stat.kind is :folder { :is_folder } else { :not_file })
     }
 
-    io.save_with(
-      path,
-      durable: options.sync,
-      add => asks.write(assembler, options.line_length, add),
-    )
+    io.save_with(path, durable: sync, add => asks.write(assembler, layout, add))
   })
 }
 

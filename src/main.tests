@@ -1010,15 +1010,116 @@ fn expect_refused(command: Str, reason: Str) {
 test "a prefix that's empty or has a line ending is refused" with scenarios {
   with_tool(() => {
     prefix = each("", "@box7\n", "@\rbox7")
-    expect_refused("encode --prefix '{prefix}'", "--prefix can't be empty")
+    command = each("encode", "decode -o out --ask out/asks")
+    expect_refused("{command} --prefix '{prefix}'", "--prefix can't be empty")
     expect_refused("measure {box7}", "unknown option")
   })
 }
 
 test "so is one that leaves too little room for a line" with scenarios {
   with_tool(() => {
-    expect_refused("encode -l 36 {box7}", "--line-length has to be at least 37")
+    command = each("encode", "decode -o out --ask out/asks")
+    expect_refused("{command} -l 36 {box7}", "--line-length has to be at least 37")
     expect run_command("encode -l 37 {box7}", input: "on").stdout.lines().map(text => text.size)
       == [36, 36]
+  })
+}
+
+// The lines in the next few tests were made by another program.
+test "decode reads what follows the prefix in a chat log, and ignores the other lines"
+    with scenarios {
+  with_tool(() => {
+    log = """
+      [12:00] <bob> @box7 AAArAAAAAQACbji0vATx0h5vdXNlLCB2YWx2ZSAzIGlzIG9wZW4utDsGNw
+      [12:00] <ann> lunch?
+      [12:01] <ann> @box9 AAAMAAEAAAABg6PBufnWDrl2YWx2ZSA5IHNodXRWeDRD
+      AAAMAAEAAAABg6PBufnWDrl2YWx2ZSA5IHNodXRWeDRD
+      [12:01] <ann> @BOX7 AAAMAAEAAAABg6PBufnWDrl2YWx2ZSA5IHNodXRWeDRD
+      @box7  AAAMAAAAAAABk6hTvySZKh92YWx2ZSAzIG9wZW7d23Xp{" "}
+      [12:02] <bob> @box7 AAArAAAAAQACbji0vATx0h5vdXNlLCB2YWx2ZSAzIGlzIG9wZW4utDsGNw
+      [12:02] <bob> @box7 AAArAAAAAAACbji0vATx0h5IZWxsbyBmcm9tIHRoZSBwdW1wIGiqfY/w
+      """.replace("\n", "\r\n")
+    expect run_command("decode --out frames {box7}", input: each("", flood.bytes) + log)
+      == CommandResult { stdout: "00000-93a853bf24992a1f.bin\n{greeting_name}.bin\n" }
+    expect read_file("frames/{greeting_name}.bin") == greeting
+  })
+}
+
+test "only what follows the prefix can be damaged, and the requests have it too" with scenarios {
+  with_tool(() => {
+    log = """
+      [12:00] <bob> @box7 AAArAAAAAAACbji0vATx0h5IZWxsbyBmcm9tIHRoZSBwdW1wIGiqfY/w
+      [12:00] <ann> lunch?
+      [12:00] <bob> @box7 AAArAAAAAQACbji0vATx0h5vdXNlLCC2YWx2ZSAzIGlzIG9wZW4utDsGNw
+      [12:01] <bob> @box7{" "}
+      [12:01] <bob> AAArAAAAAQACbji0vATx0h5vdXNlLCB2YWx2ZSAzIGlzIG9wZW4utDsGNw
+
+      """
+    expect run_command("decode --out frames --ask asks {box7}", input: log) == CommandResult {
+      exit_code: 1,
+      stderr: "chunker: frame {greeting_name} is missing 1 of 2 pieces: 2\n"
+        + "chunker: dropped 1 damaged line\n",
+    }
+
+    expect run_command("encode asks") == CommandResult {
+      stdout: "AAAjAAAAAAABfmTKgY/STzZAYm94NyByQUFBQUFKdU9MUzhCUEhTSGdBQkFBRXRDL044Csla5K0\n",
+    }
+  })
+}
+
+test "a prefix may look like the start of the base64" with scenarios {
+  with_tool(() => {
+    input = """
+      AAAAArAAAAAAACbji0vATx0h5IZWxsbyBmcm9tIHRoZSBwdW1wIGiqfY/w
+      AAAAArAAAAAQACbji0vATx0h5vdXNlLCB2YWx2ZSAzIGlzIG9wZW4utDsGNw
+
+      """
+    expect run_command("decode --out frames --prefix AA", input: input)
+      == CommandResult { stdout: "{greeting_name}.bin\n" }
+  })
+}
+
+test "a request's runs make room for the prefix" with scenarios {
+  with_tool(() => {
+    command = "decode -o out --slots 1 --slot-size 64 --ask asks -l {each(37, 40)} {box7}"
+    expect run_command(command, input: prefixed("@box7 ", patchy_lines)).exit_code == 1
+    expect read_file("asks") == prefixed("@box7 ", patchy_requests)
+  })
+}
+
+test "without --ask, decode takes a prefix that its length has no room for" with scenarios {
+  with_tool(() => {
+    option = "--prefix {"x".repeat(100)}"
+    input = run_command("encode -l 140 {option} greeting").stdout
+    expect run_command("decode -o out {option}", input: input)
+      == CommandResult { stdout: "{greeting_name}.bin\n" }
+  })
+}
+
+test "only what follows the prefix can make a line too long" with scenarios {
+  with_tool(() => {
+    (size, is_damaged) = each((65_536, false), (65_537, true))
+    talk = "!".repeat(200_000)
+    rest = run_command("encode -l 100 greeting").stdout.trim().pad_end(size)
+    expect run_command("decode -o out {box7}", input: "{talk}\n{talk}@box7 {rest}\n{talk}@box")
+      == if is_damaged {
+        CommandResult { stderr: "chunker: dropped 1 damaged line\n" }
+      } else {
+        CommandResult { stdout: "{greeting_name}.bin\n" }
+      }
+  })
+}
+
+test "on a live line, the prefix may come a character at a time" with scenarios {
+  with_tool(() => {
+    process = start_command("decode -o out {box7}")
+    for character in "<bob> @{run_command("encode {box7} greeting").stdout}".chars {
+      process.type_text("{character}")
+      _ = tasks.sleep(1s)
+    }
+
+    expect process.stdout() == "{greeting_name}.bin\n"
+    process.close_input()
+    expect process.wait_for_exit(1s) == 0 and not process.stderr().contains("damaged")
   })
 }

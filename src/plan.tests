@@ -85,7 +85,7 @@ fn plan_to_supply(
   slots: SlotCount,
 ) -> Plan {
   var inbox = Inbox()
-  asks.write(decoder.assembler, length, text => inbox.feed(text))
+  asks.write(decoder.assembler, Layout(length), text => inbox.feed(text))
   var plan = Plan(inbox.merged(), length, slots)
   for bytes in files { plan.offer(Source(bytes)) }
   plan
@@ -149,7 +149,7 @@ test "at 5% loss each way, 100 frames of 4 KiB all come through in a few rounds"
     line_count += sent.size
     released_count += decoder.count_released(sent.filter(_ => rng.below(20) > 0).flatten())
     var inbox = Inbox()
-    asks.write(decoder.assembler, 80, text => if rng.below(20) > 0 { inbox.feed(text) })
+    asks.write(decoder.assembler, Layout(80), text => if rng.below(20) > 0 { inbox.feed(text) })
     var plan = Plan(inbox.merged(), 80, 64)
     for bytes in frames { plan.offer(Source(bytes)) }
     sent.clear()
