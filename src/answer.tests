@@ -1,12 +1,11 @@
 import ./frame { Name }
-import ./layout { Layout }
 
 type ShortLength = Int where line.min_length <= it <= 100
 
 fn answer_lines(bytes: [u8], count: u16, runs: [Run], length: line.Length) -> List<List<u8>> {
   asked = Request { name: Name { id: 7, checksum: frame.checksum(bytes) }, count, runs }
   var lines = List<List<u8>>()
-  Answer(asked, Source(bytes), length).write(text => lines.push(copy text))
+  Answer(asked, Source(bytes), Layout(length)).write(text => lines.push(copy text))
   lines
 }
 

@@ -1010,7 +1010,7 @@ fn expect_refused(command: Str, reason: Str) {
 test "a prefix that's empty or has a line ending is refused" with scenarios {
   with_tool(() => {
     prefix = each("", "@box7\n", "@\rbox7")
-    command = each("encode", "decode -o out --ask out/asks")
+    command = each("encode", "decode -o out --ask out/asks", "resend greeting")
     expect_refused("{command} --prefix '{prefix}'", "--prefix can't be empty")
     expect_refused("measure {box7}", "unknown option")
   })
@@ -1018,7 +1018,7 @@ test "a prefix that's empty or has a line ending is refused" with scenarios {
 
 test "so is one that leaves too little room for a line" with scenarios {
   with_tool(() => {
-    command = each("encode", "decode -o out --ask out/asks")
+    command = each("encode", "decode -o out --ask out/asks", "resend greeting")
     expect_refused("{command} -l 36 {box7}", "--line-length has to be at least 37")
     expect run_command("encode -l 37 {box7}", input: "on").stdout.lines().map(text => text.size)
       == [36, 36]
@@ -1121,5 +1121,71 @@ test "on a live line, the prefix may come a character at a time" with scenarios 
     expect process.stdout() == "{greeting_name}.bin\n"
     process.close_input()
     expect process.wait_for_exit(1s) == 0 and not process.stderr().contains("damaged")
+  })
+}
+
+// The lines in this test were made by another program.
+test "resend answers only the requests that have the prefix, and puts it in front" with scenarios {
+  with_sender(() => {
+    write_file("short", "valve 3 open")
+    log = """
+      [12:03] <box> @box7 rAAFAACTqFO/JJkqHx3Kv1s
+      [12:03] <box> @box9 rAAAAAJuOLS8BPHSHgAAAAB6IeIB
+      rAAAAAJuOLS8BPHSHgAAAAB6IeIB
+      [12:03] <box> @box7 rAAAAAJuOLS8BPHSHgABAAEtC/N8
+      """
+    (extra, report) = each(("\n", ""), ("", ""), ("\n@box7 \n@box7 lunch?\n{flood}", flood_report))
+    expect run_command("resend {box7} short note", input: log + extra) == CommandResult {
+      stdout: """
+        @box7 AAArAAAAAQACbji0vATx0h5vdXNlLCB2YWx2ZSAzIGlzIG9wZW4utDsGNw
+        @box7 AAAMAAUAAAABk6hTvySZKh92YWx2ZSAzIG9wZW5LPJAA
+
+        """,
+      stderr: report,
+    }
+  })
+}
+
+test "the length that a skipped answer needs counts the prefix" with scenarios {
+  with_sender(() => {
+    input = "@box7 rAAAAANuOLS8BPHSHgAAAABK89pk\n"
+    expect run_command("resend -l 54 {box7} note", input: input) == CommandResult {
+      exit_code: 1,
+      stderr: "chunker: frame {greeting_name} was skipped, because it needs --line-length 55\n",
+    }
+
+    expect run_command("resend -l 55 {box7} note", input: input)
+      == CommandResult { stdout: "@box7 AAArAAAAAAADbji0vATx0h5IZWxsbyBmcm9tIHRoZY9tyss\n" }
+  })
+}
+
+// What the relay's log shows for these lines, among which someone else talks.
+fn logged(text: Str) -> Text { prefixed("[12:00]\t<ann>\tlunch?\r\n[12:00]\t<bob>\t", text) }
+
+// One frame is pushed out, and the other lacks pieces.
+test "a round through a chat log is just as it is with no prefix and that much less room"
+    with scenarios {
+  with_sender(() => {
+    prefix = each("@box7 ", " ", "A", "rAA", "-> ")
+    options = "-l {35 + prefix.size} --prefix '{prefix}'"
+    lines = run_command("encode {options} note tank").stdout.lines()
+    heard = printed([lines[0], lines[12], lines[14]])
+    plain = printed([lines[0], lines[12], lines[14]].map(text => copy text[prefix.size..]))
+    expect run_command("decode -o out --slots 1 --ask asks {options}", input: logged(heard))
+      == run_command("decode -o plain --slots 1 --ask plain/asks -l 35", input: plain)
+
+    (requests, plain_requests) = (read_file("asks") else "", read_file("plain/asks") else "")
+    expect requests == prefixed(prefix, plain_requests)
+    answers = run_command("resend {options} note tank", input: logged(requests))
+    plain_answers = run_command("resend -l 35 note tank", input: plain_requests)
+    expect answers == CommandResult { stdout: prefixed(prefix, plain_answers.stdout) }
+
+    result = run_command(
+      "decode -o out --slots 1 --ask asks {options}",
+      input: logged(heard + answers.stdout),
+    )
+    expect result.exit_code == 0 and read_file("asks") == ""
+    expect result.stdout.lines().map(name => read_file("out/{name}"))
+      == [read_file("tank"), read_file("note")]
   })
 }

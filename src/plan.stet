@@ -4,12 +4,12 @@
 import ./answer { Answer, Source }
 import ./assembler { SlotCount }
 import ./counter
-import ./line
+import ./layout { Layout }
 import ./report
 import ./request { Request }
 
 pub type Plan {
-  length: line.Length,
+  layout: Layout,
   slots: SlotCount,
   // By checksum, the requests that no file so far can be cut for.
   waiting: Map<u64, List<Request>>,
@@ -24,17 +24,17 @@ pub type Plan {
   claim every checksum, requests in @waiting {
     every asked in requests { asked.name.checksum == checksum }
   }
-  claim every kept in @pieces { kept.length == @length }
-  claim every kept in @wholes { kept.length == @length }
+  claim every kept in @pieces { kept.layout == @layout }
+  claim every kept in @wholes { kept.layout == @layout }
 
 // One file's answers keep the order that their requests have here.
-pub fn Plan.new(requests: [Request], length: line.Length, slots: SlotCount) -> Plan {
-  Plan { length, slots, waiting: requests.group_by(asked => asked.name.checksum) }
+pub fn Plan.new(requests: [Request], layout: Layout, slots: SlotCount) -> Plan {
+  Plan { layout, slots, waiting: requests.group_by(asked => asked.name.checksum) }
 }
 
 pub fn Plan.offer(edit self, source: Source) {
   for asked in @waiting.swap_remove(source.checksum) else [] {
-    found = Answer(asked, source, @length) catch refusal {
+    found = Answer(asked, source, @layout) catch refusal {
       match refusal {
         :no_such_cut => @waiting.get_or_insert(source.checksum, []).push(asked)
         :needs_length(length) => @too_long.push(report.too_long(asked.name, length))

@@ -4,7 +4,7 @@ import ./decoder { Decoder }
 import ./encoder
 import ./frame { Name }
 import ./inbox { Inbox }
-import ./layout { Layout }
+import ./line
 import ./request { Run }
 
 type Few = Int where 0 <= it < 4
@@ -21,7 +21,7 @@ fn request_for(content: Few, id: Few, count: Few) -> Request {
 fn plan_for(files: [Few], wishes: [(Few, Few, Few)], slots: SlotCount) -> Plan {
   var inbox = Inbox()
   for (content, id, count) in wishes { inbox.feed(request_for(content, id, count).line()) }
-  var plan = Plan(inbox.merged(), 32, slots)
+  var plan = Plan(inbox.merged(), Layout(32), slots)
   for content in files { plan.offer(Source(copy contents[content].bytes)) }
   plan
 }
@@ -86,7 +86,7 @@ fn plan_to_supply(
 ) -> Plan {
   var inbox = Inbox()
   asks.write(decoder.assembler, Layout(length), text => inbox.feed(text))
-  var plan = Plan(inbox.merged(), length, slots)
+  var plan = Plan(inbox.merged(), Layout(length), slots)
   for bytes in files { plan.offer(Source(bytes)) }
   plan
 }
@@ -150,7 +150,7 @@ test "at 5% loss each way, 100 frames of 4 KiB all come through in a few rounds"
     released_count += decoder.count_released(sent.filter(_ => rng.below(20) > 0).flatten())
     var inbox = Inbox()
     asks.write(decoder.assembler, Layout(80), text => if rng.below(20) > 0 { inbox.feed(text) })
-    var plan = Plan(inbox.merged(), 80, 64)
+    var plan = Plan(inbox.merged(), Layout(80), 64)
     for bytes in frames { plan.offer(Source(bytes)) }
     sent.clear()
     for due in plan.answers() { due.write(text => sent.push(copy text)) }

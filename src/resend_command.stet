@@ -5,8 +5,10 @@ import cli
 import io
 import ./answer { Source }
 import ./assembler
+import ./filter { Filter }
 import ./frame
 import ./inbox { Inbox }
+import ./layout { Layout }
 import ./line
 import ./plan { Plan }
 import ./report
@@ -14,16 +16,20 @@ import ./report
 pub type Files = List<cli.File> where it.size > 0
 
 pub data Options {
-  line_length: line.Length = 80,    // the longest line to print, counting its line feed
+  line_length: line.Length = 80,  // the longest line to print, counting its prefix and line feed
   slots: assembler.SlotCount = 64,  // the most answers to print
+  prefix: cli.AnyText?,  // read only what follows this in a line, and put it in front of each line
 }
 
-pub Options is cli.Cli { line_length as "-l --line-length N", slots as "--slots N" }
+pub Options is cli.Cli {
+  line_length as "-l --line-length N", slots as "--slots N", prefix as "--prefix TEXT"
+}
 
 type TooLarge { source: Text }
 
 pub fn run(files: Files, options: Options) -> u8 {
-  resend(files, options) catch e {
+  layout = Layout.given(options.line_length, options.prefix)
+  resend(files, layout, options.slots) catch e {
     match e {
       io.Error(reason) => io.report(2, "chunker: {reason}")
       TooLarge(file) =>
@@ -32,7 +38,7 @@ pub fn run(files: Files, options: Options) -> u8 {
   }
 }
 
-fn resend(files: [cli.File], options: Options) -> u8 {
+fn resend(files: [cli.File], layout: Layout, slots: assembler.SlotCount) -> u8 {
   // Nothing is printed until every file has been read, and no file is read after that.
   claim before answer.Answer.write(_, _) {
     read_source.calls.size == files.size and read_source never failed
@@ -40,14 +46,19 @@ fn resend(files: [cli.File], options: Options) -> u8 {
 
   claim read_source.calls.size <= files.size
 
-  // Every answer is held to the length that was given.
-  claim before answer.Answer.write(due, _) { due.length == options.line_length }
+  // Every answer is held to the length that was given, and has the prefix.
+  claim before answer.Answer.write(due, _) { due.layout == layout }
 
-  var inbox = Inbox()
-  while io.read_stdin_chunk() is some(chunk) { inbox.feed(chunk) }
+  var filter = Filter(layout.prefix), inbox = Inbox()
+  loop {
+    var chunk = io.read_stdin_chunk() else break
+    kept = filter.keep(edit chunk)
+    inbox.feed(chunk[..kept])
+  }
+
   inbox.feed("\n")  // The last line may have no ending.
 
-  var plan = Plan(inbox.merged(), options.line_length, options.slots)
+  var plan = Plan(inbox.merged(), layout, slots)
   for file in files { plan.offer(read_source(file)) }
   io.with_stdout(print => for due in plan.answers() { due.write(print) })
 
