@@ -98,3 +98,8 @@ for title, name in [
 check("lines of one character", [b"A\n" * 2_000_000], "dropped 2,000,000 damaged lines", 1)
 check("blank lines", [b" \r\n" * 2_000_000], "dropped", 0)
 check("lines that just miss a batch", [b"A" * 5120 + b"\nA\n"] * 1000, "dropped 2,000 damaged lines", 1)
+
+# A search that started again after each near miss would take 60,000 steps for each character.
+near_misses = [b"a" * 4_000_000 + b"\n", (b"a" * 59_999 + b"c") * 70 + b"\n", b"a" * 100_000 + b"b!\n"]
+check("lines that nearly have a long prefix", near_misses, "dropped 1 damaged line", 1, options=["--prefix", "a" * 60_000 + "b"])
+check("lines of just the prefix", [b"@\n" * 2_000_000], "dropped", 0, options=["--prefix", "@"])
