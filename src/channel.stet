@@ -1,7 +1,7 @@
 // What the text on the channel means, a byte at a time. This is only for claims: the decoder is
 // proved to read this, and the encoder to write it.
 
-part proofs/channel
+part proofs/channel, proofs/addressed
 
 import codec
 import crc
@@ -22,6 +22,21 @@ pub spec fn unended(text: [u8]) -> [u8] {
 
   last = text.last() else return []
   if is_ending(last) { [] } else { unended(text[..text.size - 1]) + [last] }
+}
+
+pub spec fn stands_at(text: [u8], prefix: [u8], at: Int) -> Bool {
+  0 <= at <= text.size - prefix.size and text[at..at + prefix.size] == prefix
+}
+
+pub spec fn has_prefix(text: [u8], prefix: [u8]) -> Bool {
+  any at in 0..text.size + 1 { stands_at(text, prefix, at) }
+}
+
+// What's read of a text, given a prefix: each byte that has the prefix before it in its line.
+pub spec fn addressed(text: [u8], prefix: [u8]) -> [u8] {
+  last = text.last() else return []
+  before = text[..text.size - 1]
+  addressed(before, prefix) + if has_prefix(unended(before), prefix) { [last] } else { [] }
 }
 
 // The piece that each ended line carries, or none if it's damaged. Blank lines are left out.
