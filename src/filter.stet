@@ -27,7 +27,6 @@ pub fn Filter.new(take prefix: Prefix) -> Filter {
   for size in 2..prefix.size {
     invariant fallbacks.size == prefix.size and are_fallbacks(prefix, fallbacks, size)
 
-    prove prefix[1..size - 1] + [prefix[size - 1]] == prefix[1..size]
     fallbacks[size] = advance(
       prefix,
       fallbacks,
@@ -37,7 +36,6 @@ pub fn Filter.new(take prefix: Prefix) -> Filter {
     )
   }
 
-  proof line_starts(prefix)
   Filter { prefix, fallbacks }
 }
 
@@ -109,7 +107,6 @@ inline fn advance(
     is_longest_match(text, prefix, matched)
   claim is_longest_match(text + [byte], prefix, result) and result <= matched + 1
 
-  proof match_grows(text, prefix, byte)
   var size = matched
   while prefix[size] != byte {
     invariant size <= matched and is_match(text, prefix, size)
@@ -120,6 +117,8 @@ inline fn advance(
     decreases size
 
     if size == 0 { return 0 }
+
+    // The shorter matches lie within this one, so the prefix alone says which they are.
     proof shorter_matches(text, prefix, size)
     size = fallbacks[size]
   }

@@ -13,7 +13,6 @@ pub proof fn others_are_ignored(before: [u8], other: [u8], ending: u8, after: [u
   start_is_dropped(other, prefix)
   lines_are_apart(other + [ending], after, prefix)
   lines_are_apart(before, other + [ending] + after, prefix)
-  lines_are_apart(before, after, prefix)
 }
 
 // Of a line that has the prefix, what's read is all that follows the first place where it stands.
@@ -54,7 +53,6 @@ pub proof fn prefixes_come_off(lines: [List<u8>], prefix: [u8]) {
   if lines.last() is some(last) {
     earlier = lines[..lines.size - 1].flat_map(rest => prefix + rest)
     prefixes_come_off(lines[..lines.size - 1], prefix)
-    prove prefix + last == [] + prefix + last[..last.size - 1] + ['\n']
     first_place_counts([], prefix, last[..last.size - 1], '\n')
     lines_are_apart(earlier, prefix + last, prefix)
   }
@@ -64,10 +62,7 @@ pub proof fn no_prefix_keeps_all(text: [u8]) {
   claim addressed(text, []) == text
   decreases text.size
 
-  if not text.is_empty() {
-    no_prefix_keeps_all(text[..text.size - 1])
-    prove stands_at(unended(text[..text.size - 1]), [], 0)
-  }
+  if not text.is_empty() { no_prefix_keeps_all(text[..text.size - 1]) }
 }
 
 pub proof fn lines_are_apart(a: [u8], b: [u8], prefix: [u8]) {
@@ -90,10 +85,6 @@ proof fn start_is_dropped(start: [u8], prefix: [u8]) {
 
   if not start.is_empty() {
     shorter = start[..start.size - 1]
-    prove every at in 0..start.size - prefix.size {
-      stands_at(shorter, prefix, at) == stands_at(start, prefix, at)
-    }
-
     no_line_ends([], shorter)
     start_is_dropped(shorter, prefix)
   }
@@ -114,8 +105,4 @@ pub proof fn rest_is_kept(done: [u8], prefix: [u8], rest: [u8]) {
 pub proof fn prefix_comes(text: [u8], prefix: [u8], byte: u8) {
   claim has_prefix(text + [byte], prefix)
     == (has_prefix(text, prefix) or stands_at(text + [byte], prefix, text.size + 1 - prefix.size))
-
-  prove every at in 0..text.size + 1 - prefix.size {
-    stands_at(text + [byte], prefix, at) == stands_at(text, prefix, at)
-  }
 }

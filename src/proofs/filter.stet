@@ -28,18 +28,7 @@ spec fn is_progress(text: [u8], prefix: [u8], matched: Int) -> Bool {
   }
 }
 
-proof fn line_starts(prefix: [u8]) {
-  claim is_progress([], prefix, 0)
-
-  prove channel.stands_at([], prefix, 0) == prefix.is_empty()
-}
-
-proof fn match_grows(text: [u8], prefix: [u8], byte: u8) {
-  claim every size in 1..prefix.size + 1 {
-    is_match(text + [byte], prefix, size)
-      == (is_match(text, prefix, size - 1) and prefix[size - 1] == byte)
-  }
-}
+proof fn line_starts(prefix: [u8]) { claim is_progress([], prefix, 0) }
 
 proof fn shorter_matches(text: [u8], prefix: [u8], size: Int) {
   require size > 0, is_match(text, prefix, size)
@@ -56,8 +45,4 @@ proof fn search_goes_on(done: [u8], prefix: [u8], byte: u8, matched: Int) {
 
   claim is_progress(channel.unended(done + [byte]), prefix, matched)
   claim channel.addressed(done + [byte], prefix) == channel.addressed(done, prefix)
-
-  line_starts(prefix)
-  channel.prefix_comes(text, prefix, byte)
-  prove matched == 0 or prefix[matched - 1] == byte
 }
