@@ -28,6 +28,8 @@ pub fn Layout.new(length: line.Length, take prefix: Prefix = []) -> Layout {
 
 // Reads `--line-length` and `--prefix`, for a command that writes lines.
 pub fn Layout.given(length: line.Length, option: cli.AnyText?) -> Layout {
+  claim if succeeds { result.length == length }
+
   prefix = given_prefix(option)
   shortest = prefix.size + line.min_length
   if length < shortest {

@@ -28,6 +28,8 @@ pub Options is cli.Cli {
 type TooLarge { source: Text }
 
 pub fn run(files: Files, options: Options) -> u8 {
+  claim before resend(_, used, _) { used.length == options.line_length }
+
   layout = Layout.given(options.line_length, options.prefix)
   resend(files, layout, options.slots) catch e {
     match e {
