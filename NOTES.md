@@ -20,7 +20,8 @@ None.
 14. With `--prefix`, a line without it never changes a slot or an answer, and isn't counted as damaged.
 
 ## Other rules that a user would notice
-- The length limit counts a line's line feed, and each byte of its prefix. A prefix that leaves fewer than 31 gives exit code 2 before anything is read or written, except in `decode` without `--ask`, which writes no lines.
+- The length limit counts a line's line feed.
+- A prefix that leaves too little of the limit gives exit code 2 before anything is read or written, even if there would have been no line to write.
 - A prefix may start with a dash, and needn't be UTF-8.
 - An empty file is a frame, and takes one line.
 - `encode` stops at the first file that it can't send. The frames before it have been printed whole.

@@ -45,10 +45,32 @@ To keep a live decoder supplied, leave its input open, and run `resend` once for
 - Give `resend` a `--line-length` no shorter than `encode` had, and no more `--slots` than the decoder has, so that a round's frames don't push each other out when lines are lost.
 - The decoder can't ask for a frame whose lines were all lost, so an empty file doesn't mean that everything has arrived. Run `encode` again for such a frame.
 
+## Going through a chat relay
+If the relay passes on only lines that begin with an address, give both ends that address as `--prefix`. The relay's log can be decoded as it is.
+
+    $ printf 'Hello from the pump house, valve 3 is open.' > note
+    $ chunker encode --prefix '@box7 ' note | tee said
+    @box7 AAArAAAAAAACbji0vATx0h5IZWxsbyBmcm9tIHRoZSBwdW1wIGiqfY/w
+    @box7 AAArAAAAAQACbji0vATx0h5vdXNlLCB2YWx2ZSAzIGlzIG9wZW4utDsGNw
+    $ { echo '[11:59] <ann> lunch?'; sed 's/^/[12:00] <bob> /' said; } | tee log
+    [11:59] <ann> lunch?
+    [12:00] <bob> @box7 AAArAAAAAAACbji0vATx0h5IZWxsbyBmcm9tIHRoZSBwdW1wIGiqfY/w
+    [12:00] <bob> @box7 AAArAAAAAQACbji0vATx0h5vdXNlLCB2YWx2ZSAzIGlzIG9wZW4utDsGNw
+    $ chunker decode --prefix '@box7 ' --out chat < log
+    00000-6e38b4bc04f1d21e.bin
+    $ cmp note chat/00000-6e38b4bc04f1d21e.bin
+
+`encode`, `decode` and `resend` all take `--prefix TEXT`. TEXT can't be empty, or have a CR or an LF in it.
+- Each line of `encode` or `resend`, and each request in the `--ask` file, is TEXT and then at once the base64. Names and reports get no prefix.
+- TEXT's bytes count toward `--line-length`, and have to leave at least 31. So a line carries less, and with `@box7 ` the limit is at least 37. What the log adds doesn't count. `decode` needs that room only with `--ask`.
+- `decode` and `resend` read what follows the first place where TEXT stands in a line, matching case and spaces. A line without TEXT is ignored, and isn't counted as damaged, even if it's one of yours whose prefix was garbled.
+- Choose a TEXT that can't turn up in the time or the sender's name, since the line would be read from there, and count as damaged.
+- Requests and answers have the same prefix. If one log holds both, `decode` counts the requests as damaged, and `resend` the pieces, which does no harm.
+
 ## Commands
 
 **`chunker encode [FILE...]`** prints each file, or standard input, as one frame.
-- `--line-length N` is the limit, from 31 to 65,536, and counts the line feed. It's 80 by default, which carries 38 bytes a line. If the channel adds a CR and counts it, ask for one less.
+- `--line-length N` is the limit, from 31 to 65,536, and counts the line feed and any prefix. It's 80 by default, which carries 38 bytes a line with no prefix. If the channel adds a CR and counts it, ask for one less.
 - `--first-id N` is the first frame's id, 0 by default. The same bytes with the same id are the same frame, so running a command again fills the gaps that it left. To deliver the same bytes a second time, use a new id.
 - A frame is known by its id and its 64-bit checksum, so senders needn't keep a count of ids. Two different frames with one id have the same checksum about once in 18 billion billion pairs. If they do, the later is dropped as a duplicate or replaces the earlier's file, with no report. At one frame a second, all with id 0, the chance of any such pair is about 1 in 100 million in a week, and 1 in 37,000 in a year. That's for accidents: a forger can make a pair.
 - Given more than 16 files, it encodes them on all cores, and prints them in order.
@@ -87,6 +109,8 @@ slow/backlog.py times a backlog of 40,000 frames, 367 MB in all, in lines of 80 
 
 Input that's made to be costly decodes more slowly. The worst that's known, in which each short line starts a frame and pushes another out, goes at about 3 MB/s with 64 slots. Such a line can cost a look at every slot, so that falls to about 1.3 MB/s with 1,024 slots, and 0.07 MB/s with 65,536. Names can't be chosen to crowd the hash tables, because each run draws its own hash.
 
+With `--prefix`, the search takes linear time and a fixed amount of memory. A chat log decoded at 0.9 GB/s, and text that's made to be costly for the search at 100 MB/s.
+
 With `--ask`, each report also writes out all the requests. That takes about 30 ms for 65,536 lost frames, and 0.15 s for the most that 64 slots can lack, which is 2 million runs of pieces. It adds about 1 MB of memory.
 
 ## What's proved
@@ -94,13 +118,19 @@ These are about the code that runs, batches included. src/channel.stet says what
 
 **Encoding**
 - The encoder refuses a frame only if it's over the limits. Otherwise it makes one line for each piece, in order, and each is read back as that piece.
-- Every line that it makes fits the length that it's given.
+- Every line that it makes fits the length that it's given, with its prefix counted.
 - The batched base64 encoder equals the version that takes one byte at a time, and is standard base64. The batched decoder gives the standard library's answer.
 
 **Reading lines**
 - However the input is cut into reads, the assembler is given the pieces of the good lines, in order, and nothing else. Every other line that isn't blank is counted as damaged.
 - A line that fails its own checksum never changes a slot. Nor does a line of the old format, which is counted as damaged.
 - Decoding into the slots never allocates or frees, always ends, and can't panic before a count passes 2^56. Nor can passing on a frame or making a report panic, though those do use the heap.
+
+**Reading with a prefix.** `decode` and `resend` share one filter, and the other proofs are about the lines that it keeps.
+- However the input is cut into reads, the filter keeps just what follows the first place where the prefix stands in each line. With no prefix, it keeps everything.
+- It keeps nothing of a line without the prefix, and such a line makes no difference to what it keeps of the others.
+- What it keeps of lines that were written with its prefix is those lines without it, so they're read back as the same pieces and requests.
+- Filtering never allocates or frees, always ends, and can't panic.
 
 **Putting frames together.** Frames are told apart by their ids and all 64 bits of their checksums.
 - A piece goes to its place in its own frame's slot. Every other frame stays as it was, unless it's pushed out, or is the released frame at another line length. One is pushed out only when all the slots are taken.
@@ -119,10 +149,10 @@ These are about the code that runs, batches included. src/channel.stet says what
 - `decode` exits with 0 only if every frame that a good line came for was released, and no failure was noted in reading or saving.
 
 **Asking and answering**
-- The requests that are made name every missing piece of each open slot, and every frame that's remembered as pushed out or failed and has no slot. They name nothing else, and each fits the length that's given.
+- The requests that are made name every missing piece of each open slot, and every frame that's remembered as pushed out or failed and has no slot. They name nothing else, and each fits the length that's given, with its prefix counted.
 - A request's line is read back as that request, and only a line in that format is read as one. It's never read as a piece.
 - Whatever their order or duplicates, merged requests want just the pieces that some request did, apart from those that a whole frame overrides.
-- An answer has each piece that its request wants, once and in order, or all the pieces that `encode` would print. Each line fits `--line-length`, and is a true piece of bytes that have the checksum that it names.
+- An answer has each piece that its request wants, once and in order, or all the pieces that `encode` would print. Each line fits `--line-length` with its prefix counted, and is a true piece of bytes that have the checksum that it names.
 - Given the frame's bytes, a request is refused only if there's no such cut or its longest line wouldn't fit.
 - `resend` reads all its files before it prints an answer, and none after.
 
@@ -130,7 +160,8 @@ The proofs take the standard library's CRC, checksum, base64 and file calls as g
 
 ## What's only tested
 - That `encode` reads its files, numbers them and prints the encoder's lines in order, on one thread or several.
-- That `decode` has as many slots as it's asked for, hands all that it reads to the decoder, and passes on each release and loss.
+- That `decode` has as many slots as it's asked for, hands all that it reads to the filter and all that's kept to the decoder, and passes on each release and loss.
+- That `--prefix` is taken byte for byte or refused, that it's written in front of each line, and that `resend` reads through the filter.
 - That different frames have different checksums, on made-up weeks of 604,800 frames with one id.
 - That `decode` prints the reports, and what those say.
 - That the saving steps above fit together: that the threads wake, finish and don't panic, that one parcel's failure reaches the later ones, and that a draft has its frame's bytes and name. Tests try that under many orders of the threads, disk faults, signals and a reader that has stalled.
