@@ -114,7 +114,9 @@ With `--prefix`, the search takes linear time and a fixed amount of memory. A ch
 With `--ask`, each report also writes out all the requests. That takes about 30 ms for 65,536 lost frames, and 0.15 s for the most that 64 slots can lack, which is 2 million runs of pieces. It adds about 1 MB of memory.
 
 ## What's proved
-These are about the code that runs, batches included. src/channel.stet says what a text's lines carry, and both the encoder and the decoder are proved against it. To the decoder's proofs, two frames with the same id and checksum are one frame, so they don't rule out the small chance that's given under `encode`.
+These are about the code that runs, including its fast paths. The encoder and the decoder are proved against one description of what lines mean, in src/channel.stet. The proofs take two frames with the same id and checksum for one, so they don't rule out the small chance that's given under `encode`.
+
+Below, a good line is one in the right format whose own checksum matches. A frame is *released* when it's passed on to be saved. It's *lost* when it's pushed out, fails its checksum or is too large for a slot. A *cut* is a frame split into a certain number of pieces.
 
 **Encoding**
 - The encoder refuses a frame only if it's over the limits. Otherwise it makes one line for each piece, in order, and each is read back as that piece.
@@ -122,36 +124,36 @@ These are about the code that runs, batches included. src/channel.stet says what
 - The batched base64 encoder equals the version that takes one byte at a time, and is standard base64. The batched decoder gives the standard library's answer.
 
 **Reading lines**
-- However the input is cut into reads, the assembler is given the pieces of the good lines, in order, and nothing else. Every other line that isn't blank is counted as damaged.
+- However the input is split into reads, the decoder takes in the pieces of the good lines, in order, and nothing else. Every other line that isn't blank is counted as damaged.
 - A line that fails its own checksum never changes a slot. Nor does a line of the old format, which is counted as damaged.
-- Decoding into the slots never allocates or frees, always ends, and can't panic before a count passes 2^56. Nor can passing on a frame or making a report panic, though those do use the heap.
+- Decoding into the slots never allocates or frees, always ends, and can't panic before a count passes 2^56. Nor can passing on a frame or wording a report panic, though those do use the heap. This doesn't cover writing the `--ask` file.
 
 **Reading with a prefix.** `decode` and `resend` share one filter, and the other proofs are about the lines that it keeps.
-- However the input is cut into reads, the filter keeps just what follows the first place where the prefix stands in each line. With no prefix, it keeps everything.
+- However the input is split into reads, the filter keeps just what follows the first place where the prefix stands in each line. With no prefix, it keeps everything.
 - It keeps nothing of a line without the prefix, and such a line makes no difference to what it keeps of the others.
 - What it keeps of lines that were written with its prefix is those lines without it, so they're read back as the same pieces and requests.
 - Filtering never allocates or frees, always ends, and can't panic.
 
 **Putting frames together.** Frames are told apart by their ids and all 64 bits of their checksums.
-- A piece goes to its place in its own frame's slot. Every other frame stays as it was, unless it's pushed out, or is the released frame at another line length. One is pushed out only when all the slots are taken.
-- A frame is released as soon as all its pieces are there, if its checksum matches, and never otherwise.
-- A frame that fits a slot is released byte for byte if all its pieces come, in any order, with any duplicates and among any other frames, unless it's pushed out. This supposes that every good line with its name is one of its own, at one line length.
-- A frame isn't released again while the table of released and lost frames has it. That table gives the right answer for its last 65,536 entries.
-- Every good line's piece is in an open slot, or its frame has been released or lost. Each release and loss is picked out once to be passed on, and the last report has a line for every open slot.
-- However the reading ends, the last report leaves no text waiting for a line ending.
+- A piece goes to its place in its own frame's slot. Every other frame stays as it was, unless it's pushed out, or is another cut of a frame that has just been released. One is pushed out only when all the slots are taken.
+- A frame is released as soon as all its pieces are in its slot, if its checksum matches, and never otherwise.
+- A frame that fits a slot is released byte for byte if all its pieces come, in any order, with any duplicates and among any other frames, unless it's pushed out. This supposes that every good line with its id and checksum is one of its own, from one cut.
+- A frame isn't released twice while it's remembered. The decoder remembers the last 65,536 releases and losses that it noted. A repeated loss needn't be noted, so such a frame can be forgotten sooner, and is then no longer asked for.
+- Every good line's piece is in a slot, or its frame has been released or lost. Each release and loss is announced once, for `decode` to save or report.
+- However the reading ends, a last line with no ending is decoded before the last report. That report has a line for every frame on the decoder's list of unfinished ones. The requests go by the same list, and it's only tested that the list is right.
 
-**Saving and reporting.** These are proved a step at a time, and not as one claim about the threads together.
-- Only a whole frame is passed on to be saved, and one that's given up causes a warning.
+**Saving and reporting.** During a backlog, frames are packed in parcels, which other threads save. The steps below are proved one by one, and not for the threads together.
+- Only a whole frame is passed on to be saved, and one that's lost causes a warning.
 - Frames that differ in id or checksum have different file names. That a frame's file is given that name is only tested.
 - Each frame that's passed on is saved, packed in a parcel or reported as dropped, and only one of those.
-- Parcels go out for delivery one at a time, each once and in order, provided that a saver hands back just the job that it took. It's proved that it does.
-- Delivering a parcel moves into place, saves or reports each of its frames, once and in order, and saves nothing after a failure that it meets or is told of.
+- Parcels take their turns one at a time, each once and in order.
+- In its turn, each of a parcel's frames is saved or reported as dropped, once and in order. None is saved after a failure in that parcel, or one that it's told of.
 - `decode` exits with 0 only if every frame that a good line came for was released, and no failure was noted in reading or saving.
 
 **Asking and answering**
-- The requests that are made name every missing piece of each open slot, and every frame that's remembered as pushed out or failed and has no slot. They name nothing else, and each fits the length that's given, with its prefix counted.
+- The requests name just the missing pieces of the frames on the list of unfinished ones. They ask for a whole frame just when it's remembered as pushed out or failed, and has no slot. Each fits the length that's given, with its prefix counted.
 - A request's line is read back as that request, and only a line in that format is read as one. It's never read as a piece.
-- Whatever their order or duplicates, merged requests want just the pieces that some request did, apart from those that a whole frame overrides.
+- Merging requests adds no piece and drops none, whatever their order or duplicates, except that a request for a whole frame replaces those for its pieces.
 - An answer has each piece that its request wants, once and in order, or all the pieces that `encode` would print. Each line fits `--line-length` with its prefix counted, and is a true piece of bytes that have the checksum that it names.
 - Given the frame's bytes, a request is refused only if there's no such cut or its longest line wouldn't fit.
 - `resend` reads all its files before it prints an answer, and none after.
@@ -160,16 +162,17 @@ The proofs take the standard library's CRC, checksum, base64 and file calls as g
 
 ## What's only tested
 - That `encode` reads its files, numbers them and prints the encoder's lines in order, on one thread or several.
-- That `decode` has as many slots as it's asked for, hands all that it reads to the filter and all that's kept to the decoder, and passes on each release and loss.
+- That `encode` and `decode` hand `--line-length` to the proved code as it was given.
+- That `decode` has the number and size of slots that it's asked for, hands all that it reads to the filter and all that's kept to the decoder, and passes on each release and loss.
 - That `--prefix` is taken byte for byte or refused, that it's written in front of each line, and that `resend` reads through the filter.
 - That different frames have different checksums, on made-up weeks of 604,800 frames with one id.
 - That `decode` prints the reports, and what those say.
-- That the saving steps above fit together: that the threads wake, finish and don't panic, that one parcel's failure reaches the later ones, and that a draft has its frame's bytes and name. Tests try that under many orders of the threads, disk faults, signals and a reader that has stalled.
+- That the saving steps above fit together: that the threads wake, finish and don't panic, that one parcel's failure reaches the later ones, and that each file that they write has its frame's bytes and name. Tests try that under many orders of the threads, disk faults, signals and a reader that has stalled.
 - That the requests reach the `--ask` file whole, on time, in their order and in as few lines as possible.
-- How `resend` splits its input into lines, which files and answers it picks, their order, its reports and its exit codes. Tests compare the picking with a simple model, for requests in different orders and with duplicates.
+- That `resend` takes in every request, and which files and answers it picks, their order, its reports and its exit codes. Tests compare the picking with a simple model, for requests in different orders and with duplicates.
 - That the decoder which asked finishes every frame that's answered, on random frames, losses and limits.
 - Which frame is pushed out, when a stall is reported, that `decode` does exit with 0 when all is well, the other exit codes and `--sync`.
 - That changing, dropping or doubling any one character of a sample line is caught. Other damage passes a line's 32-bit CRC about once in 4 billion times, and neither that nor the frame's checksum stops a forger.
 - That decoding keeps pace with the line, on good input and on the floods in test/floods.py, with up to 256 slots.
 
-The memory for the savers and for writing requests is bounded by design, and has only been measured by hand.
+The memory for the saving threads and for writing requests is bounded by design, and has only been measured by hand.
