@@ -1,0 +1,96 @@
+#!/usr/bin/env python3
+"""Stops the built program, $PROGRAM, by a signal on a slow disk, and accounts for every frame.
+
+It runs in an empty folder. `strace` makes the disk slow, by holding up some system calls.
+"""
+
+import concurrent.futures
+import fcntl
+import os
+import re
+import signal
+import subprocess
+import sys
+import termios
+import time
+from pathlib import Path
+
+PROGRAM = os.environ["PROGRAM"]
+RENAMES = "?renameat,renameat2"
+
+
+class Pipe:
+    """Holds all of the input from the start, and stays open."""
+
+    def __init__(self, contents):
+        self.reader, self.writer = os.pipe()
+        fcntl.fcntl(self.writer, fcntl.F_SETPIPE_SZ, len(contents))
+        assert os.write(self.writer, contents) == len(contents)
+
+    def unread(self):
+        return int.from_bytes(fcntl.ioctl(self.reader, termios.FIONREAD, bytes(4)), sys.byteorder)
+
+
+def ids(pattern, text):
+    return [int(found) for found in re.findall(pattern, text, re.MULTILINE)]
+
+
+def run(folder, calls, delay, lines):
+    """Signals a decoder while it's at work, and returns how many bytes it read."""
+    strace = ["strace", "-f", "--seccomp-bpf", "-o", os.devnull, f"--trace={calls}"]
+    strace += [f"--inject={calls}:delay_enter={delay}ms", "sh", "-c", 'echo $$ > pid; exec "$@" 2> errors', "sh"]
+    pipe = Pipe(lines)
+    with open(folder / "names", "wb") as stdout:
+        process = subprocess.Popen(
+            [*strace, PROGRAM, "decode", "--out", "out", "--ask", "asks"],
+            cwd=folder,
+            stdin=pipe.reader,
+            stdout=stdout,
+            stderr=subprocess.DEVNULL,
+        )
+
+    while pipe.unread() == len(lines) and process.poll() is None:
+        time.sleep(0.05)
+    time.sleep(0.5)
+    os.kill(int((folder / "pid").read_text()), signal.SIGTERM)
+
+    # The program itself gives up after 10 s, and says so.
+    assert process.wait(timeout=60) == -signal.SIGTERM, folder
+    return len(lines) - pipe.unread()
+
+
+def check(title, calls, delay):
+    folder = Path(title)
+    (folder / "out").mkdir(parents=True)
+    read_size = run(folder, calls, delay, HALF_FRAME + b"".join(LINES))
+
+    # The last line that was read needs no ending.
+    read_count = (read_size - len(HALF_FRAME) + 1) // len(LINES[0])
+    errors = (folder / "errors").read_text()
+    saved = ids(r"^(\d{5})-\w{16}\.bin$", "\n".join(sorted(os.listdir(folder / "out"))))
+    named = ids(r"^(\d{5})-\w{16}\.bin$", (folder / "names").read_text())
+    dropped = ids(r"^chunker: frame (\d{5})-\w{16} was dropped", errors)
+    assert named == saved, (title, len(named), len(saved))
+    assert named + dropped == list(range(read_count)), (title, len(named), len(dropped), read_count)
+    assert "is missing 1 of 2 pieces: 2\n" in errors, title
+    assert (folder / "asks").read_bytes() == REQUEST, title
+    others = [line for line in errors.splitlines() if not line.startswith("chunker: ")]
+    assert not others, (title, others[0])
+
+
+if subprocess.run("strace -o /dev/null true", shell=True).returncode != 0:
+    Path(os.environ["SKIP_FILE"]).write_text("it needs strace")
+    sys.exit()
+
+Path("t").write_text("ok")
+LINES = subprocess.check_output([PROGRAM, "encode", *["t"] * 20_000]).splitlines(keepends=True)
+HALF_FRAME = subprocess.check_output([PROGRAM, "encode"], input=b"y" * 60).splitlines(keepends=True)[0]
+subprocess.run([PROGRAM, "decode", "--out", "out", "--ask", "asks"], input=HALF_FRAME, stderr=subprocess.DEVNULL)
+REQUEST = Path("asks").read_bytes()
+assert REQUEST
+
+# Each takes some seconds, nearly all spent waiting, so they run side by side.
+with concurrent.futures.ThreadPoolExecutor(32) as pool:
+    runs = [pool.submit(check, f"renames of {delay} ms", RENAMES, delay) for delay in [2, 100]]
+failures = [repr(done.exception()) for done in runs if done.exception()]
+sys.exit("\n".join(failures) or 0)
