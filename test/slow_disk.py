@@ -17,6 +17,27 @@ from pathlib import Path
 
 PROGRAM = os.environ["PROGRAM"]
 RENAMES = "?renameat,renameat2"
+WRITES = "pwrite64"
+REMOVALS = "unlinkat"
+
+# The calls that are slow, and how many milliseconds each takes.
+DISKS = {
+    "renames of 2 ms": (RENAMES, 2),
+    "renames of 100 ms": (RENAMES, 100),
+    "writes of 100 ms": (WRITES, 100),
+    "renames and removals of 100 ms": (f"{RENAMES},{REMOVALS}", 100),
+    "slow output too": (f"{WRITES},write", 50),
+    "a second for each file": (f"{RENAMES},{WRITES},{REMOVALS},fsync,fdatasync", 250),
+}
+
+# Each way that a frame can take to the disk.
+ROUTES = {
+    "savers": {},
+    "one saver": {"cores": 1},
+    "over earlier files": {"earlier_count": 300},
+    "no backlog": {"count": 900},
+    "with --sync": {"options": ["--sync"]},
+}
 
 
 class Pipe:
@@ -35,18 +56,20 @@ def ids(pattern, text):
     return [int(found) for found in re.findall(pattern, text, re.MULTILINE)]
 
 
-def run(folder, calls, delay, lines):
+def run(folder, disk, cores, options, lines):
     """Signals a decoder while it's at work, and returns how many bytes it read."""
+    calls, delay = disk
     strace = ["strace", "-f", "--seccomp-bpf", "-o", os.devnull, f"--trace={calls}"]
     strace += [f"--inject={calls}:delay_enter={delay}ms", "sh", "-c", 'echo $$ > pid; exec "$@" 2> errors', "sh"]
     pipe = Pipe(lines)
     with open(folder / "names", "wb") as stdout:
         process = subprocess.Popen(
-            [*strace, PROGRAM, "decode", "--out", "out", "--ask", "asks"],
+            [*strace, PROGRAM, "decode", "--out", "out", "--ask", "asks", *options],
             cwd=folder,
             stdin=pipe.reader,
             stdout=stdout,
             stderr=subprocess.DEVNULL,
+            env={**os.environ, "STET_CORES": str(cores)},
         )
 
     while pipe.unread() == len(lines) and process.poll() is None:
@@ -59,15 +82,17 @@ def run(folder, calls, delay, lines):
     return len(lines) - pipe.unread()
 
 
-def check(title, calls, delay):
+def check(title, disk, cores=4, options=(), count=20_000, earlier_count=0):
     folder = Path(title)
     (folder / "out").mkdir(parents=True)
-    read_size = run(folder, calls, delay, HALF_FRAME + b"".join(LINES))
+    for number in range(earlier_count):
+        (folder / f"out/{number:05}-fc6d24b916145cf9.bin").touch()
+    read_size = run(folder, disk, cores, options, HALF_FRAME + b"".join(LINES[:count]))
 
     # The last line that was read needs no ending.
     read_count = (read_size - len(HALF_FRAME) + 1) // len(LINES[0])
     errors = (folder / "errors").read_text()
-    saved = ids(r"^(\d{5})-\w{16}\.bin$", "\n".join(sorted(os.listdir(folder / "out"))))
+    saved = sorted(int(file.name[:5]) for file in folder.glob("out/*.bin") if file.read_text() == "ok")
     named = ids(r"^(\d{5})-\w{16}\.bin$", (folder / "names").read_text())
     dropped = ids(r"^chunker: frame (\d{5})-\w{16} was dropped", errors)
     assert named == saved, (title, len(named), len(saved))
@@ -91,6 +116,6 @@ assert REQUEST
 
 # Each takes some seconds, nearly all spent waiting, so they run side by side.
 with concurrent.futures.ThreadPoolExecutor(32) as pool:
-    runs = [pool.submit(check, f"renames of {delay} ms", RENAMES, delay) for delay in [2, 100]]
+    runs = [pool.submit(check, f"{disk}, {route}", DISKS[disk], **ROUTES[route]) for disk in DISKS for route in ROUTES]
 failures = [repr(done.exception()) for done in runs if done.exception()]
 sys.exit("\n".join(failures) or 0)
