@@ -9,6 +9,7 @@ import tasks
 import ./asks
 import ./assembler { Assembler, Outcome }
 import ./channel
+import ./countdown { Countdown }
 import ./counter
 import ./decoder { Decoder }
 import ./filter { Filter }
@@ -52,10 +53,6 @@ const backlog_size = 32 * 1024
 // The longest that a frame waits in a parcel. A backlog is over after this long with no such read.
 const tick = 10ms
 
-// After a signal, saving and printing get 5 s, and a write that's under way 2 s more. This leaves
-// time after that to report the frames that were left.
-const grace = 10s
-
 pub fn run(options: Options) -> u8 {
   filter = Filter(layout.given_prefix(options.prefix))
 
@@ -71,11 +68,13 @@ pub fn run(options: Options) -> u8 {
   }
 
   folder = options.out.path()
-  (exit_code, received) = sockets.until_signal([:int, :term, :hup], grace, () => {
-    with savers.Crew = cores.Crew<()>.new(), savers.Post = savers.Trays() {
+  (exit_code, received) = sockets.until_signal([:int, :term, :hup], countdown.grace, () => {
+    with savers.Crew = cores.Crew<()>.new(),
+        savers.Post = savers.Trays(),
+        Countdown = countdown.State() {
       cores.with_threads(
         savers.Crew,
-        () => decode_all(filter, ask_file, options),
+        () => countdown.watch(() => decode_all(filter, ask_file, options)),
         _ => savers.run(folder),
       )
     }

@@ -4,6 +4,7 @@
 import cores
 import io
 import tasks
+import ./countdown
 import ./frame { Name }
 import ./parcel { Parcel }
 import ./report
@@ -67,33 +68,39 @@ pub fn Outbox.save(edit self, name: Name, bytes: [u8]) {
       + parcel.warn.calls.size
     == 1
   claim before Parcel.add_frame(_, packed, contents) { packed == name and contents == bytes }
-  claim before Parcel.add_warning(_, text) { text == report.unsaved(name) }
-  claim before parcel.warn(text) { text == report.unsaved(name) }
+  claim before Parcel.add_warning(_, text) { report.says_unsaved(text, name) }
+  claim before parcel.warn(text) { report.says_unsaved(text, name) }
   claim if parcel.save_frame failed _ { @failure is not none }
 
-  // It doesn't overtake a frame that's in a parcel, or follow one that has failed.
+  // It doesn't overtake a frame that's in a parcel, follow one that has failed, or begin too late.
   claim before parcel.save_frame(_, saved, contents, _) {
     saved == name
       and contents == bytes
       and old @failure is none
+      and last countdown.has_time_for(:saving) returned true
       and (not (old self).has_savers()
         or (Outbox.hand_over called
           and savers.wait_until_at_most(0) returned _
           and last Post.failure returned none))
   }
 
-  if @failure is not none { return @warn(report.unsaved(name)) }
+  if @failure is some(cause) { return @warn(report.unsaved(name, cause)) }
   if @has_savers() {
     if not @parcel.has_room(bytes.size) { @hand_over() }
     if @parcel.has_room(bytes.size) { return @parcel.add_frame(name, bytes) }
 
     // It's too large for any parcel, so it's saved from its slot, after those before it.
     savers.wait_until_at_most(0)
-    if Post.failure() is not none { return parcel.warn(report.unsaved(name)) }
+    if Post.failure() is some(cause) { return parcel.warn(report.unsaved(name, cause)) }
   }
 
-  // A frame that has come through is saved even after a signal.
-  as_cleanup(() => parcel.save_frame(@folder, name, bytes, @sync)) catch e { @failure = e }
+  if not countdown.has_time_for(:saving) {
+    cause = parcel.out_of_time(@folder)
+    @failure = cause
+    return parcel.warn(report.unsaved(name, cause))
+  }
+
+  parcel.save_frame(@folder, name, bytes, @sync) catch e { @failure = e }
 }
 
 pub fn Outbox.warn(edit self, message: Str) {

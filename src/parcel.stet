@@ -7,6 +7,7 @@
 
 import codec
 import io
+import ./countdown
 import ./frame { Name }
 import ./report
 
@@ -77,10 +78,12 @@ pub fn Parcel.add_warning(edit self, message: Str) {
   @size = min(@size + message.size, max_bytes + 1)  // Any more is just as full.
 }
 
-// A draft is named by its item's position. This stops at the first that can't be written.
+// A draft is named by its item's position. This stops at the first that can't be written, or that
+// there's no time for.
 pub fn Parcel.write_drafts(edit self, folder: Path) {
   claim @load == old @load
 
+  if not countdown.has_time_for(:drafting) { return }
   if @drafts is none {
     @drafts = make_drafts(folder) catch _ { return }
   }
@@ -95,6 +98,7 @@ pub fn Parcel.write_drafts(edit self, folder: Path) {
 
   for position, item in @items {
     if item is :frame(packed) {
+      if not countdown.has_time_for(:drafting) { return }
       write_draft(drafts.inside, "{position}", @bytes[packed.start..packed.end]) catch _ { return }
       @file_names.push(file_name(packed.name))
     } else {
@@ -117,7 +121,8 @@ fn write_draft(drafts: io.Folder, name: Str, bytes: [u8]) {
 }
 
 // Saves the frames and prints their names and the warnings, all in order, and leaves the parcel
-// empty. Once there's a failure, from this parcel or an earlier one, it only reports.
+// empty. Once there's a failure, from this parcel or an earlier one, it only reports. Running out
+// of time after a signal counts as one.
 pub fn Parcel.deliver(edit self, folder: Path, edit failure: io.Error?) {
   // Each item has its turn, once and in order, and then the names that were held back are printed.
   claim before Parcel.deliver_item(_, position, _, _, _, _) {
@@ -129,7 +134,11 @@ pub fn Parcel.deliver(edit self, folder: Path, edit failure: io.Error?) {
   claim old failure is none or failure == old failure
 
   var names = ""
-  opened: io.Folder? = io.Folder.open_to_edit(folder) catch _ { none }
+  var opened: io.Folder? = none
+  if failure is none {
+    opened = io.Folder.open_to_edit(folder) catch _ { none }
+  }
+
   for position in 0..@items.size {
     @deliver_item(position, folder, opened, edit names, edit failure)
   }
@@ -161,7 +170,7 @@ fn Parcel.deliver_item(
   claim before save_frame(_, name, bytes, _) { (old @load)[position] == :frame(name, bytes) }
   claim before warn(text) {
     match (old @load)[position] {
-      :frame(name, _) => text == report.unsaved(name)
+      :frame(name, _) => report.says_unsaved(text, name)
       :warning(message) => text == message
     }
   }
@@ -172,7 +181,16 @@ fn Parcel.deliver_item(
     failure == old failure and save_frame never called and Parcel.move_draft never called
   }
 
+  // Nor is anything saved once the time is up.
+  claim before Parcel.move_draft(_, _, _) { last countdown.has_time_for(:saving) returned true }
+  claim before save_frame(_, _, _, _) { countdown.has_time_for(:saving) returned true }
+
   if @items[position] is :frame(_) {
+    if failure is none and not countdown.has_time_for(:saving) {
+      print_names(edit names, edit failure)
+      if failure is none { failure = out_of_time(folder) }
+    }
+
     if failure is none and opened is some(into) and @move_draft(position, into) {
       return names.add("{@file_names[position]}\n")
     }
@@ -183,7 +201,7 @@ fn Parcel.deliver_item(
   print_names(edit names, edit failure)
   match @items[position] {
     :warning(message) => warn(message)
-    :frame(packed) if failure is not none => warn(report.unsaved(packed.name))
+    :frame(packed) if failure is some(cause) => warn(report.unsaved(packed.name, cause))
     :frame(packed) => save_frame(
       folder,
       packed.name,
@@ -208,7 +226,20 @@ fn Parcel.move_draft(self, position: Size, folder: io.Folder) -> Bool {
 
 pub fn Parcel.remove_drafts(self) {
   some(drafts) = @drafts else return
-  drafts.parent.remove_tree(drafts.name, durable: false) catch e { warn("{e}") }
+  drafts.remove() catch e {
+    if e.reason is not :missing { warn("{e}") }
+  }
+}
+
+// It leaves whatever there's no time for.
+fn Drafts.remove(self) {
+  if not countdown.has_time_for(:tidying) { return }
+  for name in @inside.list_names() {
+    @inside.remove(name, durable: false)
+    if not countdown.has_time_for(:tidying) { return }
+  }
+
+  _ = @parent.remove_folder_if_empty(@name, durable: false)
 }
 
 fn print_names(edit names: Text, edit failure: io.Error?) {
@@ -217,7 +248,7 @@ fn print_names(edit names: Text, edit failure: io.Error?) {
   claim if io.write_stdout failed _ { failure is not none }
 
   if names.is_empty() { return }
-  io.write_stdout(names) catch e { failure = e }
+  print(names) catch e { failure = e }
   names.clear()
 }
 
@@ -229,9 +260,22 @@ pub fn save_frame(folder: Path, name: Name, bytes: [u8], sync: Bool) {
 
   claim if succeeds { io.write_stdout returned _ }
 
-  io.save("{folder}/{file_name(name)}", bytes, durable: sync)
-  io.write_stdout("{file_name(name)}\n")
+  countdown.let_finish(() => io.save("{folder}/{file_name(name)}", bytes, durable: sync))
+  print("{file_name(name)}\n")
 }
+
+// After a signal, names that can't be printed are reported, since their reader may just be slow.
+fn print(names: Str) {
+  countdown.let_finish(() => io.write_stdout(names)) catch e {
+    if countdown.has_begun() {
+      for name in names.lines() { io.print_error("chunker: {report.unnamed(name)}") }
+    }
+
+    fail e
+  }
+}
+
+pub fn out_of_time(folder: Path) -> io.Error { io.error(folder, :canceled) }
 
 pub fn warn(message: Str) { io.print_error("chunker: {message}") }
 

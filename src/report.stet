@@ -1,5 +1,6 @@
 // What to tell the user about frames that haven't come through.
 
+import io
 import ./decoder { Decoder }
 import ./frame { Header, Name }
 import ./request { Request }
@@ -53,9 +54,20 @@ pub fn too_large(header: Header) -> Text {
   "frame {header.name.text()} was dropped, because it needs --slot-size {header.size}"
 }
 
-pub fn unsaved(name: Name) -> Text {
+// The cause is why the saving stopped.
+pub fn unsaved(name: Name, cause: io.Error) -> Text {
+  if cause.reason is :canceled {
+    return "frame {name.text()} was dropped, because time ran out"
+  }
+
   "frame {name.text()} was dropped, because of an earlier frame's failure"
 }
+
+pub spec fn says_unsaved(text: Str, name: Name) -> Bool {
+  any cause: io.Error { text == unsaved(name, cause) }
+}
+
+pub fn unnamed(file_name: Str) -> Text { "{file_name} was saved, but its name couldn't be printed" }
 
 pub fn evicted(slot: Slot) -> Text {
   "frame {slot.header.name.text()} was dropped to free a slot, missing {missing_pieces(slot)}"

@@ -29,8 +29,8 @@ pub fn wait_until_at_most(max_left: Size) {
   _ = tasks.uncanceled(forever, () => delivered.wait_until(() => Post.under_way() <= max_left))
 }
 
-// One saver's work, until it's dismissed. After a signal, frames are saved for as long as cleanups
-// may run, and the rest are reported.
+// One saver's work, until it's dismissed. After a signal, frames are saved for as long as the
+// countdown allows, and the rest are reported.
 pub fn run(folder: Path) {
   claim wait_for_job.calls.size == work_on.calls.size + 1
 
@@ -64,12 +64,12 @@ fn work_on(take job: Job, folder: Path) {
   match take job {
     :draft(number, full) => {
       var drafted = full
-      as_cleanup(() => drafted.write_drafts(folder))
+      tasks.uncanceled(forever, () => drafted.write_drafts(folder))
       Post.end_draft(number, drafted)
     }
     :deliver(drafted) => {
       var emptied = drafted, failure = Post.failure()
-      as_cleanup(() => emptied.deliver(folder, edit failure))
+      emptied.deliver(folder, edit failure)
       Post.end_delivery(emptied, failure)
     }
     :stop => {}

@@ -77,8 +77,9 @@ def run(folder, disk, cores, options, lines):
     time.sleep(0.5)
     os.kill(int((folder / "pid").read_text()), signal.SIGTERM)
 
-    # The program itself gives up after 10 s, and says so.
-    assert process.wait(timeout=60) == -signal.SIGTERM, folder
+    # The program itself gives up after 10 s, and says so. It ends by sending itself the signal, and
+    # exits with 143 if that's held up, as strace may do. stop.py checks the ending without strace.
+    assert process.wait(timeout=60) in (-signal.SIGTERM, 143), (folder, process.returncode)
     return len(lines) - pipe.unread()
 
 
