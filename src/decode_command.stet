@@ -93,7 +93,10 @@ fn decode_all(take filter: Filter, ask_file: AskFile?, options: Options) -> u8 {
   // The last report takes in all that was read, so no text is still waiting for its line to end.
   claim before Reporter.last_report(_, reported) { reported.unended.is_empty() }
 
-  // The requests are brought up to date with it.
+  // No report is left unprinted.
+  claim after Countdown.hold(_) returned _ { countdown.print_held called }
+
+  // The requests are brought up to date with the last one.
   claim after Reporter.last_report(_, _) returned _ { update_requests called }
 
   // It says that all is well only if every frame was released, and nothing failed to be saved.
@@ -114,6 +117,7 @@ fn decode_all(take filter: Filter, ask_file: AskFile?, options: Options) -> u8 {
   out.stop_savers()
   if out.first_failure() is some(e) { failure = "chunker: {e}" }
   for message in reporter.last_report(decoder) { out.warn(message) }
+  countdown.print_held()
   update_requests(decoder.assembler, ask_file) catch e {
     reason: LogLine = "chunker: {e}"
     if failure is some(earlier) and earlier != reason { _ = io.report(2, earlier) }

@@ -268,7 +268,7 @@ pub fn save_frame(folder: Path, name: Name, bytes: [u8], sync: Bool) {
 fn print(names: Str) {
   countdown.let_finish(() => io.write_stdout(names)) catch e {
     if countdown.has_begun() {
-      for name in names.lines() { io.print_error("chunker: {report.unnamed(name)}") }
+      for name in names.lines() { countdown.print_error("chunker: {report.unnamed(name)}") }
     }
 
     fail e
@@ -277,7 +277,7 @@ fn print(names: Str) {
 
 pub fn out_of_time(folder: Path) -> io.Error { io.error(folder, :canceled) }
 
-pub fn warn(message: Str) { io.print_error("chunker: {message}") }
+pub fn warn(message: Str) { countdown.print_error("chunker: {message}") }
 
 fn file_name(name: Name) -> Text { "{name.text()}.bin" }
 
