@@ -647,6 +647,40 @@ test "a signal at any point in a backlog's saves loses no frame" (delay: u8) wit
   })
 }
 
+type Millis = Int where 30 <= it <= 500
+
+// Only syncs can be made slow here. test/slow_disk.py tries the other calls, and the savers.
+test "whenever a signal comes on a slow disk, each frame is named or reported as dropped" (
+  sync_time: Millis,
+  delay: u8,
+) with scenarios {
+  sim.set_max_delay(0ms)  // The input has to be read before the signal comes.
+  with_tool(() => {
+    (lines, names) = short_frames(150)
+    input = greeting_lines()[0] + lines.join("")
+    process = start_command("decode -o out --sync --ask asks")
+    _ = tasks.sleep(1s)
+    scenarios.set_disk_fault(:slow(1ms * sync_time))
+    process.type_text(input)
+    _ = tasks.sleep(4ms * (1 + Int(delay)))
+    process.signal(:term)
+    expect process.wait_for_exit(9s) == 143
+
+    saved_count = saved_names().size
+    late_reports = names[saved_count..].map(name => {
+      "chunker: frame {name.trim_suffix(".bin")} was dropped, because time ran out\n"
+    })
+
+    expect saved_count > 0 and saved_names() == names[..saved_count]
+    expect process.stdout() == printed(names[..saved_count])
+    expect process.stderr()
+      == late_reports.join("")
+        + "chunker: frame {greeting_name} is missing 5 of 6 pieces: 2-6\n"
+        + "chunker: \"out\": it was stopped\n"
+    expect read_file_bytes("asks") == greeting_request(1, 5)
+  })
+}
+
 // These lines, and the requests that they lead to, were made by another program.
 const patchy_lines = """
   AAArAAMAAAADbji0vATx0h5IZWxsbyBmcm9tIHRoZW0ufSs

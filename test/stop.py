@@ -19,7 +19,7 @@ def ids(pattern, text):
     return [int(found) for found in re.findall(pattern, text, re.MULTILINE)]
 
 
-def check(folder, cores, options, is_stalled):
+def check(folder, cores, options, reader):
     with open("lines", "rb") as stdin, open(f"{folder}.errors", "w") as stderr:
         process = subprocess.Popen(
             [PROGRAM, "decode", "--out", folder, *options],
@@ -33,10 +33,13 @@ def check(folder, cores, options, is_stalled):
 
         # The names don't fit in the pipe, so it can't have finished. In time it fills the pipe.
         printed = process.stdout.read(1)
-        time.sleep(1 if is_stalled else 0)
+        time.sleep(0 if reader == "quick" else 1)
         process.send_signal(signal.SIGTERM)
-        if is_stalled:
+        if reader == "stalled":
             process.wait(timeout=60)
+        while reader == "slow" and process.poll() is None:
+            printed += process.stdout.read(100)
+            time.sleep(0.1)
         printed += process.stdout.readall()
         assert process.wait(timeout=60) == -signal.SIGTERM, folder
 
@@ -49,6 +52,7 @@ def check(folder, cores, options, is_stalled):
     saved = ids(r"^(\d{5})-\w{16}\.bin$", "\n".join(files))
     named = ids(r"^(\d{5})-\w{16}\.bin$", printed.decode())
     failed = ids(rf'^chunker: "{folder}/(\d{{5}})-', errors)
+    unnamed = ids(r"^chunker: (\d{5})-\w{16}\.bin was saved, but", errors)
     dropped = ids(r"^chunker: frame (\d{5})-\w{16} was dropped", errors)
 
     # If a save ran out of time, its file may be there all the same.
@@ -56,8 +60,8 @@ def check(folder, cores, options, is_stalled):
     assert 0 < read_count < FRAME_COUNT, (folder, read_count)
     assert accounted == list(range(read_count)), (folder, read_count, len(saved), errors[-500:])
     assert len(files) == len(saved), (folder, files[:3])
-    assert named == saved[: len(named)], folder
-    assert len(saved) - len(named) <= (64 if errors else 0), folder
+    assert named + unnamed == [number for number in saved if number not in failed], folder
+    assert len(unnamed) <= (64 if reader != "quick" else 0), folder
 
 
 with open("frame", "wb") as frame:
@@ -67,11 +71,11 @@ with open("lines", "wb") as lines:
     lines.write(LINES)
 
 # When nobody reads the names, the decoder waits some seconds for that, so these run side by side.
-with concurrent.futures.ThreadPoolExecutor(6) as pool:
+with concurrent.futures.ThreadPoolExecutor(9) as pool:
     runs = [
-        pool.submit(check, f"{name}-{is_stalled}", cores, options, is_stalled)
+        pool.submit(check, f"{name}-{reader}", cores, options, reader)
         for name, cores, options in [("one-saver", 1, []), ("savers", 4, []), ("no-savers", 4, ["--sync"])]
-        for is_stalled in [False, True]
+        for reader in ["quick", "slow", "stalled"]
     ]
     for run in runs:
         run.result()
