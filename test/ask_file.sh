@@ -18,4 +18,37 @@ refuses() {
   test ! -e refused
 }
 
-refuses log < log
+ln log hard
+ln -s log soft
+ln -s . here
+for name in log ./log "$PWD/log" hard soft here/soft /dev/stdin; do
+  for input in log hard soft; do
+    # Nothing is read, however the input was opened and wherever it stands.
+    { refuses "$name"; cmp lines -; } < "$input"
+    { refuses "$name"; cmp lines -; } <> "$input"
+    { read -r first; refuses "$name"; test "$(wc -l)" -eq 1; } < "$input"
+  done
+done
+
+# This name leads nowhere until the folder has been made.
+code=0
+"$PROGRAM" decode --out new --ask new/../log < log > names 2> errors || code=$?
+cmp lines log
+test "$code" -eq 2
+test ! -s names
+
+# Any other file is replaced, even one with the same bytes, whatever kind of input there is.
+replaces() {
+  cp lines copy
+  code=0
+  "$PROGRAM" decode --out frames --ask copy > names 2> errors || code=$?
+  test "$code" -eq 1
+  test "$(cat copy)" = rAAAAAJ1fBt3aAjBJwABAAGiseQQ
+  test "$(wc -l < errors)" -eq 1
+}
+
+replaces < log
+replaces <> log
+cat log | replaces
+cp log gone
+{ rm gone; replaces; } <> gone
