@@ -44,8 +44,14 @@ pub Options is cli.Cli {
   prefix as "--prefix TEXT"
 }
 
-// Where the requests are kept, and how they're written.
-type AskFile { path: Path, layout: Layout, sync: Bool }
+// Where the requests are kept, how they're written, and the file that they mustn't replace.
+type AskFile { path: Path, layout: Layout, sync: Bool, input: io.Stat? }
+
+type AskIsInput {}
+
+AskIsInput is Shown {
+  fn text(self) -> LogLine { "the --ask file is the same file as standard input" }
+}
 
 // A read of this much means that the input has got ahead of the decoder.
 const backlog_size = 32 * 1024
@@ -62,6 +68,7 @@ pub fn run(options: Options) -> u8 {
       path: file.path(),
       layout: Layout.given(options.line_length, options.prefix),
       sync: options.sync,
+      input: input_stat(),
     }
   } else {
     none
@@ -137,6 +144,7 @@ fn read_all(
   ask_file: AskFile?,
   options: Options,
 ) {
+  if ask_file is some(file) { file.check() }
   io.make_folders(options.out.path())
   update_requests(decoder.assembler, ask_file)
   var buffer = List.filled(128 * 1024, u8(0))
@@ -179,14 +187,32 @@ fn read_all(
 
 // A signal doesn't cut this short, since the last report comes after it.
 fn update_requests(assembler: Assembler, ask_file: AskFile?) {
-  some(AskFile { path, layout, sync }) = ask_file else return
-  tasks.uncanceled(forever, () => {
-    if io.stat(path) is some(stat) and stat.kind != :file {
-      fail io.error(path, if stat.kind is :folder { :is_folder } else { :not_file })
-    }
+  // The name is checked each time, since it may have come to stand for another file.
+  claim before io.save_with(_, _, _) { AskFile.check returned _ }
 
-    io.save_with(path, durable: sync, add => asks.write(assembler, layout, add))
+  some(file) = ask_file else return
+  tasks.uncanceled(forever, () => {
+    file.check()
+    io.save_with(file.path, durable: file.sync, add => asks.write(assembler, file.layout, add))
   })
+}
+
+// Fails unless the file is missing, or is a plain file other than the input.
+fn AskFile.check(self) {
+  some(stat) = io.stat(@path) else return
+  if stat.kind != :file {
+    fail io.error(@path, if stat.kind is :folder { :is_folder } else { :not_file })
+  }
+
+  if @input is some(input) and input.is_same_file(stat) { fail AskIsInput {} }
+}
+
+// Returns none if the system won't say what standard input is.
+fn input_stat() -> io.Stat? {
+  if Stdin.stat_file() is :ok(stat) { return stat }
+
+  // That leaves out a file that's partly read, or open for writing too.
+  io.stat("/dev/stdin") catch _ { none }
 }
 
 fn decode(input: [u8], edit decoder: Decoder, edit out: Outbox) {

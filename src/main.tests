@@ -1,4 +1,6 @@
 // These tests run the real main on a simulated machine.
+import file_details
+import io
 import sim
 import tasks
 import server/scenarios {
@@ -766,6 +768,24 @@ test "decode reads nothing if it can't write the requests" with scenarios {
       == refusal("\"folder\": it's a folder")
     expect run_command("decode -o out --ask nowhere/asks", input: input)
       == refusal("\"nowhere/asks\": no such file or folder")
+  })
+}
+
+test "decode stops if its input is moved to where the requests are kept" with scenarios {
+  with_tool(() => {
+    write_file("log", "kept")
+
+    // This stands for `< log`. test/ask_file.sh has the real thing.
+    scenarios.main_host().run_function(() => {
+      io.make_folders("/dev")
+      file_details.make_symlink("/here/log", "/dev/stdin")
+    })
+
+    process = start_command("decode -o out --ask asks")
+    _ = tasks.sleep(1s)
+    scenarios.main_host().run_function(() => io.rename("log", "asks"))
+    expect process.wait_for_exit(10s) == 2 and read_file("asks") == "kept"
+    expect process.stderr() == "chunker: the --ask file is the same file as standard input\n"
   })
 }
 
