@@ -116,6 +116,36 @@ test "a frame that's too large isn't wanted, but doesn't hide one of its name th
   expect assembler.releases(piece_of("ab", 0, count: 1), "ab") and assembler.lost_count() == 0
 }
 
+test "a frame is remembered from the last time that it was lost" {
+  is_pushed_out = each(true, false)
+  var assembler = Assembler(1, 8)
+  for (round, first, end) in [(u16(0), 0, 65_530), (1, 65_530, 65_536)] {
+    expect assembler.add(piece_of("ab", 0)) == :stored
+    if is_pushed_out {
+      expect assembler.add(piece_of("cd", 0, round)) == :evicted
+      expect assembler.releases(piece_of("cd", 1, round), "cd")
+    } else {
+      expect assembler.add(Piece { ..piece_of("ab", 1), bytes: "X" }) == :mismatched
+    }
+
+    for id in first..end { expect assembler.releases(piece_of("t", 0, u16(id)), "t") }
+  }
+
+  expect assembler.wanted_whole() == [piece_of("ab", 0).header.name]
+  expect assembler.releases(piece_of("ab", 0, count: 1), "ab") and assembler.has_released_all()
+}
+
+test "frames that keep pushing each other out don't make it forget another" {
+  var assembler = Assembler(1, 8)
+  expect assembler.releases(piece_of("t", 0), "t") and assembler.add(piece_of("ab", 0)) == :stored
+  for _ in 0..70_000 {
+    expect assembler.add(piece_of("cd", 0)) == :evicted
+    expect assembler.add(piece_of("ab", 0)) == :evicted
+  }
+
+  expect assembler.add(piece_of("t", 0)) == :ignored
+}
+
 type Few = Int where 0 <= it < 4
 
 // The model keeps each unfinished frame's pieces in a list, with the longest wait first.

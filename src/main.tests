@@ -828,6 +828,56 @@ test "whatever fails, a reader finds all of the requests or none" with scenarios
   })
 }
 
+// These lines were made by another program. The last has a wrong byte, under a good CRC.
+const ok_line = "AAACAAAAAAAB/G0kuRYUXPlva/LjJFM"
+const pump_1 = "AAA4AAEAAAAC1F+I6o/XzbxQdW1wIDMgdHJpcHBlZCBhdCAwNDoyNiwgYW5kcCArkQ"
+const pump_2 = "AAA4AAEAAQAC1F+I6o/Xzbwgd2FzIHJlc2V0IGJ5IGhhbmQgYXQgMDU6MTAuFnbYwQ"
+const valve_1 = "AAA3AAIAAAACbrXo+ADkCN5WYWx2ZSA3IGlzIHN0dWNrIGhhbGYgb3BlbjusFhkD"
+const valve_2 = "AAA3AAIAAQACbrXo+ADkCN4gYSBuZXcgYWN0dWF0b3IgaXMgb24gb3JkZXIut8C4GA"
+const wrong_pump_2 = "AAA4AAEAAQAC1F+I6o/Xzbwgd2FzIHJlc2V0IGJ5IGhhbmQgYXQgMDU6MTAhSGXk5Q"
+
+const ok_file = "00000-fc6d24b916145cf9.bin"
+const pump_file = "00001-d45f88ea8fd7cdbc.bin"
+const valve_file = "00002-6eb5e8f800e408de.bin"
+
+test "a frame that's pushed out again and again is asked for once" with scenarios {
+  with_tool(() => {
+    input = printed([ok_line, pump_1, valve_1, pump_1, valve_1, pump_2, valve_1, valve_2, ok_line])
+    result = run_command("decode --out frames --slots 1 --ask asks", input: input)
+    expect result.exit_code == 1 and result.stdout == printed([ok_file, valve_file])
+    expect result.stderr.contains("was dropped to free a slot")
+    expect run_command("encode --line-length 200 asks")
+      == CommandResult { stdout: "AAAYAAAAAAABOqL4pq560YlyQUFCQUFEVVg0anFqOWZOdlBGaWViZwptROs0\n" }
+  })
+}
+
+test "one release makes up for any number of losses" with scenarios {
+  with_tool(() => {
+    pushed_out = printed([pump_1, valve_1, pump_1, valve_1, valve_2, pump_2, pump_1, pump_1])
+    first = run_command("decode --out frames --slots 1", input: pushed_out)
+    expect first.exit_code == 0 and first.stdout == printed([valve_file, pump_file])
+    expect first.stderr.contains("was dropped to free a slot")
+
+    mismatched = printed([pump_1, wrong_pump_2, ok_line, pump_1, wrong_pump_2, pump_1, pump_2])
+    second = run_command("decode --out frames", input: mismatched)
+    expect second.exit_code == 0 and second.stdout == printed([ok_file, pump_file])
+    expect second.stderr.contains("doesn't match its checksum")
+  })
+}
+
+test "the requests replace a file that only has the same bytes as the input" with scenarios {
+  with_tool(() => {
+    input = printed([ok_line, pump_1])
+    write_file("frames/asks", input)
+    result = run_command("decode --out frames --ask frames/asks", input: input)
+    expect result.exit_code == 1 and result.stdout == printed([ok_file])
+    expect result.stderr.contains("is missing 1 of 2 pieces: 2")
+    expect run_command("encode --line-length 200 frames/asks") == CommandResult {
+      stdout: "AAAdAAAAAAABO89t7K1pR6lyQUFCQUFMVVg0anFqOWZOdkFBQkFBSEJaRDI2CtTBg9I\n",
+    }
+  })
+}
+
 // The lines in the next few tests were made by another program.
 fn with_sender(scene: fn()) {
   with_tool(() => {
