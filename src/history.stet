@@ -54,13 +54,11 @@ pub spec fn History.remembered(self, name: Name) -> Fate? {
 
 // Whether this frame's fate is all that has been learned since `before`.
 pub spec fn History.has_noted(self, before: History, name: Name, fate: Fate) -> Bool {
-  (@added == before.added + [(name, fate)] or (fate is not :released and @added == before.added))
-    and @remembered(name) == fate
-    and every other: Name {
-      other == name
-        or (@latest(other) == before.latest(other)
-          and (@remembered(other) is none or @remembered(other) == before.remembered(other)))
-    }
+  @added == before.added + [(name, fate)] and @remembered(name) == fate and every other: Name {
+    other == name
+      or (@latest(other) == before.latest(other)
+        and (@remembered(other) is none or @remembered(other) == before.remembered(other)))
+  }
 }
 
 pub fn History.new(capacity: Capacity, hasher: Hasher) -> History {

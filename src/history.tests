@@ -12,17 +12,18 @@ fn crowded_name(a: Few, b: Few) -> Name {
   Name { id: u16(a * bucket_count), checksum: u64(b * bucket_count / 2) }
 }
 
-test "it answers as a list of the last few entries does" (
+test "it answers as a list of the last few frames does" (
   capacity: SmallCapacity,
   steps: List<(Few, Few, Fate)>,
 ) {
-  var history = History(capacity, crowding), added = List<(Name, Fate)>()
+  var history = History(capacity, crowding), recent = List<(Name, Fate)>()
   for (a, b, fate) in steps {
     history.add(crowded_name(a, b), fate)
-    added.push((crowded_name(a, b), fate))
+    recent.retain(entry => entry.0 != crowded_name(a, b))
+    recent.push((crowded_name(a, b), fate))
     for i in 0..9 {
       name = crowded_name(i / 3, i % 3)
-      expected = added.last_items(capacity).last_where(entry => entry.0 == name)
+      expected = recent.last_items(capacity).first_where(entry => entry.0 == name)
       expect history.fate(name) == expected.map(entry => entry.1)
       expect history.lost_names().has(name) == (expected is some((_, :lost)))
     }
