@@ -144,6 +144,8 @@ fn read_all(
   ask_file: AskFile?,
   options: Options,
 ) {
+  claim if succeeds { update_requests never failed }
+
   if ask_file is some(file) { file.check() }
   io.make_folders(options.out.path())
   update_requests(decoder.assembler, ask_file)

@@ -1,4 +1,5 @@
 // Finds a frame's open slots by its name, so that a line costs the same however many are open.
+// The history has a directory too, whose slots are the places of its entries.
 
 part proofs/directory
 

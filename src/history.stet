@@ -1,14 +1,14 @@
 // What became of the most recent frames, in fixed memory. This is how a line that comes after its
 // frame was released is known to be a duplicate.
 //
-// Entries are numbered from 1, and kept in a ring. Each links to the one before it in its hash
-// bucket, as in zlib's window. Nothing is ever unlinked: a search just stops at an entry that's too
-// old.
+// Each frame has one place, however often it's added. A new frame takes the place of the one that
+// was last added longest ago.
 
 part proofs/history
 
-import ./counter
-import ./frame { Hasher, Name, bucket_count }
+import ./directory { Directory }
+import ./frame { Hasher, Name }
+import ./recency { Recency }
 
 // As many as there are ids, so it covers any one run of the encoder.
 pub const full_size = 65_536
@@ -20,36 +20,46 @@ pub type Fate =
 
 pub type Capacity = Int where 1 <= it <= full_size
 
-data Entry { name: Name, fate: Fate, previous: Size }
+data Entry { name: Name, fate: Fate }
 
 pub type History {
-  hasher: Hasher,
-  ring: List<Entry>,
-  newest: List<Size>,  // For each bucket, the number of its newest entry, or 0.
-  count: Size,
+  entries: List<Entry?>,
+  directory: Directory,
+  recency: Recency,
 
-  // Every entry, even the forgotten ones.
+  // All that was added, even what's forgotten.
   pub readonly added: ProofOnly<List<(Name, Fate)>> = proof_only([]),
-} where ring.size >= 1, newest.size == bucket_count
-  claim @added.size == @count
-  claim every bucket, number in @newest { number == newest_in(@hasher, bucket, @added, @count) }
-  claim every number in max(@count - @ring.size, 0) + 1..@count + 1 {
-    is_entry(@hasher, @ring[number % @ring.size], @added, number)
+  places: ProofOnly<SpecMap<Name, Int>> = proof_only(SpecMap<Name, Int>()),
+}
+  claim @entries.size == @directory.slot_count() == @recency.ages.size
+  claim every place, held in @entries { @directory.names[place] == held?.name }
+  // An entry has its frame's last fate, and its place is as old as that.
+  claim every place, held in @entries {
+    if held is some(entry) {
+      last_fate(entry.name, @added) == entry.fate
+        and age(entry.name, @added) == @recency.ages[place]
+    }
+  }
+  // Every frame that's recent enough has an entry.
+  claim every name: Name {
+    if last_fate(name, @added) is not none and age(name, @added) < @entries.size {
+      @places.get(name) is some(place)
+        and 0 <= place < @entries.size
+        and @directory.names[place] == name
+    }
   }
 
-pub spec fn History.capacity(self) -> Int { @ring.size }
+pub spec fn History.capacity(self) -> Int { @entries.size }
 
 // The last fate that was added for this frame, however long ago.
-pub spec fn History.latest(self, name: Name) -> Fate? { last_fate(name, @added, 0, @added.size) }
+pub spec fn History.latest(self, name: Name) -> Fate? { last_fate(name, @added) }
 
-// The same, unless it has been forgotten.
+// The same, if it's among the last frames that were added, each of which counts once.
 pub spec fn History.remembered(self, name: Name) -> Fate? {
   claim result is none or result == @latest(name)
   claim if @added.size <= @capacity() { result == @latest(name) }
 
-  from = max(@added.size - @capacity(), 0)
-  looking_further_back(name, @added, 0, from, @added.size)
-  last_fate(name, @added, from, @added.size)
+  if age(name, @added) < @capacity() { @latest(name) } else { none }
 }
 
 // Whether this frame's fate is all that has been learned since `before`.
@@ -64,74 +74,73 @@ pub spec fn History.has_noted(self, before: History, name: Name, fate: Fate) -> 
 pub fn History.new(capacity: Capacity, hasher: Hasher) -> History {
   claim result.added.is_empty() and result.capacity() == capacity
 
-  // This is all zeros, so the system only supplies the ring's pages as they're written to.
-  unused = Entry { name: Name { id: 0, checksum: 0 }, fate: :released, previous: 0 }
+  unused: Entry? = none
   History {
-    hasher,
-    ring: List.filled(capacity, unused),
-    newest: List.filled(bucket_count, 0),
-    count: 0,
+    entries: List.filled(capacity, unused),
+    directory: Directory(capacity, hasher),
+    recency: Recency(capacity),
   }
 }
 
-// If the ring is full, this forgets the oldest entry.
+// If the frame is new and every place is taken, this forgets the oldest.
 pub fn History.add(edit self, name: Name, fate: Fate) {
   claim @added == old @added + [(name, fate)] and @capacity() == (old self).capacity()
   claim @has_noted(old self, name, fate)
 
-  @count = counter.next(@count)
-  @ring[@count % @ring.size] = Entry { name, fate, previous: @newest[@hasher.bucket(name)] }
-  @newest[@hasher.bucket(name)] = @count
+  place = @place_of(name) else Int(@recency.oldest)
+  proof others_age(@added, name, fate)
+  if @entries[place] is some(earlier) { @directory.remove(earlier.name, place) }
+  @directory.add(name, place)
+  @entries[place] = Entry { name, fate }
+  @recency.renew(u16(place))
   @added = proof_only(@added + [(name, fate)])
-  proof others_are_kept(old @added, name, fate, @ring.size)
+  @places = proof_only(@places.with_entry(name, place))
 }
 
 // The last fate that was added for this frame, unless it has been forgotten.
 pub fn History.fate(self, name: Name) -> Fate? {
   claim result == @remembered(name)
 
-  var number = @newest[@hasher.bucket(name)]
-  proof other_buckets_are_skipped(@hasher, name, @added, max(@count - @ring.size, 0), @count)
-  while number > max(@count - @ring.size, 0) {
-    invariant number <= @count
-    invariant last_fate(name, @added, max(@count - @ring.size, 0), number)
-      == last_fate(name, @added, max(@count - @ring.size, 0), @count)
-    invariant number == 0 or @hasher.bucket(@added[number - 1].0) == @hasher.bucket(name)
-    decreases number
-
-    proof other_buckets_are_skipped(@hasher, name, @added, max(@count - @ring.size, 0), number - 1)
-    entry = @ring[number % @ring.size]
-    if entry.name == name { return entry.fate }
-    number = entry.previous
-  }
-
-  none
+  @entries[try @place_of(name)]?.fate
 }
 
-// The frames that are remembered as lost, oldest first.
+fn History.place_of(self, name: Name) -> Size? {
+  claim (result is none) == (@remembered(name) is none)
+  claim if result is some(place) { place < @entries.size and @directory.names[place] == name }
+
+  @directory.find(name, place => @entries[place]?.name == name)
+}
+
+// The frames that are remembered as lost.
 pub fn History.lost_names(self) -> List<Name> {
   claim every name: Name { result.has(name) == (@remembered(name) == :lost) }
 
   var names = List<Name>()
-  for number in max(@count - @ring.size, 0) + 1..@count + 1 {
+  for place, held in @entries {
     invariant every name in names { @remembered(name) == :lost }
-    invariant every name: Name {
-      names.has(name)
-        or @remembered(name) != :lost
-        or last_fate(name, @added, max(@count - @ring.size, 0), number - 1) != :lost
+    invariant every earlier in 0..place {
+      if @entries[earlier] is some(entry) and entry.fate is :lost { names.has(entry.name) }
     }
 
-    entry = @ring[number % @ring.size]
-    if entry.fate is :lost and @fate(entry.name) == :lost { names.push(entry.name) }
+    if held is some(entry) and entry.fate is :lost { names.push(entry.name) }
   }
 
   names
 }
 
-// The last fate for this frame in `added[from..to]`.
-spec fn last_fate(name: Name, added: [(Name, Fate)], from: Int, to: Int) -> Fate? {
-  require 0 <= from, to <= added.size
-
-  if to <= from { return none }
-  if added[to - 1].0 == name { added[to - 1].1 } else { last_fate(name, added, from, to - 1) }
+spec fn last_fate(name: Name, added: [(Name, Fate)]) -> Fate? {
+  last = try added.last()
+  if last.0 == name { last.1 } else { last_fate(name, added[..added.size - 1]) }
 }
+
+// The other frames that have been added since this one last was.
+spec fn added_since(name: Name, added: [(Name, Fate)]) -> SpecSet<Name> {
+  claim not result.has(name)
+  claim result.size() <= added.size - Int(last_fate(name, added) is not none)
+
+  last = added.last() else return SpecSet<Name>()
+  if last.0 == name { return SpecSet<Name>() }
+  added_since(name, added[..added.size - 1]).with_key(last.0)
+}
+
+spec fn age(name: Name, added: [(Name, Fate)]) -> Int { added_since(name, added).size() }

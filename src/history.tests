@@ -1,3 +1,5 @@
+import ./frame { bucket_count }
+
 type Few = Int where 0 <= it < 3
 type SmallCapacity = Int where 1 <= it <= 6
 
@@ -46,7 +48,7 @@ test "names that share a bucket are told apart by any one bit" {
   expect history.fate(name) == :released and history.fate(other) == :lost
 }
 
-test "a new history knows no frame, not even the one that its ring is filled with" {
+test "a new history knows no frame, not even one whose name is all zeros" {
   expect History(4, crowding).fate(Name { id: 0, checksum: 0 }) is none
 }
 

@@ -38,7 +38,6 @@ pub fn Ledger.note(edit self, name: Name, fate: Fate) {
   claim @history.has_noted(old @history, name, fate)
 
   known = @history.fate(name)
-  if known == fate { return }
   match fate {
     :lost | :too_large => if known is none { @losses = counter.next(@losses) }
     :released => if known is not none { @recoveries = counter.next(@recoveries) }

@@ -1,60 +1,54 @@
-// Why following a bucket's links finds what a search of every remembered entry would.
+// Why a frame's age changes just as its place's does.
 
 part of history
 
-// The number of the bucket's newest entry among the first `count`, or 0.
-spec fn newest_in(hasher: Hasher, bucket: Int, added: [(Name, Fate)], count: Int) -> Int {
-  require 0 <= count <= added.size
-  claim 0 <= result <= count
-  claim result == 0 or hasher.bucket(added[result - 1].0) == bucket
+// Adding a frame makes it the newest, and ages just those that were newer than it.
+proof fn others_age(added: [(Name, Fate)], name: Name, fate: Fate) {
+  spec longer = added + [(name, fate)]
+  claim last_fate(name, longer) == fate and age(name, longer) == 0
+  claim every other: Name {
+    other == name or last_fate(other, longer) == last_fate(other, added)
+  }
 
-  if count == 0 or hasher.bucket(added[count - 1].0) == bucket {
-    count
-  } else {
-    newest_in(hasher, bucket, added, count - 1)
+  claim every other: Name {
+    if other != name and last_fate(other, added) is not none {
+      age(other, longer)
+        == age(other, added)
+          + Int(last_fate(name, added) is none or age(other, added) < age(name, added))
+    }
+  } by {
+    one_came_last(other, name, added)
+    later_is_newer(other, name, added)
+    later_is_newer(name, other, added)
   }
 }
 
-spec fn is_entry(hasher: Hasher, entry: Entry, added: [(Name, Fate)], number: Int) -> Bool {
-  1 <= number <= added.size
-    and entry.name == added[number - 1].0
-    and entry.fate == added[number - 1].1
-    and entry.previous == newest_in(hasher, hasher.bucket(entry.name), added, number - 1)
+proof fn one_came_last(a: Name, b: Name, added: [(Name, Fate)]) {
+  claim if a != b and last_fate(a, added) is not none and last_fate(b, added) is not none {
+    added_since(a, added).has(b) or added_since(b, added).has(a)
+  }
+
+  if added.size > 0 { one_came_last(a, b, added[..added.size - 1]) }
 }
 
-proof fn other_buckets_are_skipped(
-  hasher: Hasher,
-  name: Name,
-  added: [(Name, Fate)],
-  from: Int,
-  to: Int,
-) {
-  require 0 <= from, 0 <= to <= added.size
-  claim last_fate(name, added, from, to)
-    == last_fate(name, added, from, newest_in(hasher, hasher.bucket(name), added, to))
+proof fn later_is_newer(earlier: Name, later: Name, added: [(Name, Fate)]) {
+  claim if added_since(earlier, added).has(later) {
+    last_fate(later, added) is not none and age(later, added) < age(earlier, added)
+  }
 
-  if to > 0 { other_buckets_are_skipped(hasher, name, added, from, to - 1) }
+  spec (more, fewer) = (added_since(earlier, added), added_since(later, added).with_key(later))
+  later_has_fewer_since(earlier, later, added)
+  if more.has(later) { pigeonhole(fewer.keys(), name => name, more.keys()) }
 }
 
-proof fn looking_further_back(name: Name, added: [(Name, Fate)], earlier: Int, from: Int, to: Int) {
-  require 0 <= earlier <= from, to <= added.size
-  claim last_fate(name, added, from, to) is none
-    or last_fate(name, added, from, to) == last_fate(name, added, earlier, to)
+proof fn later_has_fewer_since(earlier: Name, later: Name, added: [(Name, Fate)]) {
+  claim if added_since(earlier, added).has(later) {
+    last_fate(later, added) is not none and every name: Name {
+      if added_since(later, added).has(name) { added_since(earlier, added).has(name) }
+    }
+  }
 
-  if to > from { looking_further_back(name, added, earlier, from, to - 1) }
-}
-
-proof fn others_are_kept(added: [(Name, Fate)], name: Name, fate: Fate, capacity: Int) {
-  require capacity >= 1
-
-  spec (size, longer) = (added.size, added + [(name, fate)])
-  spec (from, next_from) = (max(size - capacity, 0), max(size + 1 - capacity, 0))
-  claim every other: Name {
-    other == name
-      or (last_fate(other, longer, 0, size + 1) == last_fate(other, added, 0, size)
-        and (last_fate(other, longer, next_from, size + 1) is none
-          or last_fate(other, longer, next_from, size + 1) == last_fate(other, added, from, size)))
-  } by {
-    looking_further_back(other, added, from, next_from, size)
+  if added.size > 0 {
+    later_has_fewer_since(earlier, later, added[..added.size - 1])
   }
 }
