@@ -52,3 +52,20 @@ replaces <> log
 cat log | replaces
 cp log gone
 { rm gone; replaces; } <> gone
+
+# Expects these options to be refused in a user's words, with the path to give in their place.
+advises() {
+  target=$1
+  shift
+  code=0
+  "$PROGRAM" decode "$@" < lines > names 2> errors || code=$?
+  test "$code" -eq 2
+  test ! -s names
+  test "$(wc -l < errors)" -eq 1
+  grep -q "^chunker: --ask can't go through a link .* \"$(pwd -P)/$target\"" errors
+}
+
+mkdir spool
+touch spool/asks
+ln -s ../spool/asks frames/asks
+advises spool/asks --out frames --ask frames/asks
