@@ -6,6 +6,7 @@ set -e
 printf ok | "$PROGRAM" encode > lines
 printf %060d 1 | "$PROGRAM" encode | head -1 >> lines
 cp lines log
+request=rAAAAAJ1fBt3aAjBJwABAAGiseQQ
 
 # Expects decode to refuse this file, with the log as it was and no folder made.
 refuses() {
@@ -43,7 +44,7 @@ replaces() {
   code=0
   "$PROGRAM" decode --out frames --ask copy > names 2> errors || code=$?
   test "$code" -eq 1
-  test "$(cat copy)" = rAAAAAJ1fBt3aAjBJwABAAGiseQQ
+  test "$(cat copy)" = "$request"
   test "$(wc -l < errors)" -eq 1
 }
 
@@ -62,10 +63,66 @@ advises() {
   test "$code" -eq 2
   test ! -s names
   test "$(wc -l < errors)" -eq 1
-  grep -q "^chunker: --ask can't go through a link .* \"$(pwd -P)/$target\"" errors
+  grep -q "^chunker: --ask can't go through a link .* \"$(realpath "$target")\"" errors
 }
 
-mkdir spool
-touch spool/asks
-ln -s ../spool/asks frames/asks
-advises spool/asks --out frames --ask frames/asks
+# Expects the request to reach this file, and the frame to be saved, given these options.
+reaches() {
+  target=$1
+  shift
+  echo stale > "$target"
+  code=0
+  "$PROGRAM" decode "$@" < lines > names 2> errors || code=$?
+  test "$code" -eq 1
+  test "$(cat "$target")" = "$request"
+  test "$(wc -l < errors)" -eq 1
+  test -s names
+}
+
+mkdir spool frames/below other
+touch spool/asks frames/kept
+ln -s frames alias
+for place in frames frames/below other; do
+  ln -sr spool/asks "$place/asks"
+  ln -s "$(pwd -P)/spool/new" "$place/dangling"
+  ln -sr spool "$place/folder"
+  ln -s asks "$place/chain"
+  ln -sr frames/kept "$place/inner"
+  ln -s "$PWD/frames/kept" "$place/absolute"
+done
+
+# A link that leads out of the folder is refused, however the options are spelled. Any other works.
+for out in frames ./frames/ "$PWD/frames" alias; do
+  for place in frames frames/below "$PWD/frames" "$out/below/.."; do
+    advises spool/asks --out "$out" --ask "$place/asks"
+    advises spool/new --out "$out" --ask "$place/dangling"
+    advises spool/asks --out "$out" --ask "$place/folder/asks"
+    advises spool/asks --out "$out" --ask "$place/chain"
+    reaches frames/kept --out "$out" --ask "$place/inner"
+    reaches frames/kept --out "$out" --ask "$place/absolute"
+  done
+  reaches spool/asks --out "$out" --ask "$(pwd -P)/spool/asks"
+  reaches spool/asks --out "$out" --ask "$out/../spool/asks"
+  for name in asks folder/asks chain; do reaches spool/asks --out "$out" --ask "other/$name"; done
+done
+
+ln -s ../frames/kept frames/back
+reaches frames/kept --out frames --ask frames/back
+reaches spool/asks --out . --ask frames/asks
+cp lines other
+(cd other && advises ../spool/asks --out . --ask asks)
+
+# A link that leads to itself is an ordinary failure.
+ln -s loop frames/loop
+code=0
+"$PROGRAM" decode --out frames --ask frames/loop < lines 2> errors || code=$?
+test "$code" -eq 2
+grep -q '^chunker: "frames/loop": ' errors
+
+# A link with a frame's name isn't followed.
+ln -sf ../log frames/00000-fc6d24b916145cf9.bin
+code=0
+"$PROGRAM" decode --out frames < lines > names 2> errors || code=$?
+test "$code" -eq 2
+test ! -s names
+cmp lines log
