@@ -15,6 +15,7 @@ import ./decoder { Decoder }
 import ./filter { Filter }
 import ./layout { Layout }
 import ./line
+import ./links
 import ./outbox { Outbox }
 import ./report { Reporter }
 import ./savers
@@ -75,6 +76,13 @@ pub fn run(options: Options) -> u8 {
   }
 
   folder = options.out.path()
+  if options.ask is some(file) and links.way_out(file.path(), folder) is some(target) {
+    fail cli.invalid(
+      "chunker",
+      "--ask can't go through a link that leads out of the --out folder, so give it {target}",
+    )
+  }
+
   (exit_code, received) = sockets.until_signal([:int, :term, :hup], countdown.grace, () => {
     with savers.Crew = cores.Crew<()>.new(),
         savers.Post = savers.Trays(),

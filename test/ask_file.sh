@@ -63,7 +63,7 @@ advises() {
   test "$code" -eq 2
   test ! -s names
   test "$(wc -l < errors)" -eq 1
-  grep -q "^chunker: --ask can't go through a link .* \"$(realpath "$target")\"" errors
+  grep -q "^chunker: --ask can't go through a link .* give it $(realpath "$target") " errors
 }
 
 # Expects the request to reach this file, and the frame to be saved, given these options.
@@ -111,6 +111,8 @@ reaches frames/kept --out frames --ask frames/back
 reaches spool/asks --out . --ask frames/asks
 cp lines other
 (cd other && advises ../spool/asks --out . --ask asks)
+(cd other && PWD=$OLDPWD advises ../spool/asks --out . --ask asks)
+(unset PWD && advises spool/new --out frames --ask frames/dangling)
 
 # A link that leads to itself is an ordinary failure.
 ln -s loop frames/loop
