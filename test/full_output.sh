@@ -10,4 +10,14 @@ reports() {
   test "$(cat errors)" = 'chunker: "standard output": the disk is full'
 }
 
+printf %060d 1 > frame
+"$PROGRAM" encode frame > lines
+head -1 lines | "$PROGRAM" decode --out frames --ask asks 2> errors || test $? -eq 1
+
+# This is all that it prints.
+reports encode frame
+reports decode --out frames < lines
+reports resend frame < asks
 reports measure
+reports --help
+for command in encode decode resend measure; do reports "$command" --help; done
