@@ -1,6 +1,7 @@
 // The command line. Each command has a module of its own.
 
 import cli
+import io
 import ./decode_command
 import ./encode_command
 import ./measure_command
@@ -20,7 +21,18 @@ type Command =
 Command is cli.Cli
 
 fn main() -> u8 {
-  run(cli.read<Command>("chunker")) catch e { cli.report(e) }
+  run(cli.read<Command>("chunker", prints_help: false)) catch e {
+    if e.reason is :help { print_help(e.help) } else { cli.report(e) }
+  }
+}
+
+// Left to `cli`, this would exit with 101 if the output failed.
+fn print_help(lines: [LogLine]) -> u8 {
+  io.with_stdout(print => for text in lines { print("{text}\n") }) catch e {
+    return io.report(2, "chunker: {e}")
+  }
+
+  0
 }
 
 // Fails if an option is wrong, before anything is read or written.

@@ -1,6 +1,7 @@
 // `chunker measure`: times encoding and decoding in memory, and compares them with a line's rate.
 
 import cli
+import io
 import random
 import extra/timing
 import ./decoder { Decoder }
@@ -45,13 +46,14 @@ pub fn run(options: Options) -> u8 {
     }
   })
 
-  var keeps_pace = true
+  var keeps_pace = true, summaries = ""
   for case in report.cases {
     per_second = F64(text.size) / case.median() * 1e9
-    Console.print(summary(case.name, per_second, options.baud))
+    summaries.add("{summary(case.name, per_second, options.baud)}\n")
     if line_multiple(per_second, options.baud) < 1.0 { keeps_pace = false }
   }
 
+  io.with_stdout(print => print(summaries)) catch e { return io.report(2, "chunker: {e}") }
   if keeps_pace { 0 } else { 1 }
 }
 
