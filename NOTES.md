@@ -18,6 +18,9 @@ None.
 12. `resend` prints only true pieces of the frame that they name, even if a file changes meanwhile.
 13. Every request and every answer's line fits its length limit, prefix included.
 14. With `--prefix`, a line without it never changes a slot or an answer, and isn't counted as damaged.
+15. After a signal, every frame that `decode` had read is named or reported, so long as its output is being read and the disk is no slower than README.md allows.
+16. A frame that's among the last 65,536 released or lost is remembered.
+17. `decode` never replaces its input with its requests.
 
 ## Other rules that a user would notice
 - The length limit counts a line's line feed.
@@ -31,7 +34,7 @@ None.
 - The last line needs no ending. It's taken when `decode` stops reading, whether at the end of the input, a signal or a failure. If that cuts it short, it counts as damaged.
 - Damaged lines are counted in the reports, but don't by themselves make the exit code 1.
 - When more frames are unfinished than there are slots, the one that has gone longest without a line is given up and reported. Sending it again recovers it once there's room. It starts again at its next line and pushes out another, so one frame too many can cost most of them.
-- The decoder remembers the last 65,536 frames that it released or lost, and drops a duplicate only of those. It forgets them when it's restarted. A frame that's lost and then released takes two of those places.
+- The decoder remembers the last 65,536 frames that it released or lost, and drops a duplicate only of those. It forgets them when it's restarted. Each frame counts once, from the last time that it was released, was pushed out or failed its checksum. One that's too large counts from its report.
 - A frame that was given up, and later comes through in full, doesn't make the exit code 1 either, so long as its loss is still remembered.
 - A stalled frame is reported one to two periods after its last line, and once for each stall. It keeps its slot.
 - A frame that's too large for a slot is reported once, with the slot size that it needs.
@@ -39,19 +42,20 @@ None.
 - Lines of different lengths for one frame don't combine. Each cut takes a slot, and the first to finish frees them all.
 - `decode` makes the folder if it's missing at the start, and replaces a file that has a frame's name. It stops if it can't save a frame or print its name.
 - When a save fails during a backlog, `decode` stops up to some 2 MB of frames later. It saves and names nothing after the frame that failed, decodes the rest of what it has read, reports each later frame that it finishes as dropped, and lists the missing pieces as they stood when it stopped reading.
-- At a signal, `decode` reads no more, and goes on saving what it has read for up to 5 s. If the disk or the reader of its names holds it up longer, it reports the frames that are left as dropped. It ends within about 10 s, and at once at a second Ctrl-C.
+- After a signal, a save or a print that has begun gets at least 2 s. A frame that was saved, but whose name couldn't be printed, is reported as that. Reports that come after the first 5 s are printed in batches. A second Ctrl-C ends `decode` at once.
 - Input that `decode` hasn't read when a signal or a failure stops it is left unread, and isn't reported. A report that standard error refuses is lost, and doesn't change the exit code.
 - If nobody reads standard error, `decode` waits for it. A signal then ends it as a kill would, so frames that it has read may be neither saved nor reported.
 - A frame's file appears whole or not at all, and files appear in the order that their frames were finished.
-- A read of 32 KiB or more starts a backlog, which lasts until 10 to 20 ms pass without one. During it, a frame may wait 10 ms to be saved, and names are printed up to 64 at a time, after their files are in place. So if printing fails, up to 64 frames are saved but not named.
+- A read of 32 KiB or more starts a backlog, which lasts until 10 to 20 ms pass without one. During it, a frame may wait 10 ms to be saved, and names are printed up to 64 at a time, after their files are in place. So if printing fails with no signal, up to 64 frames are saved but not named.
 - A line that starts a frame may cost a look at every slot, so decoding is slower with very many slots.
 - A frame's printed name is its file's name within the folder. Its hex digits are in lower case, with leading zeros, there and in reports.
 - Files that the old format left in the folder, under names with 8 hex digits, are left alone.
-- A link counts as what it leads to, so `--ask` may name a link to a plain file, and the link stays. FILE's folder has to exist and be writable, though it may be the one that `--out` makes.
+- A link counts as what it leads to, so `--ask` may name a link to a plain file, and the link stays. README.md gives the one exception. FILE's folder has to exist and be writable, though it may be the one that `--out` makes.
+- If FILE comes to be the same file as standard input while `decode` runs, it stops with exit code 2 at the next report, and leaves the file alone.
 - FILE is replaced at every report, even if nothing has changed. The next period starts once it's written. It's synced only with `--sync`.
 - If FILE can't be written, `decode` still saves what it has read and makes its last report.
 - A frame that came through but couldn't be saved isn't asked for.
-- Lines with one name may disagree about their frame's size. If one is too large for a slot and another's frame is pushed out or fails its checksum, the frame is asked for, and may take one more place among the 65,536.
+- Lines with one name may disagree about their frame's size. If one is too large for a slot and another's frame is pushed out or fails its checksum, the frame is asked for.
 - `decode --line-length` limits only the requests, and not the lines that it reads.
 - A request's runs may touch, as 0-0 and 1-1 do. A line of more than 65,536 characters is damaged, for `resend` as for `decode`. With `--prefix`, only those after it count, and any number may come before it.
 - `resend` reads each FILE once, after the last request, and answers from what it read. So a FILE may be a pipe.

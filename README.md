@@ -40,6 +40,7 @@ To keep a live decoder supplied, leave its input open, and run `resend` once for
     00000-6e38b4bc04f1d21e.bin
 
 - Open the file afresh for each round, since the decoder replaces it. If the requests come back over a channel, end `resend`'s input after each round, since it answers only then.
+- Give `resend` only the newest round's requests. Given a whole log each time, it answers the old ones again, and they can fill its slots for good.
 - Between rounds, wait for the answers to arrive, and then for one `--report-every`. Sooner than that, you'd be asked for lines that are already on their way.
 - Lost requests and answers are asked for again in the next round. Go on if `resend` exits with 1 for answers that it held back. One that it skipped will be asked for until you supply the file or the length that it needs.
 - Give `resend` a `--line-length` no shorter than `encode` had, and no more `--slots` than the decoder has, so that a round's frames don't push each other out when lines are lost.
@@ -63,7 +64,7 @@ If the relay passes on only lines that begin with an address, give both ends tha
 `encode`, `decode` and `resend` all take `--prefix TEXT`. TEXT can't be empty, or have a CR or an LF in it.
 - Each line of `encode` or `resend`, and each request in the `--ask` file, is TEXT and then at once the base64. Names and reports get no prefix.
 - TEXT's bytes count toward `--line-length`, and have to leave at least 31. So a line carries less, and with `@box7 ` the limit is at least 37. What the log adds doesn't count. `decode` needs that room only with `--ask`.
-- `decode` and `resend` read what follows the first place where TEXT stands in a line, matching case and spaces. A line without TEXT is ignored, and isn't counted as damaged, even if it's one of yours whose prefix was garbled.
+- `decode` and `resend` read what follows the first place where TEXT stands in a line, matching case and spaces. A line without TEXT is ignored, and isn't counted as damaged, even if it's one of yours whose prefix was garbled. So with a mistyped TEXT, they ignore every line and exit with 0.
 - Choose a TEXT that can't turn up in the time or the sender's name, since the line would be read from there, and count as damaged.
 - Requests and answers have the same prefix. If one log holds both, `decode` counts the requests as damaged, and `resend` the pieces, which does no harm.
 
@@ -79,12 +80,16 @@ If the relay passes on only lines that begin with an address, give both ends tha
 
 **`chunker decode --out FOLDER`** reads standard input, saves each finished frame as ID-CHECKSUM.bin and prints that name, which has 5 decimal digits and 16 in hex. It reports on standard error, and numbers the pieces from 1, in the order of the frame's lines.
 - `--slots N` frames may be unfinished at once, 64 by default. One more pushes out the frame that has waited longest for a line. If their lines are mixed together, that can go on until most are lost, so allow a slot for each frame that may be under way.
-- `--slot-size BYTES` is the largest frame, 65,536 by default. The slots and about 2 MB of tables are set aside at the start, and take up memory once they're used. If the system refuses that much, it exits with 102.
+- `--slot-size BYTES` is the largest frame, 65,536 by default. The slots and about 2 MB of tables are set aside at the start, and take up memory once they're used. Allow memory for every slot in full, which is `--slots` times `--slot-size`, since even a short frame can take up all of its slot. If the system refuses that much, it exits with 102.
 - `--report-every TIME` is how often it looks for frames whose lines have stopped, 10s by default. It also reports at the end of the input, and when a signal stops it.
 - `--sync` waits for each frame to reach the disk. Without it, decoding is faster, but a power cut can leave the newest files incomplete. With it, a slow disk may not keep pace with many short frames.
 - `--ask FILE` keeps the requests for all that's still wanted in FILE, which is empty if nothing is. It's replaced whole at the start, every `--report-every` and with the last report. First come the missing pieces of each unfinished frame. Then each remembered frame that was pushed out or failed its checksum is asked for whole, unless it has a slot or came through. One that's too large for a slot isn't asked for. If FILE isn't a plain file or can't be written, `decode` stops.
+- FILE can't be the same file as standard input, under any name. `decode` then exits with 2 before it reads anything. It can't tell where a pipe's bytes come from, so `cat log | chunker decode --ask log …` does replace the log.
+- FILE can't be, or go through, a link that stands in FOLDER and leads out of it. `decode` exits with 2, so give the path that the link leads to. Any other link works.
+- A link that has a frame's name stops `decode` at that frame, with exit code 2. It isn't followed or replaced.
 - `--line-length N` is the limit for those requests, as in `encode`. Their format is at the top of src/request.stet. To `decode` itself, a request is a damaged line.
-- While it has a backlog of input, and without `--sync`, up to three more threads save the frames, in order. They use up to 3 MB, some 40 open files, and hidden folders named .drafts-… in FOLDER, which a kill or a power cut can leave behind. Those are safe to remove when no decoder is running.
+- While it has a backlog of input, and without `--sync`, up to three more threads save the frames, in order. They use up to 3 MB, some 40 open files, and hidden folders named .drafts-… in FOLDER, which a kill, a power cut or a signal on a slow disk can leave behind. Those are safe to remove when no decoder is running.
+- At a signal, it reads no more, saves and names what it has read for up to 5 s, and reports the other frames as dropped. Then it lists and asks for the missing pieces, and ends within about 10 s. That holds on a disk that takes up to a second to save or remove any one file, the `--ask` file included. Standard error has to take the reports in time, which can be some 4,000 lines. On a slower disk, it may be killed at 10 s with frames unreported.
 - It exits with 1 if a frame that it saw a good line of didn't come through. It can't know of a frame whose lines were all lost or damaged.
 
 **`chunker resend FILE...`** reads requests from standard input to the end, and then prints the answers. It finds each frame among the files by its checksum, and takes the id and the cut from the request. Other text is reported as damaged, and doesn't change the exit code.
@@ -138,7 +143,7 @@ Below, a good line is one in the right format whose own checksum matches. A fram
 - A piece goes to its place in its own frame's slot. Every other frame stays as it was, unless it's pushed out, or is another cut of a frame that has just been released. One is pushed out only when all the slots are taken.
 - A frame is released as soon as all its pieces are in its slot, if its checksum matches, and never otherwise.
 - A frame that fits a slot is released byte for byte if all its pieces come, in any order, with any duplicates and among any other frames, unless it's pushed out. This supposes that every good line with its id and checksum is one of its own, from one cut.
-- A frame isn't released twice while it's remembered. The decoder remembers the last 65,536 releases and losses that it noted. A repeated loss needn't be noted, so such a frame can be forgotten sooner, and is then no longer asked for.
+- A frame isn't released twice while it's remembered. The decoder remembers just the last 65,536 different frames that it released or lost, each from the last time that happened.
 - Every good line's piece is in a slot, or its frame has been released or lost. Each release and loss is announced once, for `decode` to save or report.
 - However the reading ends, a last line with no ending is decoded before the last report. That report has a line for every frame on the decoder's list of unfinished ones. The requests go by the same list, and it's only tested that the list is right.
 
@@ -148,6 +153,7 @@ Below, a good line is one in the right format whose own checksum matches. A fram
 - Each frame that's passed on is saved, packed in a parcel or reported as dropped, and only one of those.
 - Parcels take their turns one at a time, each once and in order.
 - In its turn, each of a parcel's frames is saved or reported as dropped, once and in order. None is saved after a failure in that parcel, or one that it's told of.
+- No frame's save begins unless the countdown after a signal has said that there's time for it.
 - `decode` exits with 0 only if every frame that a good line came for was released, and no failure was noted in reading or saving.
 
 **Asking and answering**
@@ -168,6 +174,8 @@ The proofs take the standard library's CRC, checksum, base64 and file calls as g
 - That different frames have different checksums, on made-up weeks of 604,800 frames with one id.
 - That `decode` prints the reports, and what those say.
 - That the saving steps above fit together: that the threads wake, finish and don't panic, that one parcel's failure reaches the later ones, and that each file that they write has its frame's bytes and name. Tests try that under many orders of the threads, disk faults, signals and a reader that has stalled.
+- That after a signal every frame that was read is named or reported in time, with slow renames, writes, removals, syncs and output. test/slow_disk.py needs `strace` for that.
+- That the `--ask` file is never the input, and which links it may be.
 - That the requests reach the `--ask` file whole, on time, in their order and in as few lines as possible.
 - That `resend` takes in every request, and which files and answers it picks, their order, its reports and its exit codes. Tests compare the picking with a simple model, for requests in different orders and with duplicates.
 - That the decoder which asked finishes every frame that's answered, on random frames, losses and limits.

@@ -1,4 +1,5 @@
 # Reviews
+The four bugs below have since been dealt with, and README.md and NOTES.md say what holds today.
 
 ## 2027-01-07, after `--prefix`
 One small bug. No wrong byte, frame dropped in silence or panic was found, apart from the gaps below.
