@@ -108,9 +108,9 @@ slow/backlog.py times a backlog of 40,000 frames, 367 MB in all, in lines of 80 
 
 | | Time | Peak memory |
 |-|-|-|
-| Encode from files | 0.6 s | 43 MB, of which 35 go on taking in the 40,000 arguments |
-| Decode in order | 0.95 s | 7 MB |
-| Decode 200 shuffled frames at a time, with duplicates and damage | 1.4 s | 21 MB |
+| Encode from files | 0.6 s | 47 MB, most of which goes on taking in the 40,000 arguments |
+| Decode in order | 0.95 s | 8 MB |
+| Decode 200 shuffled frames at a time, with duplicates and damage | 1.4 s | 22 MB |
 
 Input that's made to be costly decodes more slowly. The worst that's known, in which each short line starts a frame and pushes another out, goes at about 3 MB/s with 64 slots. Such a line can cost a look at every slot, so that falls to about 1.3 MB/s with 1,024 slots, and 0.07 MB/s with 65,536. Names can't be chosen to crowd the hash tables, because each run draws its own hash.
 
