@@ -20,13 +20,14 @@ RENAMES = "?renameat,renameat2"
 WRITES = "pwrite64"
 REMOVALS = "unlinkat"
 
-# The calls that are slow, and how many milliseconds each takes.
+# The calls that are slow, how many milliseconds each takes, and on which files if not on all.
 DISKS = {
     "renames of 2 ms": (RENAMES, 2),
     "renames of 100 ms": (RENAMES, 100),
     "writes of 100 ms": (WRITES, 100),
     "renames and removals of 100 ms": (f"{RENAMES},{REMOVALS}", 100),
-    "slow output too": (f"{WRITES},write", 50),
+    "slow renames and output": (f"{RENAMES},write", 50, "out", "names", "errors"),
+    "slow writes and output": (f"{WRITES},write", 50),
     "a second for each file": (f"{RENAMES},{WRITES},{REMOVALS},fsync,fdatasync", 250),
 }
 
@@ -38,6 +39,15 @@ ROUTES = {
     "no backlog": {"count": 900},
     "with --sync": {"options": ["--sync"]},
 }
+
+# Threads wake each other by `write` too, which no disk holds up. Only naming the files can spare
+# those calls, and a draft's path isn't known in advance. So slow writes and output get no savers.
+CASES = [
+    (disk, route)
+    for disk in DISKS
+    for route in ROUTES
+    if disk != "slow writes and output" or route in ("no backlog", "with --sync")
+]
 
 
 class Pipe:
@@ -58,8 +68,9 @@ def ids(pattern, text):
 
 def run(folder, disk, cores, options, lines):
     """Signals a decoder while it's at work, and returns how many bytes it read."""
-    calls, delay = disk
+    calls, delay, *files = disk
     strace = ["strace", "-f", "--seccomp-bpf", "-o", os.devnull, f"--trace={calls}"]
+    strace += [f"--trace-path={folder.resolve() / name}" for name in files]
     strace += [f"--inject={calls}:delay_enter={delay}ms", "sh", "-c", 'echo $$ > pid; exec "$@" 2> errors', "sh"]
     pipe = Pipe(lines)
     with open(folder / "names", "wb") as stdout:
@@ -116,7 +127,7 @@ REQUEST = Path("asks").read_bytes()
 assert REQUEST
 
 # Each takes some seconds, nearly all spent waiting, so they run side by side.
-with concurrent.futures.ThreadPoolExecutor(32) as pool:
-    runs = [pool.submit(check, f"{disk}, {route}", DISKS[disk], **ROUTES[route]) for disk in DISKS for route in ROUTES]
+with concurrent.futures.ThreadPoolExecutor(len(CASES)) as pool:
+    runs = [pool.submit(check, f"{disk}, {route}", DISKS[disk], **ROUTES[route]) for disk, route in CASES]
 failures = [repr(done.exception()) for done in runs if done.exception()]
 sys.exit("\n".join(failures) or 0)
