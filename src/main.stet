@@ -20,7 +20,7 @@ type Command =
 
 Command is cli.Cli
 
-fn main() -> u8 {
+pub fn main() -> u8 {
   run(cli.read<Command>("chunker", prints_help: false)) catch e {
     if e.reason is :help { print_help(e.help) } else { cli.report(e) }
   }

@@ -1,4 +1,5 @@
 // These tests run the real main on a simulated machine.
+
 import file_details
 import io
 import sim
@@ -8,17 +9,11 @@ import server/scenarios {
 }
 import ./frame { Header, Name, Piece }
 import ./line
-import ./request { Request, Run }
-
-const greeting = "Hello from the pump house, valve 3 is open."
-const greeting_name = "00000-6e38b4bc04f1d21e"
-
-fn with_tool(scene: fn()) {
-  scenarios.run(main, autostart: false, files: [("greeting", greeting), ("empty", "")], scene)
-}
-
-fn refusal(message: Str) -> CommandResult {
-  CommandResult { exit_code: 2, stderr: "chunker: {message}\n" }
+import ./scenes/helpers {
+  backlog_count, first_reading_lines, flood, flood_report, greeting, greeting_lines, greeting_name,
+  greeting_request, ok_file, ok_line, patchy_lines, patchy_requests, printed, pump_1, pump_2,
+  pump_file, readings, refusal, saved_names, short_frames, unsaved_report, valve_1, valve_2,
+  valve_file, with_tool, write_frames, wrong_pump_2,
 }
 
 test "encode prints a frame for each file, or for standard input" with scenarios {
@@ -43,16 +38,6 @@ test "encode refuses what it can't send" with scenarios {
     expect run_command("encode --first-id 65535 empty").exit_code == 0
     expect run_command("encode -l 30 empty").exit_code == 2
   })
-}
-
-// Writes files f0, f1 and so on. Returns their names, and the lines of each when it's sent alone.
-fn write_frames(count: Size) -> (Text, List<Text>) {
-  lines = List.filled_by(count, id => {
-    write_file("f{id}", greeting.first_bytes(id))
-    run_command("encode -l 35 --first-id {7 + id} f{id}").stdout
-  })
-
-  (List.filled_by(count, id => "f{id}").join(" "), lines)
 }
 
 test "many files are printed in order, up to the first that can't be sent" with scenarios {
@@ -82,11 +67,6 @@ test "a reader that goes away ends the tool with 141" with scenarios {
   })
 }
 
-// The greeting's lines, of which there are six.
-fn greeting_lines(id: Int = 0) -> List<Text> {
-  run_command("encode -l 40 --first-id {id} greeting").stdout.lines().map(text => "{text}\n")
-}
-
 test "decode saves each frame once, from lines that are reversed, repeated and unended"
     with scenarios {
   with_tool(() => {
@@ -100,11 +80,6 @@ test "decode saves each frame once, from lines that are reversed, repeated and u
   })
 }
 
-const readings: List<Text> = [
-  "2027-01-08 02:40:11 pump 3 at 124.0 kPa",
-  "2027-01-08 04:26:31 pump 3 at 165.6 kPa",
-]
-
 test "two readings that are sent by a run of encode each are both saved" with scenarios {
   with_tool(() => {
     input = readings.map(reading => run_command("encode", input: reading).stdout).join("")
@@ -113,13 +88,6 @@ test "two readings that are sent by a run of encode each are both saved" with sc
     expect result.stdout.lines().map(name => read_file("out/{name}")) == [readings[0], readings[1]]
   })
 }
-
-// The lines in the next few tests were made by another program.
-const first_reading_lines = """
-  AAAnAAAAAAACSN5wZX8FHiQyMDI3LTAxLTA4IDAyOjQwOjExp7+SRw
-  AAAnAAAAAQACSN5wZX8FHiQgcHVtcCAzIGF0IDEyNC4wIGtQYYZBWUE
-
-  """
 
 const second_reading_lines = """
   AAAnAAAAAAAC2f/uTm203yMyMDI3LTAxLTA4IDA0OjI2OjMxa/82GQ
@@ -456,30 +424,6 @@ test "two decoders may save to one folder at once" with scenarios {
   })
 }
 
-// One damaged line, which is long enough to be taken for a backlog.
-const flood = "!".repeat(40_000) + "\n"
-const flood_report = "chunker: dropped 1 damaged line\n"
-
-// Returns the one line of each of some frames, whose ids count up from 0, and its file's name.
-fn short_frames(count: Size) -> (List<Text>, List<Text>) {
-  write_file("short", "ok")
-  lines = run_command("encode" + " short".repeat(count)).stdout.lines().map(text => "{text}\n")
-  checksum = frame.checksum("ok")
-  (lines, List.filled_by(count, id => "{Name { id: u16(id), checksum }.text()}.bin"))
-}
-
-fn printed(names: [Text]) -> Text { names.map(name => "{name}\n").join("") }
-
-fn unsaved_report(name: Str) -> Text {
-  "chunker: frame {name.trim_suffix(".bin")} was dropped, because of an earlier frame's failure\n"
-}
-
-// All that's in the folder `out`, hidden or not.
-fn saved_names() -> List<Text> {
-  paths = scenarios.main_host().edit_disk(disk => disk.files.keys())
-  paths.filter_map(path => path.strip_prefix("out/").map(name => copy name)).sorted()
-}
-
 test "a backlog is saved and named in order, and replaces a file that's there" with scenarios {
   with_tool(() => {
     (lines, names) = short_frames(150)
@@ -562,9 +506,6 @@ test "two decoders may save backlogs to one folder at once" with scenarios {
     expect saved_names() == names and names.all(name => read_file("out/{name}") == "ok")
   })
 }
-
-// Four parcels' worth, so that every saver has one.
-const backlog_count = 200
 
 test "however the savers take turns, each frame is named or reported, once and in order"
     with scenarios {
@@ -683,25 +624,6 @@ test "whenever a signal comes on a slow disk, each frame is named or reported as
   })
 }
 
-// These lines, and the requests that they lead to, were made by another program.
-const patchy_lines = """
-  AAArAAMAAAADbji0vATx0h5IZWxsbyBmcm9tIHRoZW0ufSs
-  AABkAAkAAAADkvDeWoijwJR4eHh4eHh4eHh4eHh4eHh4eHh4eHh4eHh4eHh4eHh4eHhGi5ys
-  AAAGAAUAAAAGKs3kCqkgAW9jWJzisA
-  AAAYAAQAAAABJ6oOoIxfCJVUYW5rIDIgaXMgYXQgODEgcGVyY2VudC59BiPM
-  rAADAANuOLS8BPHSHgABAAKmGj/u
-  AAAGAAUAAwAGKs3kCqkgAW9zG1BZjw
-  AAAGAAUAAAAGKs3kCqkgAW9jWJzisA
-
-  """
-
-const patchy_requests = """
-  rAAFAAYqzeQKqSABbwABAAK8evKD
-  rAAFAAYqzeQKqSABbwAEAAVTL6AM
-  rAADAABuOLS8BPHSHj+wo9g
-
-  """
-
 test "decode asks for the missing pieces and the frame that was pushed out, and for nothing else"
     with scenarios {
   with_tool(() => {
@@ -717,12 +639,6 @@ test "decode asks for the missing pieces and the frame that was pushed out, and 
         + "FFQUFWVEw2QU0KckFBREFBQnVPTFM4QlBIU0hqK3dvOWcK40VJSg\n",
     }
   })
-}
-
-// The line that asks for one run of the greeting's six pieces.
-fn greeting_request(first: u16, last: u16) -> List<u8> {
-  name = Name { id: 0, checksum: frame.checksum(greeting) }
-  Request { name, count: 6, runs: [Run { first, last }] }.line()
 }
 
 test "the requests are brought up to date at the start, at each report and at a signal"
@@ -828,18 +744,6 @@ test "whatever fails, a reader finds all of the requests or none" with scenarios
   })
 }
 
-// These lines were made by another program. The last has a wrong byte, under a good CRC.
-const ok_line = "AAACAAAAAAAB/G0kuRYUXPlva/LjJFM"
-const pump_1 = "AAA4AAEAAAAC1F+I6o/XzbxQdW1wIDMgdHJpcHBlZCBhdCAwNDoyNiwgYW5kcCArkQ"
-const pump_2 = "AAA4AAEAAQAC1F+I6o/Xzbwgd2FzIHJlc2V0IGJ5IGhhbmQgYXQgMDU6MTAuFnbYwQ"
-const valve_1 = "AAA3AAIAAAACbrXo+ADkCN5WYWx2ZSA3IGlzIHN0dWNrIGhhbGYgb3BlbjusFhkD"
-const valve_2 = "AAA3AAIAAQACbrXo+ADkCN4gYSBuZXcgYWN0dWF0b3IgaXMgb24gb3JkZXIut8C4GA"
-const wrong_pump_2 = "AAA4AAEAAQAC1F+I6o/Xzbwgd2FzIHJlc2V0IGJ5IGhhbmQgYXQgMDU6MTAhSGXk5Q"
-
-const ok_file = "00000-fc6d24b916145cf9.bin"
-const pump_file = "00001-d45f88ea8fd7cdbc.bin"
-const valve_file = "00002-6eb5e8f800e408de.bin"
-
 test "a frame that's pushed out again and again is asked for once" with scenarios {
   with_tool(() => {
     input = printed([ok_line, pump_1, valve_1, pump_1, valve_1, pump_2, valve_1, valve_2, ok_line])
@@ -879,19 +783,10 @@ test "the requests replace a file that only has the same bytes as the input" wit
 }
 
 // The lines in the next few tests were made by another program.
-fn with_sender(scene: fn()) {
-  with_tool(() => {
-    write_file("note", greeting)
-    write_file("tank", "Tank 2 is at 81 percent.")
-    write_file("valve", "closed")
-    scene()
-  })
-}
-
 test "resend answers with pieces first, and then whole frames" with scenarios {
-  with_sender(() => {
+  with_tool(() => {
     input = patchy_requests
-    expect run_command("resend note tank valve", input: input) == CommandResult {
+    expect run_command("resend greeting tank valve", input: input) == CommandResult {
       stdout: """
         AAAGAAUAAQAGKs3kCqkgAW9sN/4KpA
         AAAGAAUAAgAGKs3kCqkgAW9vdzyFAA
@@ -906,7 +801,7 @@ test "resend answers with pieces first, and then whole frames" with scenarios {
 }
 
 test "resend merges requests, and goes by the order of its files and then by id" with scenarios {
-  with_sender(() => {
+  with_tool(() => {
     input = """
        rAAIAAAnqg6gjF8IlXLmCtU
       rAAHAANuOLS8BPHSHgACAALX431o
@@ -916,7 +811,7 @@ test "resend merges requests, and goes by the order of its files and then by id"
       rAAJAAYqzeQKqSABbwAFAAVf+sOc
       rAAIAAAnqg6gjF8IlXLmCtU
       """.replace("\n", "\r\n")
-    expect run_command("resend -l 50 tank valve note", input: input) == CommandResult {
+    expect run_command("resend -l 50 tank valve greeting", input: input) == CommandResult {
       stdout: """
         AAAGAAkABQAGKs3kCqkgAW9khvNmkA
         AAArAAIAAQADbji0vATx0h4gcHVtcCBob3VzZSwgdoI/fyE
@@ -931,14 +826,14 @@ test "resend merges requests, and goes by the order of its files and then by id"
 }
 
 test "resend holds back the answers that there are no slots for" with scenarios {
-  with_sender(() => {
+  with_tool(() => {
     input = """
       rAAAAABuOLS8BPHSHoPOzWo
       rAABAAAnqg6gjF8IlUmpmNg
       rAACAAYqzeQKqSABbwAAAADLRJX8
 
       """
-    expect run_command("resend --slots 2 note tank valve", input: input) == CommandResult {
+    expect run_command("resend --slots 2 greeting tank valve", input: input) == CommandResult {
       exit_code: 1,
       stdout: """
         AAAGAAIAAAAGKs3kCqkgAW9j8WQ+kw
@@ -952,13 +847,13 @@ test "resend holds back the answers that there are no slots for" with scenarios 
 }
 
 test "an answer whose lines are too long is skipped, and takes no slot" with scenarios {
-  with_sender(() => {
+  with_tool(() => {
     input = """
       rAAAAANuOLS8BPHSHgAAAABK89pk
       rAABAAYqzeQKqSABbwACAAM/6DMG
 
       """
-    expect run_command("resend --line-length 48 --slots 1 note valve", input: input)
+    expect run_command("resend --line-length 48 --slots 1 greeting valve", input: input)
       == CommandResult {
         exit_code: 1,
         stdout: """
@@ -972,14 +867,14 @@ test "an answer whose lines are too long is skipped, and takes no slot" with sce
 }
 
 test "a frame whose file has changed is skipped" with scenarios {
-  with_sender(() => {
-    write_file("note", greeting.replace("open", "shut"))
+  with_tool(() => {
+    write_file("greeting", greeting.replace("open", "shut"))
     input = """
       rAAAAANuOLS8BPHSHgABAAEd2csZ
       rAABAAAqzeQKqSABb6jdbgE
 
       """
-    expect run_command("resend note valve", input: input) == CommandResult {
+    expect run_command("resend greeting valve", input: input) == CommandResult {
       exit_code: 1,
       stdout: """
         AAAGAAEAAAABKs3kCqkgAW9jbG9zZWTqiHvV
@@ -992,7 +887,7 @@ test "a frame whose file has changed is skipped" with scenarios {
 }
 
 test "text that isn't a request is reported, and doesn't change the exit code" with scenarios {
-  with_sender(() => {
+  with_tool(() => {
     input = """
       AAArAAMAAAADbji0vATx0h5IZWxsbyBmcm9tIHRoZW0ufSs
       rAAAAANuOLS8BPHSHgAAAAEAAQACavCiAQ
@@ -1004,7 +899,7 @@ test "text that isn't a request is reported, and doesn't change the exit code" w
       rAAAAANuOLS8BPHSHgAAAAAAAQABQbE+WQ
 
       """
-    expect run_command("resend note", input: input) == CommandResult {
+    expect run_command("resend greeting", input: input) == CommandResult {
       stdout: """
         AAArAAAAAAADbji0vATx0h5IZWxsbyBmcm9tIHRoZY9tyss
         AAArAAAAAQADbji0vATx0h4gcHVtcCBob3VzZSwgdj5CWmE
@@ -1016,24 +911,24 @@ test "text that isn't a request is reported, and doesn't change the exit code" w
 }
 
 test "resend prints nothing unless it can read every file" with scenarios {
-  with_sender(() => {
+  with_tool(() => {
     write_file("large", List.filled(frame.max_size + 1, u8(0)))
-    expect run_command("resend note valve nothing", input: patchy_requests)
+    expect run_command("resend greeting valve nothing", input: patchy_requests)
       == refusal("\"nothing\": no such file or folder")
-    expect run_command("resend note valve large", input: patchy_requests)
+    expect run_command("resend greeting valve large", input: patchy_requests)
       == refusal("large is over 8388608 bytes, the limit for a frame")
     without_files = run_command("resend", input: patchy_requests)
     expect without_files.exit_code == 2 and without_files.stdout == ""
-    expect run_command("resend note") == CommandResult {}
+    expect run_command("resend greeting") == CommandResult {}
   })
 }
 
 test "whatever fails, resend prints its answers or exits with 2" with scenarios {
-  with_sender(() => {
-    expected = run_command("resend note valve", input: patchy_requests)
+  with_tool(() => {
+    expected = run_command("resend greeting valve", input: patchy_requests)
     result = simulate(
       only: [:error, :slow],
-      () => run_command("resend note valve", input: patchy_requests),
+      () => run_command("resend greeting valve", input: patchy_requests),
     )
     expect result == expected
       or (result.exit_code == 2 and expected.stdout.starts_with(result.stdout))
@@ -1042,8 +937,8 @@ test "whatever fails, resend prints its answers or exits with 2" with scenarios 
 
 test "a live decoder is supplied by rounds of resend, while another watches its requests"
     with scenarios {
-  with_sender(() => {
-    lines = run_command("encode -l 35 note tank valve").stdout.lines()
+  with_tool(() => {
+    lines = run_command("encode -l 35 greeting tank valve").stdout.lines()
     process = start_command("decode -o out --slots 1 --ask asks --report-every 1s")
     process.type_text(printed([lines[0], lines[11], lines[17]]))
     _ = tasks.sleep(100ms)
@@ -1052,7 +947,7 @@ test "a live decoder is supplied by rounds of resend, while another watches its 
       task => for _ in 0..if task == 0 { 4 } else { 80 } {
         _ = tasks.sleep(if task == 0 { 2s } else { 100ms })
         requests = read_file("asks") else panic("the requests are always there")
-        result = run_command("resend --slots 1 note tank valve", input: requests)
+        result = run_command("resend --slots 1 greeting tank valve", input: requests)
         expect not result.stderr.contains("damaged")
         if task == 0 { process.type_text(result.stdout) }
       },
@@ -1061,7 +956,7 @@ test "a live decoder is supplied by rounds of resend, while another watches its 
     process.close_input()
     expect process.wait_for_exit(1s) == 0 and read_file("asks") == ""
     expect process.stdout().lines().map(name => read_file("out/{name}"))
-      == [read_file("valve"), read_file("note"), read_file("tank")]
+      == [read_file("valve"), read_file("greeting"), read_file("tank")]
   })
 }
 
@@ -1069,10 +964,10 @@ const box7 = `--prefix "@box7 "`
 
 // The lines in this test were made by another program.
 test "encode puts the prefix in front of each line" with scenarios {
-  with_sender(() => {
+  with_tool(() => {
     expect run_command("encode {box7}", input: "valve 3 open")
       == CommandResult { stdout: "@box7 AAAMAAAAAAABk6hTvySZKh92YWx2ZSAzIG9wZW7d23Xp\n" }
-    expect run_command("encode {box7} --first-id 7 note empty") == CommandResult {
+    expect run_command("encode {box7} --first-id 7 greeting empty") == CommandResult {
       stdout: """
         @box7 AAArAAcAAAACbji0vATx0h5IZWxsbyBmcm9tIHRoZSBwdW1wIGjXXko2
         @box7 AAArAAcAAQACbji0vATx0h5vdXNlLCB2YWx2ZSAzIGlzIG9wZW4uUWrk3g
@@ -1230,7 +1125,7 @@ test "on a live line, the prefix may come a character at a time" with scenarios 
 
 // The lines in this test were made by another program.
 test "resend answers only the requests that have the prefix, and puts it in front" with scenarios {
-  with_sender(() => {
+  with_tool(() => {
     write_file("short", "valve 3 open")
     log = """
       [12:03] <box> @box7 rAAFAACTqFO/JJkqHx3Kv1s
@@ -1239,7 +1134,7 @@ test "resend answers only the requests that have the prefix, and puts it in fron
       [12:03] <box> @box7 rAAAAAJuOLS8BPHSHgABAAEtC/N8
       """
     (extra, report) = each(("\n", ""), ("", ""), ("\n@box7 \n@box7 lunch?\n{flood}", flood_report))
-    expect run_command("resend {box7} short note", input: log + extra) == CommandResult {
+    expect run_command("resend {box7} short greeting", input: log + extra) == CommandResult {
       stdout: """
         @box7 AAArAAAAAQACbji0vATx0h5vdXNlLCB2YWx2ZSAzIGlzIG9wZW4utDsGNw
         @box7 AAAMAAUAAAABk6hTvySZKh92YWx2ZSAzIG9wZW5LPJAA
@@ -1251,14 +1146,14 @@ test "resend answers only the requests that have the prefix, and puts it in fron
 }
 
 test "the length that a skipped answer needs counts the prefix" with scenarios {
-  with_sender(() => {
+  with_tool(() => {
     input = "@box7 rAAAAANuOLS8BPHSHgAAAABK89pk\n"
-    expect run_command("resend -l 54 {box7} note", input: input) == CommandResult {
+    expect run_command("resend -l 54 {box7} greeting", input: input) == CommandResult {
       exit_code: 1,
       stderr: "chunker: frame {greeting_name} was skipped, because it needs --line-length 55\n",
     }
 
-    expect run_command("resend -l 55 {box7} note", input: input)
+    expect run_command("resend -l 55 {box7} greeting", input: input)
       == CommandResult { stdout: "@box7 AAArAAAAAAADbji0vATx0h5IZWxsbyBmcm9tIHRoZY9tyss\n" }
   })
 }
@@ -1269,10 +1164,10 @@ fn logged(text: Str) -> Text { prefixed("[12:00]\t<ann>\tlunch?\r\n[12:00]\t<bob
 // One frame is pushed out, and the other lacks pieces.
 test "a round through a chat log is just as it is with no prefix and that much less room"
     with scenarios {
-  with_sender(() => {
+  with_tool(() => {
     prefix = each("@box7 ", " ", "A", "rAA", "-> ")
     options = "-l {35 + prefix.size} --prefix '{prefix}'"
-    lines = run_command("encode {options} note tank").stdout.lines()
+    lines = run_command("encode {options} greeting tank").stdout.lines()
     heard = printed([lines[0], lines[12], lines[14]])
     plain = printed([lines[0], lines[12], lines[14]].map(text => copy text[prefix.size..]))
     expect run_command("decode -o out --slots 1 --ask asks {options}", input: logged(heard))
@@ -1280,8 +1175,8 @@ test "a round through a chat log is just as it is with no prefix and that much l
 
     (requests, plain_requests) = (read_file("asks") else "", read_file("plain/asks") else "")
     expect requests == prefixed(prefix, plain_requests)
-    answers = run_command("resend {options} note tank", input: logged(requests))
-    plain_answers = run_command("resend -l 35 note tank", input: plain_requests)
+    answers = run_command("resend {options} greeting tank", input: logged(requests))
+    plain_answers = run_command("resend -l 35 greeting tank", input: plain_requests)
     expect answers == CommandResult { stdout: prefixed(prefix, plain_answers.stdout) }
 
     result = run_command(
@@ -1290,6 +1185,6 @@ test "a round through a chat log is just as it is with no prefix and that much l
     )
     expect result.exit_code == 0 and read_file("asks") == ""
     expect result.stdout.lines().map(name => read_file("out/{name}"))
-      == [read_file("tank"), read_file("note")]
+      == [read_file("tank"), read_file("greeting")]
   })
 }
