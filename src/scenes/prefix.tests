@@ -1,13 +1,17 @@
-// These tests run the real main on a simulated machine.
+// `--prefix`, in each command that takes it.
 
 import tasks
 import server/scenarios { CommandResult, read_file, run_command, start_command, write_file }
-import ./scenes/helpers {
+import ./helpers {
   flood, flood_report, greeting, greeting_name, patchy_lines, patchy_requests, printed, refusal,
   saved_names, with_tool, write_frames,
 }
 
 const box7 = `--prefix "@box7 "`
+
+fn prefixed(prefix: Str, text: Str) -> Text {
+  text.lines().map(rest => "{prefix}{rest}\n").join("")
+}
 
 // The lines in this test were made by another program.
 test "encode puts the prefix in front of each line" with scenarios {
@@ -23,10 +27,6 @@ test "encode puts the prefix in front of each line" with scenarios {
         """,
     }
   })
-}
-
-fn prefixed(prefix: Str, text: Str) -> Text {
-  text.lines().map(rest => "{prefix}{rest}\n").join("")
 }
 
 test "the prefix's bytes count toward the limit, however many files there are" with scenarios {
