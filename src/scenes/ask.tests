@@ -98,6 +98,16 @@ test "decode reads nothing if it can't write the requests" with scenarios {
   })
 }
 
+test "a folder is refused before the one for the frames is made" with scenarios {
+  with_tool(() => {
+    write_file("spool/other", "")
+    input = "AAAGAAAAAAABKs3kCqkgAW9jbG9zZWRTszcy\n"
+    expect run_command("decode --out frames --ask spool", input: input)
+      == refusal("\"spool\": it's a folder")
+    scenarios.main_host().run_function(() => { expect not io.exists("frames") })
+  })
+}
+
 test "decode stops if its input is moved to where the requests are kept" with scenarios {
   with_tool(() => {
     write_file("log", "kept")

@@ -116,6 +116,36 @@ test "a report gives a frame's whole name" with scenarios {
   })
 }
 
+test "two cuts of a frame don't combine, and the first to finish settles both" with scenarios {
+  with_tool(() => {
+    input = """
+      AAArAAAAAAADbji0vATx0h5IZWxsbyBmcm9tIHRoZY9tyss
+      AAArAAAAAQACbji0vATx0h5vdXNlLCB2YWx2ZSAzIGlzIG9wZW4utDsGNw
+      AAArAAAAAgADbji0vATx0h5hbHZlIDMgaXMgb3Blbi5gIo+A
+      AAAGAAEAAAABKs3kCqkgAW9jbG9zZWTqiHvV
+      AAArAAAAAAACbji0vATx0h5IZWxsbyBmcm9tIHRoZSBwdW1wIGiqfY/w
+      AAArAAAAAQADbji0vATx0h4gcHVtcCBob3VzZSwgdj5CWmE
+
+      """
+    expect run_command("decode --out frames", input: input)
+      == CommandResult { stdout: "00001-2acde40aa920016f.bin\n{greeting_name}.bin\n" }
+  })
+}
+
+test "if two good lines disagree about a piece, the first is kept" with scenarios {
+  with_tool(() => {
+    input = """
+      AAArAAAAAAACbji0vATx0h5IZWxsbyBmcm9tIHRoZSBwdW1wIGiqfY/w
+      AAArAAAAAAACbji0vATx0h5KZWxsbyBmcm9tIHRoZSBwdW1wIGiwaXQq
+      AAArAAAAAQACbji0vATx0h5vdXNlLCB2YWx2ZSAzIGlzIG9wZW4utDsGNw
+
+      """
+    expect run_command("decode --out frames --sync", input: input)
+      == CommandResult { stdout: "{greeting_name}.bin\n" }
+    expect read_file("frames/{greeting_name}.bin") == greeting
+  })
+}
+
 test "decode reports missing pieces and damaged lines, and saves no part of the frame"
     with scenarios {
   with_tool(() => {
@@ -190,6 +220,25 @@ test "a frame that's too large for a slot is reported once" with scenarios {
     }
 
     expect run_command("decode -o out --slot-size 43", input: input).exit_code == 0
+  })
+}
+
+test "a frame that just fits comes through beside one that's too large, in lines that end with CR"
+    with scenarios {
+  with_tool(() => {
+    input = [
+      "AAArAAAAAAADbji0vATx0h5IZWxsbyBmcm9tIHRoZY9tyss",
+      " AAAYAAEAAQACJ6oOoIxfCJUgODEgcGVyY2VudC47GAlo  ",
+      "AAArAAAAAQADbji0vATx0h4gcHVtcCBob3VzZSwgdj5CWmE",
+      "",
+      "AAArAAAAAgADbji0vATx0h5hbHZlIDMgaXMgb3Blbi5gIo+A",
+      "AAAYAAEAAAACJ6oOoIxfCJVUYW5rIDIgaXMgYXSylUx7",
+    ].join("\r")
+    expect run_command("decode --out frames --slot-size 24", input: input) == CommandResult {
+      exit_code: 1,
+      stdout: "00001-27aa0ea08c5f0895.bin\n",
+      stderr: "chunker: frame {greeting_name} was dropped, because it needs --slot-size 43\n",
+    }
   })
 }
 

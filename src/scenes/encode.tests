@@ -46,6 +46,15 @@ test "encode refuses what it can't send" with scenarios {
   })
 }
 
+test "encode stops at a missing file, having printed those before it" with scenarios {
+  with_tool(() => {
+    expect run_command("encode tank nothing valve") == CommandResult {
+      ..refusal("\"nothing\": no such file or folder"),
+      stdout: "AAAYAAAAAAABJ6oOoIxfCJVUYW5rIDIgaXMgYXQgODEgcGVyY2VudC6Op35X\n",
+    }
+  })
+}
+
 test "many files are printed in order, up to the first that can't be sent" with scenarios {
   with_tool(() => {
     (names, lines) = write_frames(40)

@@ -71,6 +71,13 @@ test "so is one that leaves too little room for a line" with scenarios {
   })
 }
 
+test "the refusal gives the shortest length that would do" with scenarios {
+  with_tool(() => {
+    expect run_command("encode --line-length 36 {box7}", input: "on")
+      == refusal("--line-length has to be at least 37 with this --prefix (see --help)")
+  })
+}
+
 // The lines in the next few tests were made by another program.
 test "decode reads what follows the prefix in a chat log, and ignores the other lines"
     with scenarios {

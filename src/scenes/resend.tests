@@ -146,6 +146,13 @@ test "resend prints nothing unless it can read every file" with scenarios {
   })
 }
 
+test "a missing file stops resend even if no request needs it" with scenarios {
+  with_tool(() => {
+    expect run_command("resend valve nothing", input: "rAAAAAAqzeQKqSABbz+smcA\n")
+      == refusal("\"nothing\": no such file or folder")
+  })
+}
+
 test "whatever fails, resend prints its answers or exits with 2" with scenarios {
   with_tool(() => {
     expected = run_command("resend greeting valve", input: patchy_requests)

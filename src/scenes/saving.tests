@@ -21,6 +21,25 @@ test "decode stops if it can't save a frame, and still says what's missing" with
   })
 }
 
+test "frames before the one that can't be saved are named, and later ones are dropped"
+    with scenarios {
+  with_tool(() => {
+    write_file("frames/00001-27aa0ea08c5f0895.bin/in-the-way", "")
+    input = """
+      AAAGAAAAAAABKs3kCqkgAW9jbG9zZWRTszcy
+      AAAYAAEAAAABJ6oOoIxfCJVUYW5rIDIgaXMgYXQgODEgcGVyY2VudC5xwg/1
+      AAAGAAIAAAABKs3kCqkgAW9jbG9zZWQkKdgN
+
+      """
+    expect run_command("decode --out frames", input: input) == CommandResult {
+      exit_code: 2,
+      stdout: "00000-2acde40aa920016f.bin\n",
+      stderr: unsaved_report("00002-2acde40aa920016f")
+        + "chunker: \"frames/00001-27aa0ea08c5f0895.bin\": it's a folder\n",
+    }
+  })
+}
+
 test "lines that were read along with a frame that can't be saved are still reported"
     with scenarios {
   with_tool(() => {
