@@ -3,10 +3,11 @@
 
 import tasks
 import server/scenarios { CommandResult, read_file, run_command, start_command, write_file }
+import ../frame { Name }
 import ../main
 import ./helpers {
-  backlog_count, flood, flood_report, greeting, greeting_lines, greeting_name, printed, saved_names,
-  short_frames, unsaved_report, with_tool,
+  backlog_count, flood, flood_report, greeting, greeting_lines, greeting_name, printed, pump_1,
+  pump_file, saved_names, short_frames, unsaved_report, with_tool, wrong_pump_2,
 }
 
 test "decode stops if it can't save a frame, and still says what's missing" with scenarios {
@@ -120,6 +121,60 @@ test "in a backlog, nothing is saved after a frame that can't be, and the rest a
     }
 
     expect saved_names() == names[..60] + ["{names[60]}/in-the-way"]
+  })
+}
+
+test "a frame that's too large for a parcel has its turn, and so do the reports around it"
+    with scenarios {
+  with_tool(() => {
+    (lines, short_names) = short_frames(3)
+    large = List.filled(270_000, u8(0))
+    large_name = "{Name { id: 9, checksum: frame.checksum(large) }.text()}.bin"
+    large_lines = run_command("encode -l 60000 --first-id 9", input: large).stdout
+    mismatch = printed([pump_1, wrong_pump_2])
+    input =
+      flood + [lines[0], mismatch, large_lines, mismatch, lines[1], mismatch, lines[2]].join("")
+
+    names: List<Text> = [short_names[0], large_name, short_names[1], short_names[2]]
+    blocked = each(1, 2)
+    write_file("out/{names[blocked]}/in-the-way", "")
+    warning = "chunker: frame {pump_file.trim_suffix(".bin")} was dropped, "
+      + "because it doesn't match its checksum\n"
+    reports = List.filled_by(3, at => {
+      if at < blocked { warning } else { warning + unsaved_report(names[at + 1]) }
+    })
+
+    expect run_command("decode -o out --slot-size 270000", input: input) == CommandResult {
+      exit_code: 2,
+      stdout: printed(names[..blocked]),
+      stderr: reports.join("")
+        + flood_report
+        + "chunker: \"out/{names[blocked]}\": it's a folder\n",
+    }
+
+    expect saved_names() == (names[..blocked] + ["{names[blocked]}/in-the-way"]).sorted()
+  })
+}
+
+test "nor is such a frame saved after one that failed in a parcel" with scenarios {
+  with_tool(() => {
+    (lines, names) = short_frames(2)
+    large = List.filled(270_000, u8(0))
+    large_name = Name { id: 9, checksum: frame.checksum(large) }.text()
+    large_lines = run_command("encode --first-id 9", input: large).stdout
+    first_end = large_lines.find_or_end('\n') + 1
+
+    // The short frames come in the same read as the line that finishes the large one.
+    input = large_lines[first_end..] + lines[0] + large_lines[..first_end] + lines[1]
+    write_file("out/{names[0]}/in-the-way", "")
+    expect run_command("decode -o out --slot-size 270000", input: input) == CommandResult {
+      exit_code: 2,
+      stderr: unsaved_report(large_name)
+        + unsaved_report(names[1])
+        + "chunker: \"out/{names[0]}\": it's a folder\n",
+    }
+
+    expect saved_names() == ["{names[0]}/in-the-way"]
   })
 }
 
