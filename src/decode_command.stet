@@ -16,6 +16,7 @@ import ./filter { Filter }
 import ./layout { Layout }
 import ./line
 import ./links
+import ./messages
 import ./outbox { Outbox }
 import ./report { Reporter }
 import ./savers
@@ -77,9 +78,8 @@ pub fn run(options: Options) -> u8 {
 
   folder = options.out.path()
   if options.ask is some(file) and links.way_out(file.path(), folder) is some(target) {
-    fail cli.invalid(
-      "chunker",
-      "--ask can't go through a link that leads out of the --out folder, so give it {target}",
+    fail messages.wrong_option(
+      "--ask can't go through a link that leads out of the --out folder, so give it {target}"
     )
   }
 
@@ -125,21 +125,21 @@ fn decode_all(take filter: Filter, ask_file: AskFile?, options: Options) -> u8 {
   var decoder = Decoder(options.slots, options.slot_size), reporter = Reporter()
   var out = Outbox(options.out.path(), options.sync), failure: LogLine? = none
   read_all(edit filter, edit decoder, edit reporter, edit out, ask_file, options) catch e {
-    failure = "chunker: {e}"
+    failure = "{e}"
   }
 
   decode("\n", edit decoder, edit out)  // The last line may have no ending.
   out.stop_savers()
-  if out.first_failure() is some(e) { failure = "chunker: {e}" }
+  if out.first_failure() is some(e) { failure = "{e}" }
   for message in reporter.last_report(decoder) { out.warn(message) }
   countdown.print_held()
   update_requests(decoder.assembler, ask_file) catch e {
-    reason: LogLine = "chunker: {e}"
-    if failure is some(earlier) and earlier != reason { _ = io.report(2, earlier) }
+    reason: LogLine = "{e}"
+    if failure is some(earlier) and earlier != reason { _ = messages.report_failure(earlier) }
     failure = reason
   }
 
-  if failure is some(reason) { return io.report(2, reason) }
+  if failure is some(reason) { return messages.report_failure(reason) }
   if decoder.assembler.has_released_all() { 0 } else { 1 }
 }
 

@@ -7,6 +7,7 @@ import io
 import ./encoder
 import ./layout { Layout }
 import ./line
+import ./messages { Oversized }
 
 pub data Options {
   line_length: line.Length = 80,  // the longest line to print, counting its prefix and line feed
@@ -23,24 +24,19 @@ const group_size = 16
 // No more than this much of a group's text is made ahead of its turn.
 const max_text_ahead = 1024 * 1024
 
-type TooLarge { source: Text, max_size: Int }
-
 // The lines of a group's first files. Those at the positions `next..end` are still to be encoded.
 type Group { text: List<u8>, next: Size, end: Size }
 
 pub fn run(files: [cli.File], options: Options) -> u8 {
   layout = Layout.given(options.line_length, options.prefix)
   if options.first_id + files.size - 1 > u16.max_value() {
-    return io.report(2, "chunker: the frames' ids would go past {u16.max_value()}")
+    return messages.report_failure("the frames' ids would go past {u16.max_value()}")
   }
 
   encode_all(files, options.first_id, layout) catch e {
     return match e {
-      io.Error(reason) => io.report(2, "chunker: {reason}")
-      TooLarge(frame) => io.report(
-        2,
-        "chunker: {frame.source} is over {frame.max_size} bytes, the limit at this line length",
-      )
+      io.Error(reason) => messages.report_failure("{reason}")
+      Oversized(input) => input.report()
     }
   }
 
@@ -106,6 +102,10 @@ fn encode(take input: io.Reader, id: u16, layout: Layout, print: fn([u8]) fails 
   // One byte too many is enough to refuse a frame, so an endless input can't fill the memory.
   _ = input.fill(encoder.max_frame_size(layout.room()) + 1)
   encoder.encode(input.buffered(), id, layout, print) catch encoder.TooLarge(e) {
-    fail TooLarge { source: input.name, max_size: e.max_size }
+    fail Oversized {
+      source: input.name,
+      max_size: e.max_size,
+      limit: "the limit at this line length",
+    }
   }
 }

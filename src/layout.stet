@@ -3,6 +3,7 @@
 import cli
 import system
 import ./line
+import ./messages
 
 // This is empty if lines have no prefix.
 pub type Prefix = List<u8> where not it.has('\r') and not it.has('\n')
@@ -14,7 +15,7 @@ pub fn given_prefix(option: cli.AnyText?) -> Prefix {
     return prefix
   }
 
-  fail cli.invalid("chunker", "--prefix can't be empty, or have a CR or an LF in it")
+  fail messages.wrong_option("--prefix can't be empty, or have a CR or an LF in it")
 }
 
 pub data Layout { length: line.Length, prefix: Frozen<Prefix> }
@@ -33,7 +34,7 @@ pub fn Layout.given(length: line.Length, option: cli.AnyText?) -> Layout {
   prefix = given_prefix(option)
   shortest = prefix.size + line.min_length
   if length < shortest {
-    fail cli.invalid("chunker", "--line-length has to be at least {shortest} with this --prefix")
+    fail messages.wrong_option("--line-length has to be at least {shortest} with this --prefix")
   }
 
   Layout(length, prefix)

@@ -5,6 +5,7 @@ import io
 import ./decode_command
 import ./encode_command
 import ./measure_command
+import ./messages
 import ./resend_command
 
 // Moves binary frames over a channel that carries only short lines of text.
@@ -21,7 +22,7 @@ type Command =
 Command is cli.Cli
 
 pub fn main() -> u8 {
-  run(cli.read<Command>("chunker", prints_help: false)) catch e {
+  run(cli.read<Command>(messages.program, prints_help: false)) catch e {
     if e.reason is :help { print_help(e.help) } else { cli.report(e) }
   }
 }
@@ -29,7 +30,7 @@ pub fn main() -> u8 {
 // Left to `cli`, this would exit with 101 if the output failed.
 fn print_help(lines: [LogLine]) -> u8 {
   io.with_stdout(print => for text in lines { print("{text}\n") }) catch e {
-    return io.report(2, "chunker: {e}")
+    return messages.report_failure("{e}")
   }
 
   0

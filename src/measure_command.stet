@@ -8,6 +8,7 @@ import ./decoder { Decoder }
 import ./encoder
 import ./layout { Layout }
 import ./line
+import ./messages
 
 type Baud = Int where it >= 1
 
@@ -53,7 +54,7 @@ pub fn run(options: Options) -> u8 {
     if line_multiple(per_second, options.baud) < 1.0 { keeps_pace = false }
   }
 
-  io.with_stdout(print => print(summaries)) catch e { return io.report(2, "chunker: {e}") }
+  io.with_stdout(print => print(summaries)) catch e { return messages.report_failure("{e}") }
   if keeps_pace { 0 } else { 1 }
 }
 

@@ -10,6 +10,7 @@ import ./frame
 import ./inbox { Inbox }
 import ./layout { Layout }
 import ./line
+import ./messages { Oversized }
 import ./plan { Plan }
 import ./report
 
@@ -25,17 +26,14 @@ pub Options is cli.Cli {
   line_length as "-l --line-length N", slots as "--slots N", prefix as "--prefix TEXT"
 }
 
-type TooLarge { source: Text }
-
 pub fn run(files: Files, options: Options) -> u8 {
   claim before resend(_, used, _) { used.length == options.line_length }
 
   layout = Layout.given(options.line_length, options.prefix)
   resend(files, layout, options.slots) catch e {
     match e {
-      io.Error(reason) => io.report(2, "chunker: {reason}")
-      TooLarge(file) =>
-        io.report(2, "chunker: {file.source} is over {frame.max_size} bytes, the limit for a frame")
+      io.Error(reason) => messages.report_failure("{reason}")
+      Oversized(file) => file.report()
     }
   }
 }
@@ -65,9 +63,9 @@ fn resend(files: [cli.File], layout: Layout, slots: assembler.SlotCount) -> u8 {
   io.with_stdout(print => for due in plan.answers() { due.write(print) })
 
   shortfalls = plan.shortfalls()
-  for message in shortfalls { io.print_error("chunker: {message}") }
+  for message in shortfalls { io.print_error(messages.line(message)) }
   if inbox.damaged_count > 0 {
-    io.print_error("chunker: {report.damaged(inbox.damaged_count)}")
+    io.print_error(messages.line(report.damaged(inbox.damaged_count)))
   }
 
   if shortfalls.is_empty() { 0 } else { 1 }
@@ -77,7 +75,7 @@ fn read_source(file: cli.File) -> Source {
   input = io.reader(file.path())
   source = copy input.name
   bytes = input.read_all(max_bytes: frame.max_size) catch io.Error { reason: :too_large, .. } {
-    fail TooLarge { source }
+    fail Oversized { source, max_size: frame.max_size, limit: "the limit for a frame" }
   }
 
   Source(bytes)
