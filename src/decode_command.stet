@@ -21,6 +21,7 @@ import ./outbox { Outbox }
 import ./report { Reporter }
 import ./savers
 import ./slot { Slot }
+import ./warnings
 
 type Period = Duration where it > 0s, "must be more than 0s"
 
@@ -86,7 +87,8 @@ pub fn run(options: Options) -> u8 {
   (exit_code, received) = sockets.until_signal([:int, :term, :hup], countdown.grace, () => {
     with savers.Crew = cores.Crew<()>.new(),
         savers.Post = savers.Trays(),
-        Countdown = countdown.State() {
+        Countdown = countdown.State(),
+        warnings.Held = warnings.Lines() {
       cores.with_threads(
         savers.Crew,
         () => countdown.watch(() => decode_all(filter, ask_file, options)),
@@ -109,7 +111,7 @@ fn decode_all(take filter: Filter, ask_file: AskFile?, options: Options) -> u8 {
   claim before Reporter.last_report(_, reported) { reported.unended.is_empty() }
 
   // No report is left unprinted.
-  claim after Countdown.hold(_) returned _ { countdown.print_held called }
+  claim after warnings.Held.add(_) returned _ { warnings.flush called }
 
   // The requests are brought up to date with the last one.
   claim after Reporter.last_report(_, _) returned _ { update_requests called }
@@ -132,7 +134,7 @@ fn decode_all(take filter: Filter, ask_file: AskFile?, options: Options) -> u8 {
   out.stop_savers()
   if out.first_failure() is some(e) { failure = "{e}" }
   for message in reporter.last_report(decoder) { out.warn(message) }
-  countdown.print_held()
+  warnings.flush()
   update_requests(decoder.assembler, ask_file) catch e {
     reason: LogLine = "{e}"
     if failure is some(earlier) and earlier != reason { _ = messages.report_failure(earlier) }

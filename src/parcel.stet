@@ -9,8 +9,8 @@ import codec
 import io
 import ./countdown
 import ./frame { Name }
-import ./messages
 import ./report
+import ./warnings
 
 const max_bytes = 256 * 1024
 const max_items = 64
@@ -269,7 +269,7 @@ pub fn save_frame(folder: Path, name: Name, bytes: [u8], sync: Bool) {
 fn print(names: Str) {
   countdown.let_finish(() => io.write_stdout(names)) catch e {
     if countdown.has_begun() {
-      for name in names.lines() { countdown.print_error(messages.line(report.unnamed(name))) }
+      for name in names.lines() { warnings.print(report.unnamed(name)) }
     }
 
     fail e
@@ -278,7 +278,7 @@ fn print(names: Str) {
 
 pub fn out_of_time(folder: Path) -> io.Error { io.error(folder, :canceled) }
 
-pub fn warn(message: Str) { countdown.print_error(messages.line(message)) }
+pub fn warn(message: Str) { warnings.print(message) }
 
 fn file_name(name: Name) -> Text { "{name.text()}.bin" }
 
