@@ -2,9 +2,9 @@
 // backlog they're packed in parcels for other threads, the savers, which deliver them in turn.
 
 import cores
-import io
 import tasks
 import ./countdown
+import ./failure { Failure }
 import ./frame { Name }
 import ./parcel { Parcel }
 import ./report
@@ -21,7 +21,7 @@ pub type Outbox {
   sync: Bool,
   saver_count: Size = 0,
   parcel: Parcel = Parcel(),
-  failure: io.Error? = none,
+  failure: Failure? = none,
 }
   claim @saver_count > 0 or @parcel.load.is_empty()
 
@@ -95,12 +95,12 @@ pub fn Outbox.save(edit self, name: Name, bytes: [u8]) {
   }
 
   if not countdown.has_time_for(:saving) {
-    cause = parcel.out_of_time(@folder)
+    cause = Failure.out_of_time(@folder.display())
     @failure = cause
     return parcel.warn(report.unsaved(name, cause))
   }
 
-  parcel.save_frame(@folder, name, bytes, @sync) catch e { @failure = e }
+  parcel.save_frame(@folder, name, bytes, @sync) catch e { @failure = :io_error(e) }
 }
 
 pub fn Outbox.warn(edit self, message: Str) {
@@ -112,7 +112,7 @@ pub fn Outbox.warn(edit self, message: Str) {
 }
 
 // Why a frame couldn't be saved or named. A saver's may come at any time until `stop_savers`.
-pub fn Outbox.first_failure(self) -> io.Error? {
+pub fn Outbox.first_failure(self) -> Failure? {
   claim @failure is none or result == @failure
 
   @failure else if @has_savers() { Post.failure() } else { none }

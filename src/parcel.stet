@@ -8,6 +8,7 @@
 import codec
 import io
 import ./countdown
+import ./failure { Failure }
 import ./frame { Name }
 import ./report
 import ./warnings
@@ -124,7 +125,7 @@ fn write_draft(drafts: io.Folder, name: Str, bytes: [u8]) {
 // Saves the frames and prints their names and the warnings, all in order, and leaves the parcel
 // empty. Once there's a failure, from this parcel or an earlier one, it only reports. Running out
 // of time after a signal counts as one.
-pub fn Parcel.deliver(edit self, folder: Path, edit failure: io.Error?) {
+pub fn Parcel.deliver(edit self, folder: Path, edit failure: Failure?) {
   // Each item has its turn, once and in order, and then the names that were held back are printed.
   claim before Parcel.deliver_item(_, position, _, _, _, _) {
     position == Parcel.deliver_item.calls.size
@@ -159,7 +160,7 @@ fn Parcel.deliver_item(
   folder: Path,
   opened: io.Folder?,
   edit names: Text,
-  edit failure: io.Error?,
+  edit failure: Failure?,
 ) {
   require position < @items.size
   proved require failure is none or names.is_empty()
@@ -189,7 +190,7 @@ fn Parcel.deliver_item(
   if @items[position] is :frame(_) {
     if failure is none and not countdown.has_time_for(:saving) {
       print_names(edit names, edit failure)
-      if failure is none { failure = out_of_time(folder) }
+      if failure is none { failure = :out_of_time(folder.display()) }
     }
 
     if failure is none and opened is some(into) and @move_draft(position, into) {
@@ -209,7 +210,7 @@ fn Parcel.deliver_item(
       @bytes[packed.start..packed.end],
       sync: false,
     ) catch e {
-      failure = e
+      failure = :io_error(e)
     }
   }
 }
@@ -243,13 +244,13 @@ fn Drafts.remove(self) {
   _ = @parent.remove_folder_if_empty(@name, durable: false)
 }
 
-fn print_names(edit names: Text, edit failure: io.Error?) {
+fn print_names(edit names: Text, edit failure: Failure?) {
   claim names.is_empty()
   claim if (old names).is_empty() { failure == old failure } else { io.write_stdout called }
   claim if io.write_stdout failed _ { failure is not none }
 
   if names.is_empty() { return }
-  print(names) catch e { failure = e }
+  print(names) catch e { failure = :io_error(e) }
   names.clear()
 }
 
@@ -275,8 +276,6 @@ fn print(names: Str) {
     fail e
   }
 }
-
-pub fn out_of_time(folder: Path) -> io.Error { io.error(folder, :canceled) }
 
 pub fn warn(message: Str) { warnings.print(message) }
 

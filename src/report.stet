@@ -1,7 +1,7 @@
 // What to tell the user about frames that haven't come through.
 
-import io
 import ./decoder { Decoder }
+import ./failure { Failure }
 import ./frame { Header, Name }
 import ./request { Request }
 import ./slot { Slot }
@@ -55,8 +55,8 @@ pub fn too_large(header: Header) -> Text {
 }
 
 // The cause is why the saving stopped.
-pub fn unsaved(name: Name, cause: io.Error) -> Text {
-  if cause.reason is :canceled {
+pub fn unsaved(name: Name, cause: Failure) -> Text {
+  if cause.is_lack_of_time() {
     return "frame {name.text()} was dropped, because time ran out"
   }
 
@@ -64,7 +64,7 @@ pub fn unsaved(name: Name, cause: io.Error) -> Text {
 }
 
 pub spec fn says_unsaved(text: Str, name: Name) -> Bool {
-  any cause: io.Error { text == unsaved(name, cause) }
+  any cause: Failure { text == unsaved(name, cause) }
 }
 
 pub fn unnamed(file_name: Str) -> Text { "{file_name} was saved, but its name couldn't be printed" }

@@ -2,9 +2,9 @@
 // delivers the parcels, in the order that they were sent.
 
 import cores
-import io
 import tasks
 import ./counter
+import ./failure { Failure }
 import ./parcel { Delivery, Parcel }
 
 const job_added = tasks.Notify.new()
@@ -89,7 +89,7 @@ pub type Trays {
   sent_count: Size = 0,
   delivered_count: Size = 0,
   dismissed_count: Size = 0,  // How many savers have yet to be told to stop.
-  first_failure: io.Error? = none,
+  first_failure: Failure? = none,
   record: ProofOnly<Record> = proof_only(Record {}),
 }
   claim @record.sent.size == @sent_count, @waiting.size <= @sent_count
@@ -183,7 +183,7 @@ fn Trays.end_draft(edit self, number: Int, take drafted: Parcel) {
   @drafted[number] = drafted
 }
 
-fn Trays.end_delivery(edit self, take emptied: Spare, take failure: io.Error?) {
+fn Trays.end_delivery(edit self, take emptied: Spare, take failure: Failure?) {
   spec is_due = @delivered_count < @record.given.size
   @record = proof_only(Record { ..@record, savers_behaved: @record.savers_behaved and is_due })
   @spares.push(emptied)
@@ -198,5 +198,5 @@ fn Trays.under_way(self) -> Int {
   @sent_count - @delivered_count
 }
 
-fn Trays.failure(self) -> io.Error? { @first_failure }
+fn Trays.failure(self) -> Failure? { @first_failure }
 fn Trays.take_spares(edit self) -> List<Spare> { replace(edit @spares, []) }
