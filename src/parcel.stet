@@ -5,9 +5,9 @@
 // Whatever goes wrong on that way is left to `save_frame`, so the errors are the same as its, and
 // so is the way that a file is replaced.
 
-import codec
 import io
 import ./countdown
+import ./drafts { Draft, Drafts }
 import ./failure { Failure }
 import ./frame { Name }
 import ./report
@@ -23,15 +23,12 @@ type Item = frame(Packed) | warning(Text)
 // What a parcel has to deliver, for claims.
 pub spec type Delivery = frame(Name, List<u8>) | warning(Text)
 
-type Drafts { name: Text, inside: io.Folder, parent: io.Folder }
-
 pub type Parcel {
   items: List<Item> = [],
   bytes: List<u8> = [],
   size: Size = 0,  // This counts the warnings too, since one that lists many gaps is long.
   drafts: Drafts? = none,
-  file_names: List<Text> = [],  // One for each of the first items, whose drafts have been written.
-  has_missed: Bool = false,     // Whether any frame has had to go by way of `save_frame`.
+  has_missed: Bool = false,  // Whether any frame has had to go by way of `save_frame`.
   pub readonly load: ProofOnly<List<Delivery>> = proof_only([]),
 }
   claim @load.size == @items.size
@@ -80,46 +77,31 @@ pub fn Parcel.add_warning(edit self, message: Str) {
   @size = min(@size + message.size, max_bytes + 1)  // Any more is just as full.
 }
 
-// A draft is named by its item's position. This stops at the first that can't be written, or that
-// there's no time for.
+// A draft is numbered by its item's position. This stops at the first that can't be written, or
+// that there's no time for.
 pub fn Parcel.write_drafts(edit self, folder: Path) {
   claim @load == old @load
 
   if not countdown.has_time_for(:drafting) { return }
   if @drafts is none {
-    @drafts = make_drafts(folder) catch _ { return }
+    @drafts = Drafts(folder) catch _ { return }
   }
 
-  some(drafts) = @drafts else return
+  edit drafts = @drafts else return
 
   // A draft can't replace a file, so don't write them for frames that are likely to be there.
   if @has_missed and @items.first() is some(:frame(first)) {
-    is_there = drafts.parent.exists(file_name(first.name)) catch _ { return }
+    is_there = drafts.is_taken(file_name(first.name)) catch _ { return }
     if is_there { return }
   }
 
   for position, item in @items {
     if item is :frame(packed) {
       if not countdown.has_time_for(:drafting) { return }
-      write_draft(drafts.inside, "{position}", @bytes[packed.start..packed.end]) catch _ { return }
-      @file_names.push(file_name(packed.name))
-    } else {
-      @file_names.push("")
+      bytes = @bytes[packed.start..packed.end]
+      drafts.write(position, file_name(packed.name), bytes) catch _ { return }
     }
   }
-}
-
-fn make_drafts(folder: Path) -> Drafts {
-  parent = io.Folder.open_to_edit(folder)
-  name = ".drafts-{codec.hex(Random.bytes(8))}"
-  parent.make_folders(name, mode: 0o700, durable: false)
-  Drafts { name, inside: parent.subfolder(name), parent }
-}
-
-fn write_draft(drafts: io.Folder, name: Str, bytes: [u8]) {
-  file = drafts.create_new(name, none)
-  file.write_at(0, bytes)
-  file.close()
 }
 
 // Saves the frames and prints their names and the warnings, all in order, and leaves the parcel
@@ -148,7 +130,7 @@ pub fn Parcel.deliver(edit self, folder: Path, edit failure: Failure?) {
   print_names(edit names, edit failure)
   @items.clear()
   @bytes.clear()
-  @file_names.clear()
+  if edit @drafts is some(drafts) { drafts.forget() }
   @size = 0
   @load = proof_only([])
 }
@@ -168,7 +150,7 @@ fn Parcel.deliver_item(
 
   // A frame is moved into place, or saved, or reported, and only one of those. A warning is
   // printed.
-  claim Int(Parcel.move_draft returned true) + save_frame.calls.size + warn.calls.size == 1
+  claim Int(Draft.move returned true) + save_frame.calls.size + warn.calls.size == 1
   claim before save_frame(_, name, bytes, _) { (old @load)[position] == :frame(name, bytes) }
   claim before warn(text) {
     match (old @load)[position] {
@@ -180,11 +162,11 @@ fn Parcel.deliver_item(
   // A failure is never lost, and nothing is saved after one.
   claim if save_frame failed _ { failure is not none }
   claim if old failure is not none {
-    failure == old failure and save_frame never called and Parcel.move_draft never called
+    failure == old failure and save_frame never called and Draft.move never called
   }
 
   // Nor is anything saved once the time is up.
-  claim before Parcel.move_draft(_, _, _) { last countdown.has_time_for(:saving) returned true }
+  claim before Draft.move(_) { last countdown.has_time_for(:saving) returned true }
   claim before save_frame(_, _, _, _) { countdown.has_time_for(:saving) returned true }
 
   if @items[position] is :frame(_) {
@@ -193,8 +175,8 @@ fn Parcel.deliver_item(
       if failure is none { failure = :out_of_time(folder.display()) }
     }
 
-    if failure is none and opened is some(into) and @move_draft(position, into) {
-      return names.add("{@file_names[position]}\n")
+    if failure is none and @draft(position, opened) is some(draft) and draft.move() {
+      return names.add("{draft.file_name}\n")
     }
 
     @has_missed = true
@@ -215,33 +197,12 @@ fn Parcel.deliver_item(
   }
 }
 
-// Returns false if the item has no draft, or its file's name is taken.
-fn Parcel.move_draft(self, position: Size, folder: io.Folder) -> Bool {
-  (some(drafts), some(name)) = (@drafts, @file_names.get(position)) else return false
-  drafts.inside.rename_new("{position}", name, durable: false, into: folder) catch _ {
-    drafts.inside.remove("{position}", durable: false) catch _ {}
-    return false
-  }
-
-  true
+fn Parcel.draft(self, position: Size, opened: io.Folder?) -> Draft? {
+  (try @drafts).get(position, try opened)
 }
 
 pub fn Parcel.remove_drafts(self) {
-  some(drafts) = @drafts else return
-  drafts.remove() catch e {
-    if e.reason is not :missing { warn("{e}") }
-  }
-}
-
-// It leaves whatever there's no time for.
-fn Drafts.remove(self) {
-  if not countdown.has_time_for(:tidying) { return }
-  for name in @inside.list_names() {
-    @inside.remove(name, durable: false)
-    if not countdown.has_time_for(:tidying) { return }
-  }
-
-  _ = @parent.remove_folder_if_empty(@name, durable: false)
+  if @drafts is some(drafts) { drafts.remove() }
 }
 
 fn print_names(edit names: Text, edit failure: Failure?) {
