@@ -1,17 +1,14 @@
-// Saves frames and prints their names: one by itself, or a parcel of many.
+// Frames and warnings that are packed together, for another thread to deliver.
 //
-// A parcel is saved in two steps. Its frames are first written as drafts, in a hidden folder of its
-// own, so that several parcels can be written at once. Then each is renamed into place, in order.
-// Whatever goes wrong on that way is left to `save_frame`, so the errors are the same as its, and
-// so is the way that a file is replaced.
+// A parcel is saved in two steps. Its frames are first written as drafts, which can go on for
+// several parcels at once. Then each is handed to a writer, in order, which moves it into place.
 
 import io
 import ./countdown
 import ./drafts { Draft, Drafts }
 import ./failure { Failure }
 import ./frame { Name }
-import ./report
-import ./warnings
+import ./writer { Writer }
 
 const max_bytes = 256 * 1024
 const max_items = 64
@@ -28,7 +25,7 @@ pub type Parcel {
   bytes: List<u8> = [],
   size: Size = 0,  // This counts the warnings too, since one that lists many gaps is long.
   drafts: Drafts? = none,
-  has_missed: Bool = false,  // Whether any frame has had to go by way of `save_frame`.
+  has_missed: Bool = false,  // Whether any frame has had to do without its draft.
   pub readonly load: ProofOnly<List<Delivery>> = proof_only([]),
 }
   claim @load.size == @items.size
@@ -91,7 +88,7 @@ pub fn Parcel.write_drafts(edit self, folder: Path) {
 
   // A draft can't replace a file, so don't write them for frames that are likely to be there.
   if @has_missed and @items.first() is some(:frame(first)) {
-    is_there = drafts.is_taken(file_name(first.name)) catch _ { return }
+    is_there = drafts.is_taken(writer.file_name(first.name)) catch _ { return }
     if is_there { return }
   }
 
@@ -99,7 +96,7 @@ pub fn Parcel.write_drafts(edit self, folder: Path) {
     if item is :frame(packed) {
       if not countdown.has_time_for(:drafting) { return }
       bytes = @bytes[packed.start..packed.end]
-      drafts.write(position, file_name(packed.name), bytes) catch _ { return }
+      drafts.write(position, writer.file_name(packed.name), bytes) catch _ { return }
     }
   }
 }
@@ -109,25 +106,26 @@ pub fn Parcel.write_drafts(edit self, folder: Path) {
 // of time after a signal counts as one.
 pub fn Parcel.deliver(edit self, folder: Path, edit failure: Failure?) {
   // Each item has its turn, once and in order, and then the names that were held back are printed.
-  claim before Parcel.deliver_item(_, position, _, _, _, _) {
-    position == Parcel.deliver_item.calls.size
+  claim before Parcel.deliver_item(_, position, _, _) { position == Parcel.deliver_item.calls.size }
+  claim Parcel.deliver_item.calls.size == old @load.size and @load.is_empty()
+  claim after Parcel.deliver_item(_, _, _, _) returned _ { Writer.print_names called }
+
+  // A failure is never lost, and nothing is saved after one.
+  claim if writer.save_file failed _ { failure is not none }
+  claim if old failure is not none {
+    failure == old failure and writer.save_file never called and Draft.move never called
   }
 
-  claim Parcel.deliver_item.calls.size == old @load.size and @load.is_empty()
-  claim after Parcel.deliver_item(_, _, _, _, _, _) returned _ { print_names called }
-  claim old failure is none or failure == old failure
-
-  var names = ""
+  var out = Writer(folder, sync: false, failure: failure)
   var opened: io.Folder? = none
   if failure is none {
     opened = io.Folder.open_to_edit(folder) catch _ { none }
   }
 
-  for position in 0..@items.size {
-    @deliver_item(position, folder, opened, edit names, edit failure)
-  }
+  for position in 0..@items.size { @deliver_item(position, opened, edit out) }
+  out.print_names()
+  failure = out.failure
 
-  print_names(edit names, edit failure)
   @items.clear()
   @bytes.clear()
   if edit @drafts is some(drafts) { drafts.forget() }
@@ -135,64 +133,25 @@ pub fn Parcel.deliver(edit self, folder: Path, edit failure: Failure?) {
   @load = proof_only([])
 }
 
-// `names` has those of the frames that are in place, and haven't been printed yet.
-fn Parcel.deliver_item(
-  edit self,
-  position: Size,
-  folder: Path,
-  opened: io.Folder?,
-  edit names: Text,
-  edit failure: Failure?,
-) {
+fn Parcel.deliver_item(edit self, position: Size, opened: io.Folder?, edit out: Writer) {
   require position < @items.size
-  proved require failure is none or names.is_empty()
-  claim @load == old @load and (failure is none or names.is_empty())
+  claim @load == old @load
 
-  // A frame is moved into place, or saved, or reported, and only one of those. A warning is
-  // printed.
-  claim Int(Draft.move returned true) + save_frame.calls.size + warn.calls.size == 1
-  claim before save_frame(_, name, bytes, _) { (old @load)[position] == :frame(name, bytes) }
-  claim before warn(text) {
-    match (old @load)[position] {
-      :frame(name, _) => report.says_unsaved(text, name)
-      :warning(message) => text == message
-    }
+  // The writer is given just this item.
+  claim Writer.save.calls.size + Writer.warn.calls.size == 1
+  claim before Writer.save(_, name, bytes, _) { (old @load)[position] == :frame(name, bytes) }
+  claim before Writer.warn(_, message) { (old @load)[position] == :warning(message) }
+
+  claim if writer.save_file failed _ { out.failure is not none }
+  claim if old out.failure is not none {
+    out.failure == old out.failure and writer.save_file never called and Draft.move never called
   }
 
-  // A failure is never lost, and nothing is saved after one.
-  claim if save_frame failed _ { failure is not none }
-  claim if old failure is not none {
-    failure == old failure and save_frame never called and Draft.move never called
-  }
-
-  // Nor is anything saved once the time is up.
-  claim before Draft.move(_) { last countdown.has_time_for(:saving) returned true }
-  claim before save_frame(_, _, _, _) { countdown.has_time_for(:saving) returned true }
-
-  if @items[position] is :frame(_) {
-    if failure is none and not countdown.has_time_for(:saving) {
-      print_names(edit names, edit failure)
-      if failure is none { failure = :out_of_time(folder.display()) }
-    }
-
-    if failure is none and @draft(position, opened) is some(draft) and draft.move() {
-      return names.add("{draft.file_name}\n")
-    }
-
-    @has_missed = true
-  }
-
-  print_names(edit names, edit failure)
   match @items[position] {
-    :warning(message) => warn(message)
-    :frame(packed) if failure is some(cause) => warn(report.unsaved(packed.name, cause))
-    :frame(packed) => save_frame(
-      folder,
-      packed.name,
-      @bytes[packed.start..packed.end],
-      sync: false,
-    ) catch e {
-      failure = :io_error(e)
+    :warning(message) => out.warn(message)
+    :frame(packed) => {
+      bytes = @bytes[packed.start..packed.end]
+      if not out.save(packed.name, bytes, @draft(position, opened)) { @has_missed = true }
     }
   }
 }
@@ -203,49 +162,6 @@ fn Parcel.draft(self, position: Size, opened: io.Folder?) -> Draft? {
 
 pub fn Parcel.remove_drafts(self) {
   if @drafts is some(drafts) { drafts.remove() }
-}
-
-fn print_names(edit names: Text, edit failure: Failure?) {
-  claim names.is_empty()
-  claim if (old names).is_empty() { failure == old failure } else { io.write_stdout called }
-  claim if io.write_stdout failed _ { failure is not none }
-
-  if names.is_empty() { return }
-  print(names) catch e { failure = :io_error(e) }
-  names.clear()
-}
-
-pub fn save_frame(folder: Path, name: Name, bytes: [u8], sync: Bool) {
-  // A name is printed only once its file is in place.
-  claim before io.write_stdout(_) {
-    any io.save(_, saved, _) returned _ { saved == bytes }
-  }
-
-  claim if succeeds { io.write_stdout returned _ }
-
-  countdown.let_finish(() => io.save("{folder}/{file_name(name)}", bytes, durable: sync))
-  print("{file_name(name)}\n")
-}
-
-// After a signal, names that can't be printed are reported, since their reader may just be slow.
-fn print(names: Str) {
-  countdown.let_finish(() => io.write_stdout(names)) catch e {
-    if countdown.has_begun() {
-      for name in names.lines() { warnings.print(report.unnamed(name)) }
-    }
-
-    fail e
-  }
-}
-
-pub fn warn(message: Str) { warnings.print(message) }
-
-fn file_name(name: Name) -> Text { "{name.text()}.bin" }
-
-// Frames that differ in their ids, or in any bit of their checksums, can't replace each other.
-pub proof fn file_names_differ(a: Name, b: Name) {
-  require a != b
-  claim file_name(a) != file_name(b)
 }
 
 test "long warnings fill a parcel, as frames do" {

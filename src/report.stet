@@ -63,10 +63,6 @@ pub fn unsaved(name: Name, cause: Failure) -> Text {
   "frame {name.text()} was dropped, because of an earlier frame's failure"
 }
 
-pub spec fn says_unsaved(text: Str, name: Name) -> Bool {
-  any cause: Failure { text == unsaved(name, cause) }
-}
-
 pub fn unnamed(file_name: Str) -> Text { "{file_name} was saved, but its name couldn't be printed" }
 
 pub fn evicted(slot: Slot) -> Text {
