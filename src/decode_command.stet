@@ -6,7 +6,7 @@ import cores
 import io
 import sockets
 import tasks
-import ./asks
+import ./ask_file { AskFile }
 import ./assembler { Assembler, Outcome }
 import ./channel
 import ./countdown { Countdown }
@@ -15,7 +15,6 @@ import ./decoder { Decoder }
 import ./filter { Filter }
 import ./layout { Layout }
 import ./line
-import ./links
 import ./messages
 import ./outbox { Outbox }
 import ./report { Reporter }
@@ -47,15 +46,6 @@ pub Options is cli.Cli {
   prefix as "--prefix TEXT"
 }
 
-// Where the requests are kept, how they're written, and the file that they mustn't replace.
-type AskFile { path: Path, layout: Layout, sync: Bool, input: io.Stat? }
-
-type AskIsInput {}
-
-AskIsInput is Shown {
-  fn text(self) -> LogLine { "the --ask file is the same file as standard input" }
-}
-
 // A read of this much means that the input has got ahead of the decoder.
 const backlog_size = 32 * 1024
 
@@ -64,24 +54,13 @@ const tick = 10ms
 
 pub fn run(options: Options) -> u8 {
   filter = Filter(layout.given_prefix(options.prefix))
+  folder = options.out.path()
 
   // The length limits only the requests, so without those a prefix needn't fit it.
   ask_file: AskFile? = if options.ask is some(file) {
-    AskFile {
-      path: file.path(),
-      layout: Layout.given(options.line_length, options.prefix),
-      sync: options.sync,
-      input: input_stat(),
-    }
+    AskFile(file.path(), Layout.given(options.line_length, options.prefix), options.sync, folder)
   } else {
     none
-  }
-
-  folder = options.out.path()
-  if options.ask is some(file) and links.way_out(file.path(), folder) is some(target) {
-    fail messages.wrong_option(
-      "--ask can't go through a link that leads out of the --out folder, so give it {target}"
-    )
   }
 
   (exit_code, received) = sockets.until_signal([:int, :term, :hup], countdown.grace, () => {
@@ -156,6 +135,8 @@ fn read_all(
 ) {
   claim if succeeds { update_requests never failed }
 
+  // A file that's refused should leave no new folder behind. The update checks it again, since its
+  // path may lead through that folder.
   if ask_file is some(file) { file.check() }
   io.make_folders(options.out.path())
   update_requests(decoder.assembler, ask_file)
@@ -197,34 +178,8 @@ fn read_all(
   }
 }
 
-// A signal doesn't cut this short, since the last report comes after it.
 fn update_requests(assembler: Assembler, ask_file: AskFile?) {
-  // The name is checked each time, since it may have come to stand for another file.
-  claim before io.save_with(_, _, _) { AskFile.check returned _ }
-
-  some(file) = ask_file else return
-  tasks.uncanceled(forever, () => {
-    file.check()
-    io.save_with(file.path, durable: file.sync, add => asks.write(assembler, file.layout, add))
-  })
-}
-
-// Fails unless the file is missing, or is a plain file other than the input.
-fn AskFile.check(self) {
-  some(stat) = io.stat(@path) else return
-  if stat.kind != :file {
-    fail io.error(@path, if stat.kind is :folder { :is_folder } else { :not_file })
-  }
-
-  if @input is some(input) and input.is_same_file(stat) { fail AskIsInput {} }
-}
-
-// Returns none if the system won't say what standard input is.
-fn input_stat() -> io.Stat? {
-  if Stdin.stat_file() is :ok(stat) { return stat }
-
-  // That leaves out a file that's partly read, or open for writing too.
-  io.stat("/dev/stdin") catch _ { none }
+  if ask_file is some(file) { file.update(assembler) }
 }
 
 fn decode(input: [u8], edit decoder: Decoder, edit out: Outbox) {

@@ -5,6 +5,7 @@ import io
 pub type Failure =
   | io_error(io.Error)
   | out_of_time(folder: Text)  // After a signal, it was too late to begin saving a frame there.
+  | ask_is_input
 
 // A save or a print that has begun can run out of time too, and is then canceled.
 pub fn Failure.is_lack_of_time(self) -> Bool {
@@ -16,6 +17,7 @@ pub Failure is Shown {
     match self {
       :io_error(error) => "{error}"
       :out_of_time(folder) => "{folder}: it was stopped"
+      :ask_is_input => "the --ask file is the same file as standard input"
     }
   }
 }
