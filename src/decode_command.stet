@@ -8,6 +8,7 @@ import sockets
 import tasks
 import ./ask_file { AskFile }
 import ./assembler { Assembler, Outcome }
+import ./backlog { Backlog }
 import ./channel
 import ./countdown { Countdown }
 import ./counter
@@ -45,12 +46,6 @@ pub Options is cli.Cli {
   line_length as "-l --line-length N",
   prefix as "--prefix TEXT"
 }
-
-// A read of this much means that the input has got ahead of the decoder.
-const backlog_size = 32 * 1024
-
-// The longest that a frame waits in a parcel. A backlog is over after this long with no such read.
-const tick = 10ms
 
 pub fn run(options: Options) -> u8 {
   filter = Filter(layout.given_prefix(options.prefix))
@@ -140,42 +135,49 @@ fn read_all(
   if ask_file is some(file) { file.check() }
   io.make_folders(options.out.path())
   update_requests(decoder.assembler, ask_file)
-  var buffer = List.filled(128 * 1024, u8(0))
-  var next_report = Clock.monotonic() + options.report_every
-  var next_tick = Clock.monotonic(), is_behind = false
-  while not tasks.is_canceled() {
-    if Clock.monotonic() >= next_tick {
-      if replace(edit is_behind, false) { out.hand_over() } else { out.stop_savers() }
-      next_tick = Clock.monotonic() + tick
-    }
 
+  var buffer = List.filled(128 * 1024, u8(0)), backlog = Backlog()
+  var next_report = Clock.monotonic() + options.report_every
+  while not tasks.is_canceled() {
+    backlog.keep_time(edit out)
     if out.first_failure() is not none { return }
+
     now = Clock.monotonic()
     if now >= next_report {
-      for message in reporter.next_report(decoder) { out.warn(message) }
-      update_requests(decoder.assembler, ask_file)
+      report_progress(decoder, edit reporter, edit out, ask_file)
 
       // Many requests may take longer than a period to write, and reading must get its turn.
       next_report = Clock.monotonic() + options.report_every
     }
 
-    wake = if out.has_savers() { min(next_report, next_tick) } else { next_report }
-    match tasks.limit_waits(wake - now, () => Stdin.read_into(edit buffer)) {
-      :ok(size) => {
-        if size >= backlog_size {
-          is_behind = true
-          out.start_savers()
-        }
-
-        kept = filter.keep(edit buffer[..size])
-        decode(buffer[..kept], edit decoder, edit out)
-      }
-      :closed => return
-      :timed_out | :canceled => {}
-      :failed(reason) => fail io.error("standard input", reason)
-      :malformed => fail NoAnswer {}
-    }
+    size = read_input(edit buffer, backlog.limit(next_report, out) - now) else return
+    backlog.note_read(size, edit out)
+    kept = filter.keep(edit buffer[..size])
+    decode(buffer[..kept], edit decoder, edit out)
   }
+}
+
+// Returns how many bytes came, which is 0 if the wait ended first, or none at the end of the input.
+fn read_input(edit buffer: [u8], max_wait: Duration) -> Size? {
+  match tasks.limit_waits(max_wait, () => Stdin.read_into(edit buffer)) {
+    :ok(size) => size
+    :closed => none
+    :timed_out | :canceled => 0
+    :failed(reason) => fail io.error("standard input", reason)
+    :malformed => fail NoAnswer {}
+  }
+}
+
+fn report_progress(
+  decoder: Decoder,
+  edit reporter: Reporter,
+  edit out: Outbox,
+  ask_file: AskFile?,
+) {
+  claim if succeeds { update_requests never failed }
+
+  for message in reporter.next_report(decoder) { out.warn(message) }
+  update_requests(decoder.assembler, ask_file)
 }
 
 fn update_requests(assembler: Assembler, ask_file: AskFile?) {
