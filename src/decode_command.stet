@@ -13,6 +13,7 @@ import ./channel
 import ./countdown { Countdown }
 import ./counter
 import ./decoder { Decoder }
+import ./failure { Failure }
 import ./filter { Filter }
 import ./layout { Layout }
 import ./line
@@ -99,24 +100,21 @@ fn decode_all(take filter: Filter, ask_file: AskFile?, options: Options) -> u8 {
   }
 
   var decoder = Decoder(options.slots, options.slot_size), reporter = Reporter()
-  var out = Outbox(options.out.path(), options.sync), failure: LogLine? = none
-  read_all(edit filter, edit decoder, edit reporter, edit out, ask_file, options) catch e {
-    failure = "{e}"
-  }
+  var out = Outbox(options.out.path(), options.sync)
+  read_failure = failure.of(() => {
+    read_all(edit filter, edit decoder, edit reporter, edit out, ask_file, options)
+  })
 
   decode("\n", edit decoder, edit out)  // The last line may have no ending.
   out.stop_savers()
-  if out.first_failure() is some(e) { failure = "{e}" }
+  save_failure = out.first_failure()
   for message in reporter.last_report(decoder) { out.warn(message) }
   warnings.flush()
-  update_requests(decoder.assembler, ask_file) catch e {
-    reason: LogLine = "{e}"
-    if failure is some(earlier) and earlier != reason { _ = messages.report_failure(earlier) }
-    failure = reason
-  }
+  ask_failure = failure.of(() => update_requests(decoder.assembler, ask_file))
 
-  if failure is some(reason) { return messages.report_failure(reason) }
-  if decoder.assembler.has_released_all() { 0 } else { 1 }
+  failures = failure.to_report(read_failure, save_failure, ask_failure)
+  for reason in failures { _ = messages.report_failure("{reason}") }
+  if not failures.is_empty() { 2 } else if decoder.assembler.has_released_all() { 0 } else { 1 }
 }
 
 // Returns at the end of the input, at a signal, or once a frame couldn't be saved or named.
@@ -164,7 +162,7 @@ fn read_input(edit buffer: [u8], max_wait: Duration) -> Size? {
     :closed => none
     :timed_out | :canceled => 0
     :failed(reason) => fail io.error("standard input", reason)
-    :malformed => fail NoAnswer {}
+    :malformed => fail Failure.no_answer
   }
 }
 
