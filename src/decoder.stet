@@ -10,9 +10,6 @@ import ./frame { Piece }
 import ./line
 import ./slot { Slot }
 
-// A serial console may end its lines with CR, LF or both.
-pub const line_endings = ascii_set("\r\n")
-
 pub type Decoder {
   pub readonly assembler: Assembler,
   pub readonly damaged_count: Size = 0,
@@ -212,7 +209,7 @@ fn Decoder.feed_line(edit self, input: [u8]) -> (Size, Outcome?) {
   claim is_all_the_news(result.1) and if result.1 is some(outcome) { @assembler.backs(outcome) }
   claim before Assembler.add(_, _) { news_count() == 0 }
 
-  end = input.find_in_or_end(line_endings)
+  end = input.find_in_or_end(line.endings)
   proof channel.no_line_ends([], @unended + input[..end])
   if @text_size is some(size) and size + end <= @text.size {
     @text[size..size + end].copy_from(input[..end])

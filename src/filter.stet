@@ -6,8 +6,8 @@
 part proofs/filter
 
 import ./channel
-import ./decoder { line_endings }
 import ./layout { Prefix }
+import ./line
 
 pub type Filter {
   pub readonly prefix: Prefix,
@@ -75,7 +75,7 @@ pub fn Filter.keep(edit self, edit text: [u8]) -> Size {
       prove before + input[..at + 1] == done + [text[at]]
       at += 1
     } else {
-      var end = at + text[at..].find_in_or_end(line_endings)
+      var end = at + text[at..].find_in_or_end(line.endings)
       proof channel.rest_is_kept(done, @prefix, input[at..end])
       prove before + input[..end] == done + input[at..end]
       if end < text.size {

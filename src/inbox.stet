@@ -1,7 +1,6 @@
 // Collects the requests that `resend` reads, and merges them.
 
 import ./counter
-import ./decoder { line_endings }
 import ./frame { Name }
 import ./line
 import ./request { Request, Run, covers }
@@ -32,7 +31,7 @@ pub fn Inbox.new() -> Inbox { Inbox {} }
 pub fn Inbox.feed(edit self, input: [u8]) {
   var rest = input
   loop {
-    end = rest.find_in_or_end(line_endings)
+    end = rest.find_in_or_end(line.endings)
 
     // One byte too many is enough to refuse a line, so an endless one can't fill the memory.
     @text.extend(rest[..end].first_items(line.max_length + 1 - @text.size))

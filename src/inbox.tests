@@ -1,4 +1,5 @@
 import random
+import ./decoder
 
 type Few = Int where 0 <= it < 3
 type Index = Int where 0 <= it < 8

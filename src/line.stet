@@ -32,6 +32,9 @@ pub const min_length = 31
 pub const max_length = 65_536
 pub type Length = Int where min_length <= it <= max_length
 
+// A serial console may end its lines with CR, LF or both.
+pub const endings = ascii_set("\r\n")
+
 // The size of the largest record that fits in a line of this length.
 pub fn max_record_size(length: Length) -> Size { (length - 1) * 3 / 4 }
 
