@@ -4,7 +4,6 @@ import ./assembler { Assembler }
 import ./frame { Name }
 import ./layout { Layout }
 import ./line
-import ./report
 import ./request { Request, Run }
 import ./slot { Slot }
 
@@ -115,7 +114,7 @@ fn missing_runs(open: Slot) -> List<Run> {
   // No two could be joined.
   claim every at in 1..result.size { result[at - 1].last + 1 < result[at].first }
 
-  report.gaps(open).map(((from, to)) => Run { first: u16(from), last: u16(to - 1) })
+  open.gaps().map(((from, to)) => Run { first: u16(from), last: u16(to - 1) })
 }
 
 // Lines go out only through here, so that a claim can name the call.

@@ -90,29 +90,6 @@ pub fn held_back(count: Size, slots: Int) -> Text {
 // For example, "3 of 9 pieces: 2, 5-6". Pieces are counted from 1 here, so that their numbers are
 // those of the frame's lines.
 fn missing_pieces(slot: Slot) -> Text {
-  listed = gaps(slot).map(((from, to)) => if from + 1 == to { "{to}" } else { "{from + 1}-{to}" })
+  listed = slot.gaps().map(((from, to)) => if from + 1 == to { "{to}" } else { "{from + 1}-{to}" })
   "{slot.missing_count} of {slot.header.count} pieces: {listed.join(", ")}"
-}
-
-// Where each run of missing pieces starts and ends.
-pub fn gaps(slot: Slot) -> List<(Size, Size)> {
-  // They cover just the pieces that are missing.
-  claim every index in 0..slot.header.count {
-    slot.has(index) == every gap in result { index < gap.0 or gap.1 <= index }
-  }
-
-  // None is empty, and no two could be joined.
-  claim every gap in result { gap.0 < gap.1 <= slot.header.count }
-  claim every i in 1..result.size { result[i - 1].1 < result[i].0 }
-
-  var found = List<(Size, Size)>(), at: Size = 0
-  while at < slot.header.count {
-    invariant at <= slot.header.count and every gap in found { gap.1 <= at }
-
-    end = slot.run_end(at)
-    if not slot.has(at) { found.push((at, end)) }
-    at = end
-  }
-
-  found
 }

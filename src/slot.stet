@@ -211,9 +211,32 @@ pub fn Slot.has(self, index: Int) -> Bool {
   @word_for(index) & bit_for(index) != 0
 }
 
+// Where each run of missing pieces starts and ends.
+pub fn Slot.gaps(self) -> List<(Size, Size)> {
+  // They cover just the pieces that are missing.
+  claim every index in 0..@header.count {
+    @has(index) == every gap in result { index < gap.0 or gap.1 <= index }
+  }
+
+  // None is empty, and no two could be joined.
+  claim every gap in result { gap.0 < gap.1 <= @header.count }
+  claim every i in 1..result.size { result[i - 1].1 < result[i].0 }
+
+  var found = List<(Size, Size)>(), at: Size = 0
+  while at < @header.count {
+    invariant at <= @header.count and every gap in found { gap.1 <= at }
+
+    end = @run_end(at)
+    if not @has(at) { found.push((at, end)) }
+    at = end
+  }
+
+  found
+}
+
 // Where the run of pieces from `first` ends, which are all here or all missing. It passes over 64
 // at a time, since one short line can start a frame that's missing tens of thousands.
-pub fn Slot.run_end(self, first: Size) -> Size {
+fn Slot.run_end(self, first: Size) -> Size {
   require first < @header.count
   claim first < result <= @header.count
   claim every index in first..result { @has(index) == @has(first) }
