@@ -2,7 +2,8 @@
 
 part proofs/assembler
 
-import ./frame { Fields, Hasher, Header, Name, Piece }
+import ./directory { Hasher }
+import ./frame { Fields, Header, Name, Piece }
 import ./history { Fate }
 import ./ledger { Ledger }
 import ./pool { Pool }

@@ -3,7 +3,25 @@
 
 part proofs/directory
 
-import ./frame { Hasher, Name }
+import ./frame { Name }
+
+const bucket_bits = 14
+pub const bucket_count = 1 << bucket_bits
+
+// Spreads names over a hash table's buckets. A sender who could tell which names share a bucket
+// could make every line search the whole table, so each decoder draws its own multipliers.
+pub data Hasher { id_multiplier: u64, checksum_multiplier: u64 }
+
+pub fn Hasher.random() -> Hasher {
+  Hasher { id_multiplier: random_odd(), checksum_multiplier: random_odd() }
+}
+
+fn random_odd() -> u64 { u64(Random.below(Int.max_value())) * 2 + 1 }
+
+pub fn Hasher.bucket(self, name: Name) -> Size {
+  mixed = u64(name.id) *% @id_multiplier +% name.checksum *% @checksum_multiplier
+  Int(mixed >> (64 - bucket_bits))
+}
 
 // A link is a slot's number plus 1, or 0 at the end of a chain.
 pub type Directory {
@@ -12,7 +30,7 @@ pub type Directory {
   next: List<u32>,  // For each slot, the link to the one that was added before it.
   pub readonly names: ProofOnly<List<Name?>>,  // What each slot is listed under, if it is.
   places: ProofOnly<List<Place>>,
-} where first.size == frame.bucket_count, next.size < u32.max_value()
+} where first.size == bucket_count, next.size < u32.max_value()
   claim every link in @first { link <= @next.size }
   claim every link in @next { link <= @next.size }
   claim @names.size == @places.size == @next.size
@@ -26,7 +44,7 @@ pub fn Directory.new(slot_count: Size, hasher: Hasher) -> Directory {
 
   Directory {
     hasher,
-    first: List.filled(frame.bucket_count, u32(0)),
+    first: List.filled(bucket_count, u32(0)),
     next: List.filled(slot_count, u32(0)),
     names: proof_only(range_list(0, slot_count).map(_ => unlisted().0)),
     places: proof_only(range_list(0, slot_count).map(_ => unlisted().1)),

@@ -3,13 +3,11 @@ type Few = Int where 0 <= it < 5
 // This goes by the low bits of a name's checksum.
 const crowding = Hasher {
   id_multiplier: 0,
-  checksum_multiplier: u64.max_value() / u64(frame.bucket_count) + 1,
+  checksum_multiplier: u64.max_value() / u64(bucket_count) + 1,
 }
 
 // These five names fall in two buckets.
-fn crowded_name(which: Few) -> Name {
-  Name { id: 0, checksum: u64(which * frame.bucket_count / 2) }
-}
+fn crowded_name(which: Few) -> Name { Name { id: 0, checksum: u64(which * bucket_count / 2) } }
 
 test "it finds just the slots that are listed" (steps: List<(Few, Few)>) {
   var directory = Directory(5, crowding), listed = Map<Int, Name>()

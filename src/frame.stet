@@ -53,24 +53,6 @@ pub spec fn checksum_of(bytes: [u8]) -> u64 {
 
 pub fn Name.text(self) -> Text { "{@id.zero_pad(5)}-{@checksum.hex(16)}" }
 
-const bucket_bits = 14
-pub const bucket_count = 1 << bucket_bits
-
-// Spreads names over a hash table's buckets. A sender who could tell which names share a bucket
-// could make every line search the whole table, so each decoder draws its own multipliers.
-pub data Hasher { id_multiplier: u64, checksum_multiplier: u64 }
-
-pub fn Hasher.random() -> Hasher {
-  Hasher { id_multiplier: random_odd(), checksum_multiplier: random_odd() }
-}
-
-fn random_odd() -> u64 { u64(Random.below(Int.max_value())) * 2 + 1 }
-
-pub fn Hasher.bucket(self, name: Name) -> Size {
-  mixed = u64(name.id) *% @id_multiplier +% name.checksum *% @checksum_multiplier
-  Int(mixed >> (64 - bucket_bits))
-}
-
 // Where a piece starts in its frame. The pieces are as even as they can be, so any one of them can
 // be put in its place without seeing another.
 pub fn Header.start(self, index: Int) -> Int {

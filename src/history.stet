@@ -6,8 +6,8 @@
 
 part proofs/history
 
-import ./directory { Directory }
-import ./frame { Hasher, Name }
+import ./directory { Directory, Hasher }
+import ./frame { Name }
 import ./recency { Recency }
 
 // As many as there are ids, so it covers any one run of the encoder.

@@ -1,4 +1,4 @@
-import ./frame { bucket_count }
+import ./directory { bucket_count }
 
 type Few = Int where 0 <= it < 3
 type SmallCapacity = Int where 1 <= it <= 6

@@ -1,7 +1,8 @@
 // Which frames have been released or lost, and how many of the lost ones are still owed.
 
 import ./counter
-import ./frame { Hasher, Name }
+import ./directory { Hasher }
+import ./frame { Name }
 import ./history { Fate, History }
 
 pub type Ledger {

@@ -1,8 +1,8 @@
 // Keeps track of which slot has which unfinished frame.
 
 import ./counter
-import ./directory { Directory }
-import ./frame { Fields, Hasher, Header, Name, Piece }
+import ./directory { Directory, Hasher }
+import ./frame { Fields, Header, Name, Piece }
 import ./slot { Contents, Slot, Slots }
 
 // After the last two of these, `closed_slot` has the frame, until the next piece is added.
