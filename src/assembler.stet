@@ -9,7 +9,7 @@ import ./ledger { Ledger }
 import ./pool { Pool }
 import ./slot { Slot }
 
-pub type SlotCount = Int where 1 <= it <= history.full_size
+pub type SlotCount = Int where 1 <= it <= slot.max_open
 
 // After the last three of these, `closed_slot` has the frame, until the next piece is added.
 pub type Outcome =

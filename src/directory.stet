@@ -1,5 +1,5 @@
-// Finds a frame's open slots by its name, so that a line costs the same however many are open.
-// The history has a directory too, whose slots are the places of its entries.
+// Finds numbered entries by a frame's name, so that a line costs the same however many there are.
+// The pool lists its open slots in one, and the history the frames that it remembers.
 
 part proofs/directory
 
@@ -23,12 +23,12 @@ pub fn Hasher.bucket(self, name: Name) -> Size {
   Int(mixed >> (64 - bucket_bits))
 }
 
-// A link is a slot's number plus 1, or 0 at the end of a chain.
+// A link is an entry's number plus 1, or 0 at the end of a chain.
 pub type Directory {
   hasher: Hasher,
-  first: List<u32>,  // For each bucket, the link to the slot that was added last.
-  next: List<u32>,  // For each slot, the link to the one that was added before it.
-  pub readonly names: ProofOnly<List<Name?>>,  // What each slot is listed under, if it is.
+  first: List<u32>,  // For each bucket, the link to the entry that was added last.
+  next: List<u32>,  // For each entry, the link to the one that was added before it.
+  pub readonly names: ProofOnly<List<Name?>>,  // What each entry is listed under, if it is.
   places: ProofOnly<List<Place>>,
 } where first.size == bucket_count, next.size < u32.max_value()
   claim every link in @first { link <= @next.size }
@@ -39,22 +39,23 @@ pub type Directory {
   }
   claim are_linked(@first, @next, @places)
 
-pub fn Directory.new(slot_count: Size, hasher: Hasher) -> Directory {
-  claim result.names.size == slot_count and every name in result.names { name is none }
+pub fn Directory.new(capacity: Size, hasher: Hasher) -> Directory {
+  claim result.names.size == capacity and every name in result.names { name is none }
 
   Directory {
     hasher,
     first: List.filled(bucket_count, u32(0)),
-    next: List.filled(slot_count, u32(0)),
-    names: proof_only(range_list(0, slot_count).map(_ => unlisted().0)),
-    places: proof_only(range_list(0, slot_count).map(_ => unlisted().1)),
+    next: List.filled(capacity, u32(0)),
+    names: proof_only(range_list(0, capacity).map(_ => unlisted().0)),
+    places: proof_only(range_list(0, capacity).map(_ => unlisted().1)),
   }
 }
 
-pub fn Directory.slot_count(self) -> Size { @next.size }
+// Every entry's number is below this.
+pub fn Directory.capacity(self) -> Size { @next.size }
 
 pub fn Directory.add(edit self, name: Name, number: Size) {
-  require number < @slot_count()
+  require number < @capacity()
   proved require @names[number] is none
   claim @names == (old @names).with_item_at(number, some(name))
 
@@ -67,7 +68,7 @@ pub fn Directory.add(edit self, name: Name, number: Size) {
 }
 
 pub fn Directory.remove(edit self, name: Name, number: Size) {
-  require number < @slot_count()
+  require number < @capacity()
   proved require @names[number] == name
   claim @names == (old @names).with_item_at(number, unlisted().0)
 
@@ -91,20 +92,20 @@ pub fn Directory.remove(edit self, name: Name, number: Size) {
   @names = proof_only(@names.with_item_at(number, unlisted().0))
 }
 
-// Returns a listed slot that passes the test. It tries all that have this name, and maybe others.
+// Returns a listed entry that passes the test. It tries all that have this name, and maybe others.
 pub inline fn Directory.find(self, name: Name, is_wanted: fn(Size) -> Bool) -> Size? {
   claim if result is some(number) {
     number < @names.size and @names[number] is not none and is_wanted(number)
   }
 
   claim if result is none {
-    every number in 0..@slot_count() { @names[number] != name or not is_wanted(number) }
+    every number in 0..@capacity() { @names[number] != name or not is_wanted(number) }
   }
 
   var link = @first[@hasher.bucket(name)]
   while link != 0 {
     invariant link <= @next.size and (link == 0 or @places[link - 1].bucket == @hasher.bucket(name))
-    invariant every number in 0..@slot_count() {
+    invariant every number in 0..@capacity() {
       @names[number] != name
         or @places[number].rank <= rank_of(@places, link)
         or not is_wanted(number)

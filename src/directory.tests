@@ -9,7 +9,7 @@ const crowding = Hasher {
 // These five names fall in two buckets.
 fn crowded_name(which: Few) -> Name { Name { id: 0, checksum: u64(which * bucket_count / 2) } }
 
-test "it finds just the slots that are listed" (steps: List<(Few, Few)>) {
+test "it finds just the entries that are listed" (steps: List<(Few, Few)>) {
   var directory = Directory(5, crowding), listed = Map<Int, Name>()
   for (number, which) in steps {
     if listed.swap_remove(number) is some(name) {

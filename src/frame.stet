@@ -5,6 +5,7 @@ import xxh
 // These limits come from the widths of a line's fields.
 pub const max_size = 8 * 1024 * 1024
 pub const max_pieces = 65_535
+pub const id_count = 65_536
 
 pub type FrameSize = Int where 0 <= it <= max_size
 pub type PieceCount = Int where 1 <= it <= max_pieces

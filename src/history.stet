@@ -11,7 +11,7 @@ import ./frame { Name }
 import ./recency { Recency }
 
 // As many as there are ids, so it covers any one run of the encoder.
-pub const full_size = 65_536
+pub const full_size = frame.id_count
 
 pub type Fate =
   | released
@@ -31,7 +31,7 @@ pub type History {
   pub readonly added: ProofOnly<List<(Name, Fate)>> = proof_only([]),
   places: ProofOnly<SpecMap<Name, Int>> = proof_only(SpecMap<Name, Int>()),
 }
-  claim @entries.size == @directory.slot_count() == @recency.ages.size
+  claim @entries.size == @directory.capacity() == @recency.ages.size
   claim every place, held in @entries { @directory.names[place] == held?.name }
   // An entry has its frame's last fate, and its place is as old as that.
   claim every place, held in @entries {

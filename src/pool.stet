@@ -25,7 +25,7 @@ pub type Pool {
   numbers: ProofOnly<SpecMap<Header, Size>> = proof_only(SpecMap<Header, Size>()),
 }
   claim @open_count < @slots.count, 2 <= @slots.count
-  claim @order.size == @positions.size == @directory.slot_count() == @slots.count
+  claim @order.size == @positions.size == @directory.capacity() == @slots.count
   claim every at, number in @order { number < @order.size and @positions[number] == at }
   claim every number, at in @positions { at < @order.size and @order[at] == number }
   // The directory lists just the open slots, each under its frame's name.
@@ -92,7 +92,7 @@ pub spec fn Pool.closed_contents(self) -> Contents { @slots.contents[@order[@ope
 pub spec fn Pool.limit(self) -> Int { @slots.count - 1 }
 
 pub fn Pool.new(slot_count: Size, capacity: slot.Capacity, hasher: Hasher) -> Pool {
-  require 1 <= slot_count < slot.max_count
+  require 1 <= slot_count <= slot.max_open
   claim result.limit() == slot_count and result.capacity() == capacity
   claim every header: Header { result.unfinished(header) is none }
 

@@ -7,7 +7,7 @@ import ./request { Request }
 import ./slot { Slot }
 
 // A channel that's always on has no end to report at, so this is asked for news at regular times.
-// It goes by the assembler's count of pieces, which is also what a slot's `last_used` holds.
+// It goes by the pool's count of pieces, which is also what a slot's `last_used` holds.
 pub type Reporter {
   count_at_last_report: Size = 0,
   count_at_report_before: Size = 0,

@@ -6,7 +6,12 @@ import masks
 import ./frame { Fields, Header, Name, Piece }
 
 pub type Capacity = Int where 1 <= it <= frame.max_size
-pub const max_count = 65_537
+
+// Each frame of one run of the encoder has an id of its own, so this many slots can hold them all.
+pub const max_open = frame.id_count
+
+// The pool keeps one slot spare.
+const max_count = max_open + 1
 pub type Count = Int where 1 <= it <= max_count
 
 data State { header: Header, step: Size, missing_count: Size, last_used: Size }
@@ -132,7 +137,7 @@ fn clear_bits(edit words: [u64], stride: Count, number: Size, count: frame.Piece
   for row in 0..words_for(count) { words[row * stride + number] = 0 }
 }
 
-// The assembler keeps this time, to choose which frame to give up.
+// The time is the pool's count of pieces so far, by which it chooses the frame to give up.
 pub inline fn Slots.mark_used(edit self, number: Size, time: Size) {
   require number < @count
   claim @contents == old @contents

@@ -1,8 +1,8 @@
-// Why a bucket's chain passes through just the slots that are listed in it.
+// Why a bucket's chain passes through just the entries that are listed in it.
 
 part of directory
 
-// A slot's bucket, or -1 if it isn't listed. Ranks fall along a chain, and its end has rank 0.
+// An entry's bucket, or -1 if it isn't listed. Ranks fall along a chain, and its end has rank 0.
 spec data Place { bucket: Int, rank: Int }
 
 spec fn unlisted() -> (Name?, Place) { (none, Place { bucket: -1, rank: 1 }) }
