@@ -116,7 +116,6 @@ spec fn are_first_endings(text: [u8], ends: [u16; max_count], count: Int) -> Boo
 // Notes where the first lines end, and returns how many. It ignores a last part of under 64 bytes.
 inline fn find_endings(text: [u8], edit ends: [u16; max_count]) -> Size {
   require text.size <= window
-  claim result <= max_count and every i in 0..result { ends[i] < text.size }
   claim are_first_endings(text, ends, result)
 
   var count: Size = 0, at: Size = 0

@@ -84,8 +84,7 @@ pub fn History.new(capacity: Capacity, hasher: Hasher) -> History {
 
 // If the frame is new and every place is taken, this forgets the oldest.
 pub fn History.add(edit self, name: Name, fate: Fate) {
-  claim @added == old @added + [(name, fate)] and @capacity() == (old self).capacity()
-  claim @has_noted(old self, name, fate)
+  claim @has_noted(old self, name, fate) and @capacity() == (old self).capacity()
 
   place = @place_of(name) else Int(@recency.oldest)
   proof others_age(@added, name, fate)

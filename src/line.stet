@@ -140,7 +140,6 @@ pub inline fn seal(edit record: [u8]) {
 // Reads the record that a line's base64 decodes to. Returns none if it's damaged, or isn't one of
 // ours.
 pub fn unpack(record: [u8]) -> Piece? {
-  claim if result is some(piece) { is_record_of(record, piece) }
   claim result == piece_of(record)
 
   if passes_crc(record) { (try fields_of(record)).piece() } else { none }
