@@ -1,4 +1,5 @@
 import ./frame { Name }
+import ./helpers { lines_of }
 
 type ShortLength = Int where line.min_length <= it <= 100
 
@@ -9,14 +10,8 @@ fn answer_lines(bytes: [u8], count: u16, runs: [Run], length: line.Length) -> Li
   lines
 }
 
-fn encoded_lines(bytes: [u8], length: line.Length) -> List<List<u8>> {
-  var lines = List<List<u8>>()
-  encoder.encode(bytes, 7, Layout(length), text => lines.push(copy text))
-  lines
-}
-
 test "a whole frame gets the lines of encode" (bytes: List<u8>, length: ShortLength) {
-  expect answer_lines(bytes, 0, [], length) == encoded_lines(bytes, length)
+  expect answer_lines(bytes, 0, [], length) == lines_of(bytes, 7, length)
 }
 
 test "a piece gets the line that was lost, at any limit that it fits" (
@@ -24,7 +19,7 @@ test "a piece gets the line that was lost, at any limit that it fits" (
   length: ShortLength,
   position: u16,
 ) {
-  lines = encoded_lines(bytes, length)
+  lines = lines_of(bytes, 7, length)
   index = u16(position % lines.size)
   limit = each(length, line.max_length)
   expect answer_lines(bytes, u16(lines.size), [Run { first: index, last: index }], limit)

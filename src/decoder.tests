@@ -1,16 +1,11 @@
 import crc
 import random
 import ./encoder
+import ./helpers { lines_of }
 import ./layout { Layout }
 
 type ShortLength = Int where line.min_length <= it <= 100
 type FewFrames = List<List<u8>> where it.size <= 8
-
-fn lines_of(bytes: [u8], id: u16 = 0, length: line.Length = 80) -> List<List<u8>> {
-  var lines = List<List<u8>>()
-  encoder.encode(bytes, id, Layout(length), text => lines.push(copy text))
-  lines
-}
 
 // Feeds the input in chunks of the given size, and returns the id and bytes of each released frame.
 fn Decoder.released_by(edit self, input: [u8], chunk_size: Int = 4096) -> List<(u16, List<u8>)> {

@@ -1,10 +1,6 @@
-type Few = Int where 0 <= it < 5
+import ./helpers { crowding }
 
-// This goes by the low bits of a name's checksum.
-const crowding = Hasher {
-  id_multiplier: 0,
-  checksum_multiplier: u64.max_value() / u64(bucket_count) + 1,
-}
+type Few = Int where 0 <= it < 5
 
 // These five names fall in two buckets.
 fn crowded_name(which: Few) -> Name { Name { id: 0, checksum: u64(which * bucket_count / 2) } }

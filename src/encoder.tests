@@ -1,13 +1,8 @@
 import codec
-
-fn lines_of(bytes: [u8], length: line.Length) -> List<List<u8>> {
-  var lines = List<List<u8>>()
-  encode(bytes, 0, Layout(length), text => lines.push(copy text))
-  lines
-}
+import ./helpers { lines_of }
 
 fn check_lines(bytes: [u8], length: line.Length) {
-  lines = lines_of(bytes, length)
+  lines = lines_of(bytes, 0, length)
   var joined = List<u8>()
   for index, text in lines {
     expect text.size <= length and text.find('\n') == text.size - 1
@@ -33,13 +28,13 @@ test "so do those of every small size, at every short length" {
 }
 
 test "a line of 80 carries 38 bytes, and the shortest carries one" {
-  expect lines_of(List.filled(38, u8(1)), 80).map(text => text.size) == [80]
-  expect lines_of(List.filled(39, u8(1)), 80).size == 2
-  expect lines_of("ab", 31).map(text => text.size) == [31, 31]
+  expect lines_of(List.filled(38, u8(1)), length: 80).map(text => text.size) == [80]
+  expect lines_of(List.filled(39, u8(1)), length: 80).size == 2
+  expect lines_of("ab", length: 31).map(text => text.size) == [31, 31]
 }
 
 test "a frame that needs too many pieces is refused" {
-  expect lines_of(List.filled(65_536, u8(0)), 31) fails TooLarge { max_size: 65_535 }
+  expect lines_of(List.filled(65_536, u8(0)), length: 31) fails TooLarge { max_size: 65_535 }
 }
 
 // The plain version, which writes each line by itself.
@@ -58,13 +53,13 @@ fn plain_lines_of(bytes: [u8], length: line.Length) -> List<List<u8>> {
 type ShortLength = Int where line.min_length <= it <= 200
 
 test "the batches give the plain version's lines" (bytes: List<u8>, length: ShortLength) {
-  expect lines_of(bytes, length) == plain_lines_of(bytes, length)
+  expect lines_of(bytes, 0, length) == plain_lines_of(bytes, length)
 }
 
 test "so do several batches, whose cells are used again for shorter and longer records" {
   bytes = List.filled_by(each(9001, 9030), i => u8.wrap(i * 167) | 0xc3)
   length = each(39, 77, 78, 79, 80, 81, 120, 5500, line.max_length)
-  expect lines_of(bytes, length) == plain_lines_of(bytes, length)
+  expect lines_of(bytes, 0, length) == plain_lines_of(bytes, length)
 }
 
 test "a prefix takes its room from the limit" (bytes: List<u8>, room: ShortLength, size: u8) {

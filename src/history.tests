@@ -1,13 +1,8 @@
 import ./directory { bucket_count }
+import ./helpers { crowding }
 
 type Few = Int where 0 <= it < 3
 type SmallCapacity = Int where 1 <= it <= 6
-
-// This goes by the low bits of a name's checksum.
-const crowding = Hasher {
-  id_multiplier: 0,
-  checksum_multiplier: u64.max_value() / u64(bucket_count) + 1,
-}
 
 // These nine names fall in two buckets.
 fn crowded_name(a: Few, b: Few) -> Name {

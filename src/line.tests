@@ -1,4 +1,5 @@
 import codec
+import ./helpers { with_crc }
 
 fn sample_header(size: frame.FrameSize, count: frame.PieceCount) -> Header {
   Header { name: Name { id: 0x0102, checksum: 0xdead_beef_0bad_cafe }, size, count }
@@ -16,13 +17,6 @@ fn text_of(piece: Piece) -> List<u8> {
 fn is_accepted(text: [u8]) -> Bool {
   var record = [u8(0); 64]
   base64.decode(text, edit record) is some(size) and unpack(record[..size]) is not none
-}
-
-// Whether a record with these fields, written in hex, is accepted when its CRC is right.
-fn is_accepted_with_crc(fields: Str) -> Bool {
-  var record = codec.from_hex(fields.replace(" ", "")) else panic("the fields aren't hex")
-  record.put_be32(~crc.crc32c(0, record))
-  is_accepted(codec.base64(record).trim_end_chars("="))
 }
 
 test "a line matches one that was made by another program" {
@@ -64,11 +58,11 @@ test "a line is refused if any one character is changed, dropped or doubled, or 
 
 test "fields that disagree are refused, though the CRC is right" {
   sum = "00".repeat(8)
-  expect is_accepted_with_crc("000004 0000 0001 0002 {sum} aabb")
-  expect not is_accepted_with_crc("000004 0000 0002 0002 {sum} aabb")    // The index is too high.
-  expect not is_accepted_with_crc("000004 0000 0000 0000 {sum} aabb")    // There are no pieces.
-  expect not is_accepted_with_crc("000004 0000 0000 0005 {sum}")         // There are too many.
-  expect not is_accepted_with_crc("000004 0000 0001 0002 {sum} aa")      // The piece is short.
-  expect not is_accepted_with_crc("000004 0000 0001 0002 {sum} aabbcc")  // The piece is long.
-  expect not is_accepted_with_crc("000000 0000 0000 0001 {sum[2..]}")    // The header is short.
+  expect is_accepted(with_crc("000004 0000 0001 0002 {sum} aabb"))
+  expect not is_accepted(with_crc("000004 0000 0002 0002 {sum} aabb"))    // The index is too high.
+  expect not is_accepted(with_crc("000004 0000 0000 0000 {sum} aabb"))    // There are no pieces.
+  expect not is_accepted(with_crc("000004 0000 0000 0005 {sum}"))         // There are too many.
+  expect not is_accepted(with_crc("000004 0000 0001 0002 {sum} aa"))      // The piece is short.
+  expect not is_accepted(with_crc("000004 0000 0001 0002 {sum} aabbcc"))  // The piece is long.
+  expect not is_accepted(with_crc("000000 0000 0000 0001 {sum[2..]}"))    // The header is short.
 }

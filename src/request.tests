@@ -1,13 +1,6 @@
-import crc
+import ./helpers { with_crc }
 
 const valve = Name { id: 5, checksum: frame.checksum("closed") }
-
-// Whether a record with these fields, written in hex, is accepted when its CRC is right.
-fn is_accepted_with_crc(fields: Str) -> Bool {
-  var record = codec.from_hex(fields.replace(" ", "")) else panic("the fields aren't hex")
-  record.put_be32(~crc.crc32c(0, record))
-  read(codec.base64(record).trim_end_chars("=")) is not none
-}
 
 test "requests match those that were made by another program" {
   note = Name { id: 7, checksum: 0x6e38_b4bc_04f1_d21e }
@@ -50,18 +43,18 @@ test "a request is refused if any one character is changed, dropped or doubled" 
 
 test "fields that disagree are refused, though the CRC is right" {
   sum = "00".repeat(8)
-  expect is_accepted_with_crc("ac 0000 0000 {sum}")
-  expect is_accepted_with_crc("ac 0000 ffff {sum} 0000 fffe")
-  expect is_accepted_with_crc("ac 0000 0003 {sum} 0000 0000 0001 0002")      // Runs may touch.
-  expect not is_accepted_with_crc("ad 0000 0000 {sum}")                      // It's another kind.
-  expect not is_accepted_with_crc("ac 0000 0000 {sum[2..]}")                 // The header is short.
-  expect not is_accepted_with_crc("ac 0000 0000 {sum} 0000 0000")            // A whole has no runs.
-  expect not is_accepted_with_crc("ac 0000 0003 {sum}")                      // A cut needs one.
-  expect not is_accepted_with_crc("ac 0000 0003 {sum} 0000 0000 0001")       // Half a run is left.
-  expect not is_accepted_with_crc("ac 0000 0003 {sum} 0001 0000")            // It runs backward.
-  expect not is_accepted_with_crc("ac 0000 0003 {sum} 0002 0003")            // It's past the count.
-  expect not is_accepted_with_crc("ac 0000 0003 {sum} 0000 0001 0001 0002")  // They overlap.
-  expect not is_accepted_with_crc("ac 0000 0003 {sum} 0002 0002 0000 0000")  // They descend.
+  expect read(with_crc("ac 0000 0000 {sum}")) is not none
+  expect read(with_crc("ac 0000 ffff {sum} 0000 fffe")) is not none
+  expect read(with_crc("ac 0000 0003 {sum} 0000 0000 0001 0002")) is not none  // Runs may touch.
+  expect read(with_crc("ad 0000 0000 {sum}")) is none  // It's another kind.
+  expect read(with_crc("ac 0000 0000 {sum[2..]}")) is none  // The header is short.
+  expect read(with_crc("ac 0000 0000 {sum} 0000 0000")) is none  // A whole has no runs.
+  expect read(with_crc("ac 0000 0003 {sum}")) is none  // A cut needs one.
+  expect read(with_crc("ac 0000 0003 {sum} 0000 0000 0001")) is none  // Half a run is left.
+  expect read(with_crc("ac 0000 0003 {sum} 0001 0000")) is none  // It runs backward.
+  expect read(with_crc("ac 0000 0003 {sum} 0002 0003")) is none  // It's past the count.
+  expect read(with_crc("ac 0000 0003 {sum} 0000 0001 0001 0002")) is none  // They overlap.
+  expect read(with_crc("ac 0000 0003 {sum} 0002 0002 0000 0000")) is none  // They descend.
 }
 
 expect read("rAADAABuOLS8BPHSHj+wo9g=") is none
