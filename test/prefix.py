@@ -2,24 +2,11 @@
 """Tries `--prefix` in the built program, $PROGRAM, at full size. It runs in an empty folder."""
 
 import os
-import pathlib
-import subprocess
+from pathlib import Path
 
-MAX_SIZE = 8 * 1024 * 1024
+from helpers import MAX_SIZE, decode_command, lose_every_other_line, run
+
 MAX_LENGTH = 65_536
-
-
-def run(command, prefix, lines=b"", code=0):
-    words = [os.environ["PROGRAM"], *command.split(), "--prefix", prefix]
-    result = subprocess.run(words, input=lines, capture_output=True, timeout=120)
-    assert result.returncode == code and b"damaged" not in result.stderr, (command, result.stderr[-500:])
-    return result.stdout
-
-
-def checked_lines(text, prefix, length):
-    lines = text.splitlines(keepends=True)
-    assert all(line.startswith(prefix) and len(line) <= length for line in lines)
-    return lines
 
 
 def logged(lines):
@@ -28,18 +15,11 @@ def logged(lines):
 
 def one_round(size, length, prefix):
     """Loses every other line of a frame, and gets it through by asking for those."""
-    contents = os.urandom(size)
-    pathlib.Path("frame").write_bytes(contents)
-    lines = checked_lines(run(f"encode -l {length} frame", prefix), prefix, length)
+    heard, lost, requests = lose_every_other_line(size, length, length, prefix, logged)
+    assert run(f"resend -l {length} frame", logged(requests), prefix=prefix) == b"".join(lost)
 
-    decode = f"decode -o out --slots 1 --slot-size {MAX_SIZE} --ask asks -l {length}"
-    run(decode, prefix, logged(lines[1::2]), 1)
-    requests = checked_lines(pathlib.Path("asks").read_bytes(), prefix, length)
-    answers = run(f"resend -l {length} frame", prefix, logged(requests)).splitlines(keepends=True)
-    assert answers == lines[::2]
-
-    name = run(decode, prefix, logged(lines[1::2] + answers)).decode().strip()
-    assert pathlib.Path("out", name).read_bytes() == contents and os.path.getsize("asks") == 0
+    name = run(decode_command(length), logged(heard + lost), prefix=prefix).decode().strip()
+    assert Path("out", name).read_bytes() == Path("frame").read_bytes() and os.path.getsize("asks") == 0
 
 
 # The most pieces, and the largest frame in the shortest lines that can carry it and in the longest.
@@ -53,5 +33,5 @@ one_round(200, 80, b"\xff\xc3 \xf4\x8f\xbb\xbf\xe2")
 
 # An option that's refused leaves no folder behind.
 for prefix in [b"", b"@box7\n", b"@" * 50]:
-    run("decode -o new --ask new/asks", prefix, code=2)
+    run("decode -o new --ask new/asks", code=2, prefix=prefix)
 assert not os.path.exists("new")

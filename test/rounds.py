@@ -9,14 +9,7 @@ import stat
 import subprocess
 import time
 
-PROGRAM = os.environ["PROGRAM"]
-MAX_SIZE = 8 * 1024 * 1024
-
-
-def run(command, lines, code=0):
-    result = subprocess.run([PROGRAM, *command.split()], input=lines, capture_output=True, timeout=120)
-    assert result.returncode == code, (command, result.returncode, result.stderr[-500:])
-    return result
+from helpers import MAX_SIZE, PROGRAM, lose_every_other_line, run
 
 
 def read(name):
@@ -29,25 +22,16 @@ def write(name, contents):
         file.write(contents)
 
 
-def lose_every_other_line(size, length, ask_length):
-    """Leaves a file `frame` and its requests in `asks`, and returns the lines that were lost."""
-    write("frame", os.urandom(size))
-    lines = run(f"encode -l {length} frame", b"").stdout.splitlines(keepends=True)
-    run(f"decode -o out --slots 1 --slot-size {MAX_SIZE} --ask asks -l {ask_length}", b"".join(lines[1::2]), 1)
-    assert max(map(len, read("asks").splitlines(keepends=True))) <= ask_length
-    return b"".join(lines[::2])
-
-
 def the_most_runs_get_just_the_lost_lines():
     for size, length, ask_length, count in [(65_535, 31, 31, 32_768), (MAX_SIZE, 201, 65_536, 3)]:
-        lost = lose_every_other_line(size, length, ask_length)
-        requests = read("asks").splitlines(keepends=True)
+        _, lost, requests = lose_every_other_line(size, length, ask_length)
         assert len(requests) == count
-        assert run(f"resend -l {length} frame", b"".join(requests[::-1] + requests)).stdout == lost
+        assert run(f"resend -l {length} frame", b"".join(requests[::-1] + requests)) == b"".join(lost)
 
 
 def a_file_may_change_or_be_a_pipe():
-    lost = lose_every_other_line(1_000_000, 80, 80)
+    _, lost_lines, _ = lose_every_other_line(1_000_000, 80, 80)
+    lost = b"".join(lost_lines)
     contents = read("frame")
 
     # The answer doesn't fit in the pipe, so most of it is still to come when the file changes.
@@ -56,14 +40,14 @@ def a_file_may_change_or_be_a_pipe():
     first = process.stdout.read(1)
     write("frame", os.urandom(len(contents)))
     assert first + process.stdout.read() == lost and process.wait(timeout=60) == 0
-    assert run("resend frame", read("asks"), 1).stdout == b""
+    assert run("resend frame", read("asks"), 1) == b""
 
     write("frame", contents)
     os.mkfifo("piped")
     with subprocess.Popen(["timeout", "60", "sh", "-c", "cat frame > piped"]):
-        assert run("resend piped", read("asks")).stdout == lost
+        assert run("resend piped", read("asks")) == lost
     for unfit in ["/dev/zero", "out"]:
-        assert run(f"resend frame {unfit}", read("asks"), 2).stdout == b""
+        assert run(f"resend frame {unfit}", read("asks"), 2) == b""
 
 
 def requests_go_only_to_a_plain_file():
@@ -80,14 +64,12 @@ def requests_go_only_to_a_plain_file():
 
 
 def a_reader_never_sees_part_of_the_requests():
-    write("frame", os.urandom(65_535))
-    lines = b"".join(run("encode -l 31 frame", b"").stdout.splitlines(keepends=True)[1::2])
-    run("decode -o out --ask asks -l 31", lines, 1)
+    heard, _, _ = lose_every_other_line(65_535, 31, 31)
     expected = read("asks")
 
     command = [PROGRAM, *"decode -o new --ask new/asks -l 31 --report-every 1ms".split()]
     with subprocess.Popen(command, stdin=subprocess.PIPE, stderr=subprocess.DEVNULL) as process:
-        process.stdin.write(lines)
+        process.stdin.write(b"".join(heard))
         process.stdin.flush()
         deadline = time.monotonic() + 60
         while read("new/asks") != expected:

@@ -7,7 +7,6 @@ It runs in an empty folder. `strace` makes the disk slow, by holding up some sys
 import concurrent.futures
 import fcntl
 import os
-import re
 import signal
 import subprocess
 import sys
@@ -15,7 +14,8 @@ import termios
 import time
 from pathlib import Path
 
-PROGRAM = os.environ["PROGRAM"]
+from helpers import PROGRAM, account_for_frames, count_read, run, short_frames
+
 RENAMES = "?renameat,renameat2"
 WRITES = "pwrite64"
 REMOVALS = "unlinkat"
@@ -62,11 +62,7 @@ class Pipe:
         return int.from_bytes(fcntl.ioctl(self.reader, termios.FIONREAD, bytes(4)), sys.byteorder)
 
 
-def ids(pattern, text):
-    return [int(found) for found in re.findall(pattern, text, re.MULTILINE)]
-
-
-def run(folder, disk, cores, options, lines):
+def interrupt(folder, disk, cores, options, lines):
     """Signals a decoder while it's at work, and returns how many bytes it read."""
     calls, delay, *files = disk
     strace = ["strace", "-f", "--seccomp-bpf", "-o", os.devnull, f"--trace={calls}"]
@@ -99,16 +95,12 @@ def check(title, disk, cores=4, options=(), count=20_000, earlier_count=0):
     (folder / "out").mkdir(parents=True)
     for number in range(earlier_count):
         (folder / f"out/{number:05}-fc6d24b916145cf9.bin").touch()
-    read_size = run(folder, disk, cores, options, HALF_FRAME + b"".join(LINES[:count]))
+    read_size = interrupt(folder, disk, cores, options, HALF_FRAME + b"".join(LINES[:count]))
 
-    # The last line that was read needs no ending.
-    read_count = (read_size - len(HALF_FRAME) + 1) // len(LINES[0])
+    read_count = count_read(LINES, read_size - len(HALF_FRAME))
     errors = (folder / "errors").read_text()
-    saved = sorted(int(file.name[:5]) for file in folder.glob("out/*.bin") if file.read_text() == "ok")
-    named = ids(r"^(\d{5})-\w{16}\.bin$", (folder / "names").read_text())
-    dropped = ids(r"^chunker: frame (\d{5})-\w{16} was dropped", errors)
-    assert named == saved, (title, len(named), len(saved))
-    assert named + dropped == list(range(read_count)), (title, len(named), len(dropped), read_count)
+    fates = account_for_frames(read_count, folder / "out", (folder / "names").read_text(), errors)
+    assert not fates.failed and not fates.unnamed, (title, fates.failed, fates.unnamed)
     assert "is missing 1 of 2 pieces: 2\n" in errors, title
     assert (folder / "asks").read_bytes() == REQUEST, title
     others = [line for line in errors.splitlines() if not line.startswith("chunker: ")]
@@ -119,10 +111,9 @@ if subprocess.run("strace -o /dev/null true", shell=True).returncode != 0:
     Path(os.environ["SKIP_FILE"]).write_text("it needs strace")
     sys.exit()
 
-Path("t").write_text("ok")
-LINES = subprocess.check_output([PROGRAM, "encode", *["t"] * 20_000]).splitlines(keepends=True)
-HALF_FRAME = subprocess.check_output([PROGRAM, "encode"], input=b"y" * 60).splitlines(keepends=True)[0]
-subprocess.run([PROGRAM, "decode", "--out", "out", "--ask", "asks"], input=HALF_FRAME, stderr=subprocess.DEVNULL)
+LINES = short_frames(20_000)
+HALF_FRAME = run("encode", b"y" * 60).splitlines(keepends=True)[0]
+run("decode --out out --ask asks", HALF_FRAME, 1)
 REQUEST = Path("asks").read_bytes()
 assert REQUEST
 

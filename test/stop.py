@@ -6,17 +6,14 @@ It runs in an empty folder. The input is a file, whose position shows how much o
 
 import concurrent.futures
 import os
-import re
 import signal
 import subprocess
 import time
+from pathlib import Path
 
-PROGRAM = os.environ["PROGRAM"]
+from helpers import PROGRAM, account_for_frames, count_read, short_frames
+
 FRAME_COUNT = 20_000
-
-
-def ids(pattern, text):
-    return [int(found) for found in re.findall(pattern, text, re.MULTILINE)]
 
 
 def check(folder, cores, options, reader):
@@ -43,32 +40,17 @@ def check(folder, cores, options, reader):
         printed += process.stdout.readall()
         assert process.wait(timeout=60) == -signal.SIGTERM, folder
 
-        # The last line that was read needs no ending.
-        read_count = (os.lseek(stdin.fileno(), 0, os.SEEK_CUR) + 1) // (len(LINES) // FRAME_COUNT)
+        read_count = count_read(LINES, os.lseek(stdin.fileno(), 0, os.SEEK_CUR))
 
-    with open(f"{folder}.errors") as file:
-        errors = file.read()
-    files = sorted(os.listdir(folder))
-    saved = ids(r"^(\d{5})-\w{16}\.bin$", "\n".join(files))
-    named = ids(r"^(\d{5})-\w{16}\.bin$", printed.decode())
-    failed = ids(rf'^chunker: "{folder}/(\d{{5}})-', errors)
-    unnamed = ids(r"^chunker: (\d{5})-\w{16}\.bin was saved, but", errors)
-    dropped = ids(r"^chunker: frame (\d{5})-\w{16} was dropped", errors)
-
-    # If a save ran out of time, its file may be there all the same.
-    accounted = saved + [number for number in failed if number not in saved] + dropped
     assert 0 < read_count < FRAME_COUNT, (folder, read_count)
-    assert accounted == list(range(read_count)), (folder, read_count, len(saved), errors[-500:])
-    assert len(files) == len(saved), (folder, files[:3])
-    assert named + unnamed == [number for number in saved if number not in failed], folder
-    assert len(unnamed) <= (64 if reader != "quick" else 0), folder
+    fates = account_for_frames(read_count, Path(folder), printed.decode(), Path(f"{folder}.errors").read_text())
+    files = sorted(os.listdir(folder))
+    assert len(files) == len(fates.saved), (folder, files[:3])
+    assert len(fates.unnamed) <= (64 if reader != "quick" else 0), folder
 
 
-with open("frame", "wb") as frame:
-    frame.write(b"x")
-LINES = subprocess.run([PROGRAM, "encode", *["frame"] * FRAME_COUNT], stdout=subprocess.PIPE, check=True).stdout
-with open("lines", "wb") as lines:
-    lines.write(LINES)
+LINES = short_frames(FRAME_COUNT)
+Path("lines").write_bytes(b"".join(LINES))
 
 # When nobody reads the names, the decoder waits some seconds for that, so these run side by side.
 with concurrent.futures.ThreadPoolExecutor(9) as pool:
