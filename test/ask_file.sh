@@ -2,6 +2,7 @@
 # Gives the built program, $PROGRAM, --ask files that only a real disk can have. It runs in an empty
 # folder.
 set -e
+. "$(dirname "$0")/helpers.sh"
 
 printf ok | "$PROGRAM" encode > lines
 printf %060d 1 | "$PROGRAM" encode | head -1 >> lines
@@ -10,10 +11,8 @@ request=rAAAAAJ1fBt3aAjBJwABAAGiseQQ
 
 # Expects decode to refuse this file, with the log as it was and no folder made.
 refuses() {
-  code=0
-  "$PROGRAM" decode --out refused --ask "$1" > names 2> errors || code=$?
+  exits_with 2 decode --out refused --ask "$1" > names 2> errors
   cmp lines log
-  test "$code" -eq 2
   grep -q 'is the same file as standard input' errors
   test ! -s names
   test ! -e refused
@@ -32,18 +31,14 @@ for name in log ./log "$PWD/log" hard soft here/soft /dev/stdin; do
 done
 
 # This name leads nowhere until the folder has been made.
-code=0
-"$PROGRAM" decode --out new --ask new/../log < log > names 2> errors || code=$?
+exits_with 2 decode --out new --ask new/../log < log > names 2> errors
 cmp lines log
-test "$code" -eq 2
 test ! -s names
 
 # Any other file is replaced, even one with the same bytes, whatever kind of input there is.
 replaces() {
   cp lines copy
-  code=0
-  "$PROGRAM" decode --out frames --ask copy > names 2> errors || code=$?
-  test "$code" -eq 1
+  exits_with 1 decode --out frames --ask copy > names 2> errors
   test "$(cat copy)" = "$request"
   test "$(wc -l < errors)" -eq 1
 }
@@ -58,9 +53,7 @@ cp log gone
 advises() {
   target=$1
   shift
-  code=0
-  "$PROGRAM" decode "$@" < lines > names 2> errors || code=$?
-  test "$code" -eq 2
+  exits_with 2 decode "$@" < lines > names 2> errors
   test ! -s names
   test "$(wc -l < errors)" -eq 1
   grep -q "^chunker: --ask can't go through a link .* give it $(realpath "$target") " errors
@@ -71,9 +64,7 @@ reaches() {
   target=$1
   shift
   echo stale > "$target"
-  code=0
-  "$PROGRAM" decode "$@" < lines > names 2> errors || code=$?
-  test "$code" -eq 1
+  exits_with 1 decode "$@" < lines > names 2> errors
   test "$(cat "$target")" = "$request"
   test "$(wc -l < errors)" -eq 1
   test -s names
@@ -116,15 +107,11 @@ cp lines other
 
 # A link that leads to itself is an ordinary failure.
 ln -s loop frames/loop
-code=0
-"$PROGRAM" decode --out frames --ask frames/loop < lines 2> errors || code=$?
-test "$code" -eq 2
+exits_with 2 decode --out frames --ask frames/loop < lines 2> errors
 grep -q '^chunker: "frames/loop": ' errors
 
 # A link with a frame's name isn't followed.
 ln -sf ../log frames/00000-fc6d24b916145cf9.bin
-code=0
-"$PROGRAM" decode --out frames < lines > names 2> errors || code=$?
-test "$code" -eq 2
+exits_with 2 decode --out frames < lines > names 2> errors
 test ! -s names
 cmp lines log

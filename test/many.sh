@@ -2,6 +2,7 @@
 # Gives the built program, $PROGRAM, enough work that it uses several cores. It runs in an empty
 # folder.
 set -e
+. "$(dirname "$0")/helpers.sh"
 
 for n in $(seq 100 399); do head -c $((n * n % 9000)) /dev/urandom > "in$n"; done
 head -c 2000000 /dev/urandom > in150
@@ -19,26 +20,18 @@ mv piped in200
 # A pipe that comes after a failure isn't opened, so it keeps what was written to it.
 mkfifo pipe
 timeout 60 sh -c 'echo kept > pipe' &
-code=0
-"$PROGRAM" encode in1[0-4]? in150 nothing in2?? pipe > /dev/null 2> errors || code=$?
-test "$code" -eq 2
+exits_with 2 encode in1[0-4]? in150 nothing in2?? pipe > /dev/null 2> errors
 test "$(timeout 60 cat pipe)" = kept
 wait
 
-code=0
-"$PROGRAM" encode in??? > /dev/full 2> errors || code=$?
-test "$code" -eq 2
+exits_with 2 encode in??? > /dev/full 2> errors
 
 # With --sync there are no savers. They print and save the same, with the warnings in their places,
 # both in a new folder and over the same files. One frame is too large for a parcel, and one for a
 # slot, and some are pushed out.
 head -c 300000 /dev/urandom > in250
 "$PROGRAM" encode in??? | awk 'NR % 5000 != 0' > lines
-decode() {
-  code=0
-  "$PROGRAM" decode --slots 2 --slot-size 300000 "$@" 2>&1 || code=$?
-  test "$code" -eq 1
-}
+decode() { exits_with 1 decode --slots 2 --slot-size 300000 "$@" 2>&1; }
 decode --out plain --sync < lines > expected
 grep -q 'to free a slot' expected
 for cores in 1 4; do

@@ -1,6 +1,7 @@
 #!/bin/sh
 # Sends the largest frames through the built program, $PROGRAM. It runs in an empty folder.
 set -e
+. "$(dirname "$0")/helpers.sh"
 
 # Encodes the file `frame` at a line length, and decodes two copies of its lines in a random order.
 round_trip() {
@@ -22,9 +23,7 @@ round_trip 65536
 
 # One more byte is refused, and nothing is printed.
 echo >> frame
-code=0
-"$PROGRAM" encode --line-length 65536 frame > lines 2> errors || code=$?
-test "$code" -eq 2
+exits_with 2 encode --line-length 65536 frame > lines 2> errors
 test ! -s lines
 grep -q 'is over 8388608 bytes' errors
 
